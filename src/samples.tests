@@ -1,0 +1,33 @@
+// Made-up sales, for the tests of several modules.
+import random
+import ./features { Features }
+import ./moments { Sale }
+
+pub const true_intercept = 40_000.0
+pub const true_coefficients = Features { living_area: 120, lot_size: 4, age: -900, rooms: 6000 }
+
+pub fn sale(living_area: F64, lot_size: F64, age: F64, rooms: F64, price: F64) -> Sale {
+  Sale { features: Features { living_area, lot_size, age, rooms }, price }
+}
+
+// Sales whose prices follow the true model, with normal errors whose standard deviation is `noise`.
+pub fn market(seed: Int, count: Int, noise: F64 = 15_000) -> List<Sale> {
+  var rng = random.new(seed), sales = List<Sale>()
+  for _ in 0..count {
+    living_area = 800 + 2400 * rng.float()
+    features = Features {
+      living_area,
+      lot_size: 3000 + 9000 * rng.float(),
+      age: 80 * rng.float(),
+      rooms: living_area / 400 + 3 * rng.float(),
+    }
+
+    price = true_intercept + true_coefficients.dot(features) + noise * rng.normal()
+    sales.push(Sale { features, price })
+  }
+
+  sales
+}
+
+// Whether two numbers agree to about eight digits.
+pub fn agrees(a: F64, b: F64) -> Bool { a.is_near(b, 1e-8 * (1 + b.abs())) }
