@@ -1,0 +1,67 @@
+// Fits the value model to a set of parcels, and appraises each one from the others.
+import ./features { Feature, feature_count }
+import ./leave_one_out { Estimate }
+import ./moments { Moments, Sale }
+import ./ridge { Model, Penalty }
+
+// Where a parcel is in the sales file, and its id if the file has ids.
+pub data Label { line: Size, id: Text? }
+
+pub data Parcel { label: Label, sale: Sale }
+
+pub data Appraisal { parcel: Parcel, estimate: Estimate }
+
+pub data Valuation { model: Model, appraisals: List<Appraisal> }
+
+pub type Refusal =
+  | too_few_parcels(needed: Size)
+  | undetermined(Feature)
+  | undetermined_without(Label, Feature)
+
+// Positive if the parcel sold for more than the other sales imply.
+pub fn Appraisal.residual(self) -> F64 { @parcel.sale.price - @estimate.prediction }
+
+// The residual in standard errors, or none if the other parcels are too few to give one.
+pub fn Appraisal.standardized(self) -> F64? {
+  standard_error = try @estimate.standard_error
+  @residual() / standard_error
+}
+
+// One parcel is left out of each fit. With no penalty, the rest have to determine the intercept
+// and every coefficient.
+fn parcels_needed(penalty: Penalty) -> Size {
+  if penalty == 0 { feature_count + 2 } else { 2 }
+}
+
+pub fn appraise(parcels: [Parcel], penalty: Penalty) -> Valuation {
+  // A penalty of zero with fewer parcels than features is refused.
+  claim if penalty == 0 and parcels.size < 4 { fails Refusal.too_few_parcels(_) }
+
+  // Each parcel is appraised once, and is given its own leave-one-out estimate.
+  claim if succeeds {
+    result.appraisals.size == parcels.size
+      and leave_one_out.estimates(parcels.map(parcel => parcel.sale), penalty) returns estimates
+      and every i in 0..parcels.size {
+        identical(result.appraisals[i].parcel, parcels[i])
+          and identical(result.appraisals[i].estimate, estimates[i])
+      }
+  }
+
+  needed = parcels_needed(penalty)
+  if parcels.size < needed { fail Refusal.too_few_parcels(needed) }
+
+  sales = parcels.map(parcel => parcel.sale)
+  model = ridge.fit(Moments.of(sales), penalty) catch singular {
+    fail Refusal.undetermined(singular.feature)
+  }
+
+  estimates = leave_one_out.estimates(sales, penalty) catch indispensable {
+    fail Refusal.undetermined_without(parcels[indispensable.index].label, indispensable.feature)
+  }
+
+  appraisals = List.filled_by(parcels.size, index => {
+    Appraisal { parcel: parcels[index], estimate: estimates[index] }
+  })
+
+  Valuation { model, appraisals }
+}

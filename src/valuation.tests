@@ -1,0 +1,75 @@
+import ./samples { market }
+
+fn numbered(sales: [Sale]) -> List<Parcel> {
+  List.filled_by(sales.size, index => {
+    Parcel { label: Label { line: index + 2, id: none }, sale: sales[index] }
+  })
+}
+
+fn scores(sales: [Sale], penalty: Penalty) -> List<F64> {
+  appraise(numbered(sales), penalty).appraisals.map(it => it.standardized() else F64.nan())
+}
+
+test "a penalty of zero needs six parcels" {
+  expect appraise(numbered(market(1, each(0..6))), each(0.0, -0.0)) fails :too_few_parcels(6)
+  expect appraise(numbered(market(1, 6)), 0).appraisals.size == 6
+}
+
+test "any other penalty needs two" {
+  expect appraise(numbered(market(1, each(0, 1))), 1) fails :too_few_parcels(2)
+  count = each(2..7)
+  expect appraise(numbered(market(1, count)), 1).appraisals.size == count
+}
+
+test "a refusal names the feature, and the parcel that can't be left out" {
+  var parcels = numbered(market(2, 10))
+  for edit parcel in parcels { parcel.sale.features.rooms = 5 }
+  expect appraise(parcels, 0) fails :undetermined(:rooms)
+  parcels[3].sale.features.rooms = 6
+  expect appraise(parcels, 0) fails :undetermined_without(Label { line: 5, .. }, :rooms)
+}
+
+test "in an ordinary market, standardized residuals have a variance of about 1" {
+  squares = scores(market(3, 4000), each(0.0, 1.0)).map(score => score * score)
+  expect (squares.sum() / 4000).is_near(1, 0.02)
+}
+
+test "a wrong price stands out in a small set, on the right side" {
+  var sales = market(4, 12)
+  shift = each(-150_000.0, 150_000.0)
+  sales[7].price += shift
+  for index, score in scores(sales, 0.1) {
+    expect if index == 7 { score * shift.sign() > 3 } else { score.abs() < 3 }
+  }
+}
+
+test "rounding doesn't make outliers of prices that fit exactly" (seed: u16) {
+  var sales = market(seed, 30, noise: 0)
+  expect scores(sales, 0).all(score => score.abs() < 1e-3)
+  for edit sale in sales { sale.price = 250_000.1 }
+  expect scores(sales, each(0.0, 1.0)).all(score => score == 0)
+}
+
+table Extreme | value: F64 {
+  smallest    | 1e-15
+  next_up     | 1.0000000000000003e-15
+  one         | 1.0
+  largest     | 1e15
+}
+
+// These are the ends of the range that a sales file may hold.
+test "extreme numbers are refused or give finite answers" (rows: List<[Extreme; 5]>) {
+  sales = rows.map(row => {
+    samples.sale(row[0].value, row[1].value, row[2].value, row[3].value, row[4].value)
+  })
+
+  valuation = appraise(numbered(sales), each(0.0, 1e-300, 1e-8, 1.0, 1e300)) catch Refusal(_) {
+    return
+  }
+
+  expect valuation.model.intercept().is_finite()
+  for appraisal in valuation.appraisals {
+    expect appraisal.residual().is_finite()
+    if appraisal.standardized() is some(score) { expect score.is_finite() }
+  }
+}
