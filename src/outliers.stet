@@ -1,0 +1,37 @@
+// Picks out the parcels whose prices are far from what the other sales imply.
+import ./valuation { Appraisal }
+
+pub type Threshold = F64 where it >= 0 and it.is_finite(), "has to be zero or more"
+
+// The size of a standardized residual. A parcel that has none is below every threshold.
+fn severity(appraisal: Appraisal) -> F64 {
+  score = appraisal.standardized() else return -1
+  score.abs()
+}
+
+spec fn reaches(appraisal: Appraisal, threshold: F64) -> Bool {
+  appraisal.standardized() is some(score) and (score >= threshold or score <= -threshold)
+}
+
+// Returns the worst first. Ties keep their order.
+pub fn flagged(appraisals: [Appraisal], threshold: Threshold) -> List<Appraisal> {
+  // No parcel below the threshold is flagged.
+  claim every appraisal in result { reaches(appraisal, threshold) }
+
+  // Each parcel that reaches it is flagged once.
+  claim every line: Int {
+    result.count(it => it.parcel.label.line == line)
+      == appraisals.count(it => it.parcel.label.line == line and reaches(it, threshold))
+  }
+
+  // The sizes of the standardized residuals never rise down the list.
+  claim every i in 1..result.size {
+    result[i - 1].standardized() is some(above)
+      and result[i].standardized() is some(below)
+      and above.abs() >= below.abs()
+  }
+
+  var outliers = appraisals.filter(appraisal => severity(appraisal) >= threshold)
+  outliers.sort_with((a, b) => severity(a) > severity(b))
+  outliers
+}
