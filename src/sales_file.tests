@@ -1,0 +1,31 @@
+const names = "living_area,lot_size,age,rooms,sale_price"
+
+test "columns are found by name, whatever their order, case and spaces" {
+  file = read("\u{feff}Sale Price, ROOMS ,age,Lot Size,living_area\r\n9, 4 ,,2,1\r\n")
+  expect file.header.cell(file.rows[0], "sale_price") == "9"
+  expect file.header.cell(file.rows[0], "rooms") == "4"
+  expect file.header.cell(file.rows[0], "age") is none
+  expect file.header.cell(file.rows[0], "parcel_id") is none
+}
+
+test "every row is kept, with the line that it starts on" {
+  file = read("{names},note\n\n1,2,3,4,5,\"two\nlines\"\n1,2\n,,,,,\n1,2,3,4,5,12\" main,7")
+  expect file.rows.map(row => (Int(row.line), Int(row.cells.size)))
+    == [(3, 6), (5, 2), (6, 6), (7, 7)]
+}
+
+test "a file without the model's columns is unusable" {
+  expect read(each("", "\n\n")) fails :empty
+  expect read("living_area,lot_size,age,sale_price") fails :missing_column("rooms")
+  expect read("living_area,lot_size,age,rooms") fails :missing_column("sale_price")
+  expect read("{names},Age") fails :repeated_column("age")
+  expect read("parcel_id,{names},parcel_id") fails :repeated_column("parcel_id")
+  expect read("{names},note,note,,").rows.is_empty()
+}
+
+test "a quote that isn't closed is refused, since it would swallow the later parcels" {
+  expect read("{names}\n1,2,3,4,\"5\n1,2,3,4,5\n") fails :not_csv(csv.ParseError {
+    line: 2,
+    kind: :unclosed_quote,
+  })
+}
