@@ -1,0 +1,40 @@
+import ./samples { sale }
+
+const names = "parcel_id,living_area,lot_size,age,rooms,sale_price"
+
+fn screened(rows: Str) -> Screened { screen(sales_file.read("{names}\n{rows}")) }
+
+// Returns the reasons in words, for a file of one row.
+fn reasons_for(row: Str) -> Text {
+  screened(row).excluded.flat_map(it => it.reasons.map(reason => reason.describe())).join("; ")
+}
+
+test "a sound row is accepted with its numbers in the right fields" {
+  expect screened("A,1500,6000.5,12,7,3.1e5").accepted
+    == [Parcel { label: Label { line: 2, id: "A" }, sale: sale(1500, 6000.5, 12, 7, 310_000) }]
+}
+
+test "a parcel needs no id, no lot and no age" {
+  expect screened(",900,0,0,3,1000").accepted
+    == [Parcel { label: Label { line: 2, id: none }, sale: sale(900, 0, 0, 3, 1000) }]
+}
+
+test "every faulty field is named" {
+  expect reasons_for("A, ,big,-1,0,1e16")
+    == "living_area is missing; lot_size isn't a number; age is negative; rooms is zero; "
+      + "sale_price is out of range"
+  expect reasons_for("A,0,1,1,1,0") == "living_area is zero; sale_price is zero"
+  expect reasons_for("A,1,1e-16,1,1,1") == "lot_size is out of range"
+  expect reasons_for("A,1,1e-15,1,1,1e15") == ""
+}
+
+test "only plain numbers are numbers" {
+  price = each("NaN", "inf", "$5", "\"250,000\"", "5 5", "1e999")
+  expect reasons_for("A,1,1,1,1,{price}") == "sale_price isn't a number"
+}
+
+test "a ragged row is excluded, though its cells are numbers" {
+  expect reasons_for("A,1,1,1,1,250,000") == "sale_price is followed by extra cells"
+  expect reasons_for("A,1,1,1")
+    == "rooms is missing, as the row is short; sale_price is missing, as the row is short"
+}
