@@ -1,0 +1,35 @@
+// Says why a run ended without a report.
+import ./review { Refused }
+import ./sales_file { Unusable }
+import ./valuation { Refusal }
+
+pub fn unusable(problem: Unusable) -> Text {
+  match problem {
+    :empty => "the sales file is empty"
+    :not_csv(error) => "the sales file isn't valid CSV: line {error.line}: {error.kind.message()}"
+    :missing_column(name) => "the sales file has no column named {name}"
+    :repeated_column(name) => "the sales file has more than one column named {name}"
+  }
+}
+
+// The refusal comes first, and then a line for each reason that parcels were excluded.
+pub fn refused(failure: Refused) -> List<Text> {
+  var counts = Map<Text, Int>()
+  for parcel in failure.excluded {
+    for reason in parcel.reasons { counts.increment(reason.describe()) }
+  }
+
+  var lines: List<Text> = ["not fitted: {explain(failure.refusal, failure.usable)}"]
+  for reason, count in counts { lines.push("{count} excluded: {reason}") }
+  lines
+}
+
+fn explain(refusal: Refusal, usable: Size) -> Text {
+  advice = "is constant or follows from the other features, so use a larger penalty"
+  match refusal {
+    :too_few_parcels(needed) => "this penalty needs at least {needed} parcels, but has {usable}"
+    :undetermined(feature) => "{feature.name} {advice}"
+    :undetermined_without(label, feature) =>
+      "without the parcel on line {label.line}, {feature.name} {advice}"
+  }
+}

@@ -1,0 +1,51 @@
+// The whole job, from a sales file's rows to what the report shows.
+import ./outliers { Threshold }
+import ./ridge { Model, Penalty }
+import ./sales_file { SalesFile }
+import ./screening { Excluded }
+import ./valuation { Appraisal, Refusal }
+
+pub data Settings { penalty: Penalty, threshold: Threshold }
+
+pub data Review {
+  settings: Settings,
+  model: Model,
+  flagged: List<Appraisal>,
+  fitted: List<Appraisal>,
+  excluded: List<Excluded>,
+}
+
+// The exclusions come along, since they're often why too little was left to fit.
+pub data Refused { refusal: Refusal, usable: Size, excluded: List<Excluded> }
+
+pub fn review(file: SalesFile, settings: Settings) -> Review {
+  // Each row is either fitted or excluded, exactly once.
+  claim if succeeds {
+    every line: Int {
+      result.fitted.count(it => it.parcel.label.line == line)
+          + result.excluded.count(it => it.label.line == line)
+        == file.rows.count(row => row.line == line)
+    }
+  }
+
+  // A penalty of zero is never fitted to fewer parcels than features.
+  claim if succeeds and settings.penalty == 0 { result.fitted.size >= 4 }
+
+  // The flags are of the fitted parcels, at the threshold that was asked for.
+  claim if succeeds {
+    identical(result.flagged, outliers.flagged(result.fitted, settings.threshold))
+  }
+
+  screened = screening.screen(file)
+  valued = valuation.appraise(screened.accepted, settings.penalty) catch refusal {
+    fail Refused { refusal, usable: screened.accepted.size, excluded: screened.excluded }
+  }
+
+  Review {
+    settings,
+    model: valued.model,
+    flagged: outliers.flagged(valued.appraisals, settings.threshold),
+    fitted: valued.appraisals,
+    excluded: screened.excluded,
+  }
+}
