@@ -5,17 +5,28 @@ pub table Fault | phrase: Str {
   cut_off       | "is missing, as the row is short"
   overrun       | "is followed by extra cells"
   not_a_number  | "isn't a number"
+  not_a_date    | "isn't a date"
+  not_yes_or_no | "isn't yes or no"
   negative      | "is negative"
   zero          | "is zero"
   out_of_range  | "is out of range"
 }
 
-pub type Reason = field(Text, Fault)
+pub type Reason =
+  | field(Text, Fault)
+  | outside_condition(columns: List<Text>)
+  | untestable(columns: List<Text>)
 
 pub type Reasons = List<Reason> where it.size > 0
 
 pub fn Reason.describe(self) -> Text {
   match self {
     :field(column, fault) => "{column} {fault.phrase}"
+    :outside_condition(columns) => "outside {condition_on(columns)}"
+    :untestable(columns) => "can't test {condition_on(columns)}"
   }
+}
+
+fn condition_on(columns: [Text]) -> Text {
+  if columns.is_empty() { "the condition" } else { "the condition on {columns.join(", ")}" }
 }

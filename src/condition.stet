@@ -1,0 +1,114 @@
+// An analyst's condition on a sales file's columns, such as: neighbourhood = "Elmwood" and age < 50
+import decimal
+import filters { Filter, Operand, Value }
+import time
+import ./exclusion { Fault, Reason }
+import ./sales_file { Header, Row, column_name }
+
+// A cell has no type, so it's read as whatever the condition compares it with. Then both zip = 2134
+// and zip = "02134" find the cell 02134, and one parcel's cell can't change how another's is read.
+type Kind = text | number | date | yes_no
+
+// The columns that a condition names. One that's never compared with a value has no kind.
+type Columns = Map<Text, Kind?>
+
+pub type Condition { pub readonly typed: Text, filter: Filter, columns: Columns }
+
+pub type BadCondition = syntax(Text) | relation(Text) | mixed_kinds(Text)
+
+pub fn parse(typed: Str) -> Condition {
+  filter = filters.parse(typed) catch e { fail BadCondition.syntax(e.public_message()) }
+  var columns = Columns()
+  collect_columns(filter, edit columns)
+  Condition { typed, filter, columns }
+}
+
+// The parser limits how deeply a filter nests.
+fn collect_columns(filter: Filter, edit columns: Columns) {
+  match filter {
+    :all_of(parts) | :any_of(parts) | :none_of(parts) => for part in parts {
+      collect_columns(part, edit columns)
+    }
+    :compare(left, _, right) => {
+      note_use(left, if right is :value(value) { kind_of(value) } else { none }, edit columns)
+      note_use(right, if left is :value(value) { kind_of(value) } else { none }, edit columns)
+    }
+    :one_of(operand, values) => {
+      note_use(operand, none, edit columns)
+      for value in values { note_use(operand, kind_of(value), edit columns) }
+    }
+    :is_null(operand) => note_use(operand, none, edit columns)
+    :exists(name, _) => fail BadCondition.relation(name.text)
+  }
+}
+
+fn note_use(operand: Operand, kind: Kind?, edit columns: Columns) {
+  :field(name) = operand else return
+  if name.levels_up > 0 {
+    fail BadCondition.syntax("a column's name can't start with ^")
+  }
+
+  column = column_name(name.text)
+  edit known = columns.get_or_insert(column, none)
+  if known is none {
+    known = kind
+  } else if kind is not none and kind != known {
+    fail BadCondition.mixed_kinds(column)
+  }
+}
+
+fn kind_of(value: Value) -> Kind? {
+  match value {
+    :null => none
+    :text(_) => :text
+    :int(_) | :float(_) | :decimal(_) => :number
+    :date(_) | :time(_) => :date
+    :bool(_) => :yes_no
+  }
+}
+
+fn read_number(cell: Str) -> Value? { :decimal(try decimal.Unbounded.read(cell)) }
+
+fn read_date(cell: Str) -> Value? {
+  if time.Date.read(cell) is some(date) { return :date(date) }
+  :time(try time.parse(cell))
+}
+
+fn read_cell(cell: Str, kind: Kind?) -> Value {
+  match kind {
+    some(:text) => :text(cell)
+    some(:number) => read_number(cell) else fail Fault.not_a_number
+    some(:date) => read_date(cell) else fail Fault.not_a_date
+    some(:yes_no) => :bool(cell.to_bool() else fail Fault.not_yes_or_no)
+    none => read_number(cell) else read_date(cell) else :text(cell)
+  }
+}
+
+// Fails unless the file has each column that the condition names.
+pub fn Condition.check_columns(self, header: Header) {
+  for column, _ in @columns { header.check_has(column) }
+}
+
+// Returns why the row doesn't pass, which is empty if it does.
+pub fn Condition.objections(self, header: Header, row: Row) -> List<Reason> {
+  var values = filters.Record(), reasons = List<Reason>()
+  for column, kind in @columns {
+    cell = header.cell(row, column) else {
+      reasons.push(:field(column, :missing))
+      values[column] = :null
+      continue
+    }
+
+    values[column] = read_cell(cell, kind) catch fault {
+      reasons.push(:field(column, fault))
+      continue
+    }
+  }
+
+  // A faulty cell doesn't matter if the rest of the condition lets the row in.
+  match @filter.evaluate(name => values.get(column_name(name.text)), (_, _) => none) {
+    some(true) => []
+    some(false) => reasons + [Reason.outside_condition(@columns.keys())]
+    none => reasons + [Reason.untestable(@columns.keys())]
+  }
+}

@@ -1,0 +1,50 @@
+const names = "living_area,lot_size,age,rooms,sale_price,a,b"
+
+// Returns the objections in words, for a row whose columns a and b hold these cells.
+fn objections(typed: Str, cells: Str) -> Text {
+  file = sales_file.read("{names}\n1,1,1,1,1,{cells}")
+  parse(typed).objections(file.header, file.rows[0]).map(reason => reason.describe()).join("; ")
+}
+
+test "a neighbourhood, or a range of years or dates" {
+  expect objections(`A = "Elm" and b >= 2020 and 2024 >= b`, " Elm ,2024") == ""
+  expect objections(`a = "Elm" and b <= 2024`, "Elm,2025") == "outside the condition on a, b"
+  expect objections(`a in ("Oak", "Ash")`, "Elm,") == "outside the condition on a"
+  expect objections("a >= 2026-01-01 and b < 2026-01-01", "2026-01-01,2025-12-31T23:00:00Z") == ""
+  expect objections("a and not b", "Yes,0") == ""
+  expect objections("false", ",") == "outside the condition"
+}
+
+test "a cell is read as what it's compared with" {
+  expect objections(each("a = 2134", `a = "02134"`, `a starts_with "02"`), "02134,") == ""
+  expect objections("a > 900 and b = 0.1", "1.0e3,.10") == ""
+  expect objections("a = 12345678901234567890123", "12345678901234567890124,") != ""
+}
+
+test "two columns are compared as numbers, dates or texts" {
+  expect objections("a < b", each("9,10", "2025-12-31,2026-01-01", "Ash,Elm")) == ""
+  expect objections("a < b", "9,Elm") == "can't test the condition on a, b"
+}
+
+test "a cell that's blank or unreadable is named, if the row is left out" {
+  expect objections("a > 5", ",") == "a is missing; outside the condition on a"
+  expect objections(each("a > 5", "not a > 5", "a != 5"), each("x,", "NaN,"))
+    == "a isn't a number; can't test the condition on a"
+  expect objections("a > 2026-01-01 or b", "3/4/26,maybe")
+    == "a isn't a date; b isn't yes or no; can't test the condition on a, b"
+  expect objections("a > 5 or b = 1", "x,1") == ""
+  expect objections(each("a = null", "a != 5"), ",") == ""
+}
+
+test "a condition that makes no sense is refused" {
+  expect parse(each("", "a =", "a = $b", "^a = 1", "(".repeat(100_000))) fails :syntax(_)
+  expect parse(each("not ", "a.").repeat(100_000) + "a") fails :syntax(_)
+  expect parse("owner.name = 1") fails :relation("owner")
+  expect parse(each(`a = 1 or A = "x"`, `a in (1, "x")`)) fails :mixed_kinds("a")
+}
+
+test "a condition's columns have to be in the file" {
+  header = sales_file.read(names).header
+  parse("A = 1 and rooms > b").check_columns(header)
+  expect parse("a = 1 or b = Elm").check_columns(header) fails :missing_column("elm")
+}
