@@ -2,6 +2,7 @@
 import cli
 import io
 import system
+import ./condition { BadCondition }
 import ./messages
 import ./outliers { Threshold }
 import ./report
@@ -14,12 +15,16 @@ import ./sales_file { Unusable }
 // lot_size, age, rooms and sale_price, and optionally parcel_id.
 data Options {
   sales: cli.FileOrDash,
-  penalty: Penalty,          // the ridge penalty, which is 0 for ordinary least squares
+  penalty: Penalty,  // the ridge penalty, which is 0 for ordinary least squares
   threshold: Threshold = 3,  // flag standardized residuals of this size or more
+  condition: Text?,  // fit only the parcels that meet this, as in 'neighbourhood = "Elmwood"'
 }
 
 Options is cli.Cli {
-  sales as "SALES", penalty as "-p --penalty NUMBER", threshold as "-t --threshold NUMBER"
+  sales as "SALES",
+  penalty as "-p --penalty NUMBER",
+  threshold as "-t --threshold NUMBER",
+  condition as "-w --where CONDITION"
 }
 
 const exit_refused: u8 = 1
@@ -29,9 +34,14 @@ const exit_output_lost: u8 = 3
 type NotUtf8 {}
 
 fn report_text(options: Options) -> Text {
+  settings = Settings {
+    penalty: options.penalty,
+    threshold: options.threshold,
+    condition: options.condition.map(typed => condition.parse(typed)),
+  }
+
   reader = io.reader_or_stdin(options.sales.path())
   text = reader.read_all().into_text() else fail NotUtf8 {}
-  settings = Settings { penalty: options.penalty, threshold: options.threshold }
   report.write(review.review(sales_file.read(text), settings))
 }
 
@@ -51,6 +61,7 @@ fn main() -> u8 {
       io.Error(problem) => stop(exit_bad_input, ["{problem}"])
       NotUtf8(_) => stop(exit_bad_input, ["the sales file isn't UTF-8 text"])
       Unusable(problem) => stop(exit_bad_input, [messages.unusable(problem)])
+      BadCondition(problem) => stop(exit_bad_input, [messages.bad_condition(problem)])
       Refused(failure) => stop(exit_refused, messages.refused(failure))
     }
   }

@@ -14,6 +14,12 @@ fn stopped(exit_code: u8, message: Str) -> CommandResult {
   CommandResult { exit_code, stderr: "hedonic: {message}\n" }
 }
 
+// The part of a report from its coefficients to the end of its fitted parcels.
+fn fit_of(printed: Str) -> Str {
+  (_, some(rest)) = printed.cut_text("\nCoefficients\n") else panic("this isn't a report")
+  rest.cut_text("\nExcluded (").0
+}
+
 test "the sample's report, from a file or from standard input" with scenarios {
   expected = CommandResult { stdout: sample_report.utf8_lossy() }
   with_tool(() => {
@@ -63,6 +69,36 @@ test "a file that can't be used is reported" with scenarios {
       == stopped(2, "the sales file has no column named living_area")
     expect run_command("- -p 1", input: "{names}\n\"1")
       == stopped(2, "the sales file isn't valid CSV: line 2: a quote isn't closed")
+  })
+}
+
+test "a condition gives the fit that a file of only those parcels would" with scenarios {
+  elmwood = sample.utf8_lossy().lines().filter(line => not line.contains("Riverside")).join("\n")
+  with_tool(() => {
+    narrowed = run_command(`sales.csv -p 1 --where 'neighbourhood = "Elmwood"'`).stdout
+    alone = run_command("- -p 1", input: elmwood).stdout
+    expect fit_of(narrowed) == fit_of(alone)
+    expect narrowed.contains("\nCondition: neighbourhood = \"Elmwood\"\n")
+    expect narrowed.contains("\nParcels: 11 fitted, 5 excluded\n")
+    expect narrowed.contains("  14  R-201   outside the condition on neighbourhood\n")
+  })
+}
+
+test "a penalty of zero is refused if the condition leaves too few parcels" with scenarios {
+  with_tool(() => {
+    expect run_command("sales.csv -p 0 -w 'sale_date < 2025-05-01 and sale_price > 0'").stderr
+      .starts_with("hedonic: not fitted: this penalty needs at least 6 parcels, but has 3\n")
+  })
+}
+
+test "a mistake in the condition is reported" with scenarios {
+  with_tool(() => {
+    expect run_command("sales.csv -p 1 -w 'yeer > 2020'")
+      == stopped(2, "the sales file has no column named yeer")
+    expect run_command("sales.csv -p 1 -w 'age in (1, true)'")
+      == stopped(2, "--where: age is compared with values of different kinds")
+    expect run_command("sales.csv -p 1 -w 'age >'")
+      == stopped(2, "--where: expected a name or a value at byte 5")
   })
 }
 

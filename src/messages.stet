@@ -1,4 +1,5 @@
 // Says why a run ended without a report.
+import ./condition { BadCondition }
 import ./review { Refused }
 import ./sales_file { Unusable }
 import ./valuation { Refusal }
@@ -9,6 +10,14 @@ pub fn unusable(problem: Unusable) -> Text {
     :not_csv(error) => "the sales file isn't valid CSV: line {error.line}: {error.kind.message()}"
     :missing_column(name) => "the sales file has no column named {name}"
     :repeated_column(name) => "the sales file has more than one column named {name}"
+  }
+}
+
+pub fn bad_condition(problem: BadCondition) -> Text {
+  match problem {
+    :syntax(message) => "--where: {message}"
+    :relation(name) => "--where: put backticks around a column's name that has a dot, after {name}"
+    :mixed_kinds(column) => "--where: {column} is compared with values of different kinds"
   }
 }
 

@@ -20,6 +20,10 @@ pub fn write(review: Review) -> Text {
 
 fn summary(review: Review) -> Text {
   var text = "Penalty: {review.settings.penalty}\nThreshold: {review.settings.threshold}\n"
+  if review.settings.condition is some(condition) {
+    text.add("Condition: {printf.replace_control_chars(condition.typed)}\n")
+  }
+
   text.add("Parcels: {review.fitted.size} fitted, {review.excluded.size} excluded\n")
 
   // Without this, an empty flagged list would read as a clean bill of health.

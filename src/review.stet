@@ -1,11 +1,12 @@
 // The whole job, from a sales file's rows to what the report shows.
+import ./condition { Condition }
 import ./outliers { Threshold }
 import ./ridge { Model, Penalty }
 import ./sales_file { SalesFile }
 import ./screening { Excluded }
 import ./valuation { Appraisal, Refusal }
 
-pub data Settings { penalty: Penalty, threshold: Threshold }
+pub data Settings { penalty: Penalty, threshold: Threshold, condition: Condition? }
 
 pub data Review {
   settings: Settings,
@@ -36,7 +37,8 @@ pub fn review(file: SalesFile, settings: Settings) -> Review {
     identical(result.flagged, outliers.flagged(result.fitted, settings.threshold))
   }
 
-  screened = screening.screen(file)
+  if settings.condition is some(wanted) { wanted.check_columns(file.header) }
+  screened = screening.screen(file, settings.condition)
   valued = valuation.appraise(screened.accepted, settings.penalty) catch refusal {
     fail Refused { refusal, usable: screened.accepted.size, excluded: screened.excluded }
   }

@@ -1,4 +1,5 @@
 // Decides which rows of a sales file enter the fit, and why the others don't.
+import ./condition { Condition }
 import ./exclusion { Fault, Reason, Reasons }
 import ./features { Features }
 import ./moments { Sale }
@@ -39,7 +40,7 @@ fn number_or_reason(header: Header, row: Row, column: Str, edit reasons: List<Re
   }
 }
 
-fn judge(header: Header, row: Row) -> Verdict {
+fn judge(header: Header, row: Row, condition: Condition?) -> Verdict {
   // The cells of a ragged row may be under the wrong names, as after an unquoted 250,000.
   if row.cells.size < header.names.size {
     return :exclude(header.names[row.cells.size..].map(name => Reason.field(name, :cut_off)))
@@ -52,10 +53,14 @@ fn judge(header: Header, row: Row) -> Verdict {
   var reasons = List<Reason>()
   features = Features.of(feature => number_or_reason(header, row, feature.name, edit reasons))
   price = number_or_reason(header, row, price_column, edit reasons)
+  if condition is some(wanted) {
+    for reason in wanted.objections(header, row) { reasons.push_unique(reason) }
+  }
+
   if reasons.is_empty() { :accept(Sale { features, price }) } else { :exclude(reasons) }
 }
 
-pub fn screen(file: SalesFile) -> Screened {
+pub fn screen(file: SalesFile, condition: Condition?) -> Screened {
   // Each row is either accepted or excluded, exactly once.
   claim every line: Int {
     result.accepted.count(it => it.label.line == line)
@@ -66,7 +71,7 @@ pub fn screen(file: SalesFile) -> Screened {
   var accepted = List<Parcel>(), excluded = List<Excluded>()
   for row in file.rows {
     label = Label { line: row.line, id: file.header.cell(row, id_column) }
-    match judge(file.header, row) {
+    match judge(file.header, row, condition) {
       :accept(sale) => accepted.push(Parcel { label, sale })
       :exclude(reasons) => excluded.push(Excluded { label, reasons })
     }

@@ -2,11 +2,15 @@ import ./samples { sale }
 
 const names = "parcel_id,living_area,lot_size,age,rooms,sale_price"
 
-fn screened(rows: Str) -> Screened { screen(sales_file.read("{names}\n{rows}")) }
+fn screened(rows: Str, where_typed: Str? = none) -> Screened {
+  screen(sales_file.read("{names}\n{rows}"), where_typed.map(typed => condition.parse(typed)))
+}
 
 // Returns the reasons in words, for a file of one row.
-fn reasons_for(row: Str) -> Text {
-  screened(row).excluded.flat_map(it => it.reasons.map(reason => reason.describe())).join("; ")
+fn reasons_for(row: Str, where_typed: Str? = none) -> Text {
+  screened(row, where_typed).excluded
+    .flat_map(it => it.reasons.map(reason => reason.describe()))
+    .join("; ")
 }
 
 test "a sound row is accepted with its numbers in the right fields" {
@@ -37,4 +41,11 @@ test "a ragged row is excluded, though its cells are numbers" {
   expect reasons_for("A,1,1,1,1,250,000") == "sale_price is followed by extra cells"
   expect reasons_for("A,1,1,1")
     == "rooms is missing, as the row is short; sale_price is missing, as the row is short"
+}
+
+test "a row has to be sound and meet the condition" {
+  expect reasons_for("A,1,1,9,1,1", "age < 10") == ""
+  expect reasons_for("A,1,1,10,1,1", "age < 10") == "outside the condition on age"
+  expect reasons_for("A,1,1,9,,1", "age < 10") == "rooms is missing"
+  expect reasons_for("A,1,1,,1,1", "age < 10") == "age is missing; outside the condition on age"
 }
