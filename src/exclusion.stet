@@ -10,6 +10,7 @@ pub table Fault | phrase: Str {
   negative      | "is negative"
   zero          | "is zero"
   out_of_range  | "is out of range"
+  repeated      | "is already in the fit, from an earlier line"
 }
 
 pub type Reason =

@@ -68,11 +68,28 @@ pub fn screen(file: SalesFile, condition: Condition?) -> Screened {
       == file.rows.count(row => row.line == line)
   }
 
-  var accepted = List<Parcel>(), excluded = List<Excluded>()
+  // No parcel is accepted twice, since its price would then be among the "other" sales.
+  claim every later in 0..result.accepted.size {
+    every earlier in 0..later {
+      result.accepted[later].label.id is none
+        or result.accepted[later].label.id != result.accepted[earlier].label.id
+    }
+  }
+
+  var accepted = List<Parcel>(), excluded = List<Excluded>(), accepted_ids = Set<Text>()
   for row in file.rows {
+    invariant every parcel in accepted {
+      if parcel.label.id is some(id) { accepted_ids.has(id) }
+    }
+
     label = Label { line: row.line, id: file.header.cell(row, id_column) }
     match judge(file.header, row, condition) {
-      :accept(sale) => accepted.push(Parcel { label, sale })
+      :accept(_) if label.id is some(id) and accepted_ids.has(id) =>
+        excluded.push(Excluded { label, reasons: [:field(id_column, :repeated)] })
+      :accept(sale) => {
+        if label.id is some(id) { _ = accepted_ids.add(id) }
+        accepted.push(Parcel { label, sale })
+      }
       :exclude(reasons) => excluded.push(Excluded { label, reasons })
     }
   }

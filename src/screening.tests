@@ -49,3 +49,11 @@ test "a row has to be sound and meet the condition" {
   expect reasons_for("A,1,1,9,,1", "age < 10") == "rooms is missing"
   expect reasons_for("A,1,1,,1,1", "age < 10") == "age is missing; outside the condition on age"
 }
+
+test "a parcel with several rows is fitted from its first usable one" {
+  rows = "A,1,1,1,1,\nA,1,1,50,1,1\nA,1,1,1,1,2\n A ,1,1,1,1,3\n,1,1,1,1,4\n,1,1,1,1,5"
+  expect screened(rows, "age < 10").accepted.map(it => it.sale.price) == [2.0, 4.0, 5.0]
+  expect reasons_for(rows, "age < 10")
+    == "sale_price is missing; outside the condition on age; "
+      + "parcel_id is already in the fit, from an earlier line"
+}
