@@ -102,6 +102,32 @@ test "a mistake in the condition is reported" with scenarios {
   })
 }
 
+// Changes one byte of the sample below its header, or cuts it off there.
+test "a damaged file is refused, or has each row listed once" (position: u16, new_byte: u8?)
+    with scenarios {
+  var input = copy sample
+  first_row = sample.find_or_end('\n') + 1
+  index = first_row + Int(position) % (sample.size - first_row)
+  if new_byte is some(byte) { input[index] = byte } else { input.truncate(index) }
+
+  with_tool(() => {
+    result = run_command("- -p 1", input: input)
+    if result.exit_code != 0 {
+      expect result.exit_code is 1 | 2 and result.stdout == ""
+      return
+    }
+
+    (_, some(lists)) = result.stdout.cut_text("\nFitted (") else panic("this isn't a report")
+    listed = lists.lines().filter_map(line => line.trim().cut(' ').0.to_int())
+    var expected = List<Int>()
+    for at, line in input.utf8_lossy().lines() {
+      if at > 0 and not line.trim_chars("\r").is_empty() { expected.push(at + 1) }
+    }
+
+    expect listed.sorted() == expected
+  })
+}
+
 test "a reader that goes away ends the tool with 141" with scenarios {
   with_tool(() => {
     process = start_command("sales.csv -p 1")
