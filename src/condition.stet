@@ -14,7 +14,7 @@ type Columns = Map<Text, Kind?>
 
 pub type Condition { pub readonly typed: Text, filter: Filter, columns: Columns }
 
-pub type BadCondition = syntax(Text) | relation(Text) | mixed_kinds(Text)
+pub type BadCondition = syntax(Text) | relation(Text) | mixed_kinds(Text) | unknown_column(Text)
 
 pub fn parse(typed: Str) -> Condition {
   filter = filters.parse(typed) catch e { fail BadCondition.syntax(e.public_message()) }
@@ -84,9 +84,12 @@ fn read_cell(cell: Str, kind: Kind?) -> Value {
   }
 }
 
-// Fails unless the file has each column that the condition names.
+// Fails unless the file has exactly one column for each name in the condition.
 pub fn Condition.check_columns(self, header: Header) {
-  for column, _ in @columns { header.check_has(column) }
+  for column, _ in @columns {
+    if not header.names.has(column) { fail BadCondition.unknown_column(column) }
+    header.check_has(column)
+  }
 }
 
 // Returns why the row doesn't pass, which is empty if it does.

@@ -46,5 +46,8 @@ test "a condition that makes no sense is refused" {
 test "a condition's columns have to be in the file" {
   header = sales_file.read(names).header
   parse("A = 1 and rooms > b").check_columns(header)
-  expect parse("a = 1 or b = Elm").check_columns(header) fails :missing_column("elm")
+  expect parse("a = 1 or b = Elm").check_columns(header) fails :unknown_column("elm")
+  expect parse("a = 1").check_columns(sales_file.read("{names},a").header) fails :repeated_column(
+    "a"
+  )
 }

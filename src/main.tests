@@ -94,7 +94,7 @@ test "a penalty of zero is refused if the condition leaves too few parcels" with
 test "a mistake in the condition is reported" with scenarios {
   with_tool(() => {
     expect run_command("sales.csv -p 1 -w 'yeer > 2020'")
-      == stopped(2, "the sales file has no column named yeer")
+      == stopped(2, "--where: no column is named yeer. If it's a value, put it in quotes")
     expect run_command("sales.csv -p 1 -w 'age in (1, true)'")
       == stopped(2, "--where: age is compared with values of different kinds")
     expect run_command("sales.csv -p 1 -w 'age >'")

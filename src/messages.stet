@@ -18,6 +18,7 @@ pub fn bad_condition(problem: BadCondition) -> Text {
     :syntax(message) => "--where: {message}"
     :relation(name) => "--where: put backticks around a column's name that has a dot, after {name}"
     :mixed_kinds(column) => "--where: {column} is compared with values of different kinds"
+    :unknown_column(name) => "--where: no column is named {name}. If it's a value, put it in quotes"
   }
 }
 
