@@ -20,3 +20,26 @@
 4. A penalty of zero with fewer parcels than features is refused, not fitted.
 5. The coefficients are the ridge solution for the fitted parcels, at the penalty that's shown.
 6. No parcel enters the fit unless it meets the analyst's condition.
+
+## Other rules
+- Living area, rooms and price have to be above zero. Lot size and age may be zero. A number other
+  than zero is out of range below 1e-15 or above 1e15, which keeps a fit from overflowing.
+- A row with too few or too many cells is excluded, since its cells may be under the wrong names.
+- Blank lines are skipped. A quote that isn't closed makes the whole file unusable.
+- Column names ignore ASCII case, and a space in one counts as `_`. Spaces around a cell are ignored.
+- A parcel with no id is fitted, and is known by its line. Ids are compared exactly.
+- A penalty of zero needs six parcels, so that the four coefficients and the intercept are still
+  determined with one left out. Any other penalty needs two.
+- With a penalty of zero, or one too small to matter, the fit is also refused if a feature is
+  constant or follows from the others, in the whole set or with any one parcel left out.
+- A refused fit prints no report. It says why, and how many parcels were excluded for each reason.
+- Each leave-one-out model is a full refit, which scales the features by the other parcels alone.
+- A parcel has no standardized residual if the others leave less than one degree of freedom, which
+  only happens with six parcels or fewer. It's fitted but can't be flagged, and the report warns so.
+- The spread of the errors counts as at least a millionth of the mean price, so that rounding
+  doesn't make outliers of prices that fit exactly.
+- Flags are chosen and sorted before rounding for display, and ties keep the file's order.
+- A condition reads a cell as the kind of value that it's compared with, so `age < "9"` compares
+  texts. It can't compare one column with values of two kinds. `=` on texts minds case.
+- A blank cell is `null` in a condition. It fails `=`, `<` and the like, and so passes `!=`.
+- If a condition's answer hangs on a cell that can't be read, the parcel is excluded.
