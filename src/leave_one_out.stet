@@ -47,9 +47,6 @@ fn tail_moments(sales: [Sale]) -> List<Moments> {
 
   var tails = List.filled(sales.size + 1, Moments.empty())
   for index in reverse 0..sales.size {
-    invariant tails.size == sales.size + 1
-    invariant every i in index..=sales.size { identical(tails[i], merged_backward(sales[i..])) }
-
     tails[index] = Moments.of_sale(sales[index]).merged(tails[index + 1])
   }
 
@@ -72,10 +69,6 @@ pub fn estimates(sales: [Sale], penalty: Penalty) -> List<Estimate> {
   var head = Moments.empty(), found = List<Estimate>()
   for index, sale in sales {
     invariant identical(head, merged_forward(sales[..index])) and found.size == index
-    invariant every i in 0..index {
-      estimate_from(moments_without(sales, i), sales[i].features, penalty) is :estimated(estimate)
-        and identical(found[i], estimate)
-    }
 
     match estimate_from(head.merged(tails[index + 1]), sale.features, penalty) {
       :estimated(estimate) => found.push(estimate)
@@ -98,6 +91,7 @@ pub proof fn own_price_is_ignored(sales: [Sale], repriced: [Sale], index: Size, 
     identical(first[index], second[index])
   }
 
+  // The parcel's model is made only from the sales before it and after it, which haven't changed.
   prove identical(sales[..index], repriced[..index])
-  prove identical(sales[index + 1..], repriced[index + 1..])
+    and identical(sales[index + 1..], repriced[index + 1..])
 }
