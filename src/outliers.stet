@@ -18,7 +18,12 @@ pub fn flagged(appraisals: [Appraisal], threshold: Threshold) -> List<Appraisal>
   // No parcel below the threshold is flagged.
   claim every appraisal in result { reaches(appraisal, threshold) }
 
-  // Each parcel that reaches it is flagged once.
+  // A flagged parcel keeps its appraisal.
+  claim every flag in result {
+    any appraisal in appraisals { identical(flag, appraisal) }
+  }
+
+  // Each parcel that reaches the threshold is flagged once.
   claim every line: Int {
     result.count(it => it.parcel.label.line == line)
       == appraisals.count(it => it.parcel.label.line == line and reaches(it, threshold))

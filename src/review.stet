@@ -32,6 +32,16 @@ pub fn review(file: SalesFile, settings: Settings) -> Review {
   // A penalty of zero is never fitted to fewer parcels than features.
   claim if succeeds and settings.penalty == 0 { result.fitted.size >= 4 }
 
+  // The model and the appraisals are of the accepted parcels, at the penalty that's shown.
+  claim if succeeds {
+    valuation.appraise(
+      screening.screen(file, settings.condition).accepted,
+      result.settings.penalty,
+    ) returns expected
+      and identical(result.model, expected.model)
+      and identical(result.fitted, expected.appraisals)
+  }
+
   // The flags are of the fitted parcels, at the threshold that was asked for.
   claim if succeeds {
     identical(result.flagged, outliers.flagged(result.fitted, settings.threshold))
