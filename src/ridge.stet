@@ -11,6 +11,9 @@ pub type Penalty = F64 where it >= 0 and it.is_finite(), "has to be zero or more
 // model exactly would be judged against a spread of zero, and rounding would pick the outliers.
 const smallest_relative_spread = 1e-6
 
+// Two sales with the same features leave exactly one degree of freedom, which may round to less.
+const smallest_freedom = 1 - 1e-12
+
 pub type Model {
   pub readonly coefficients: Features,  // in price for each of the feature's own units
   moments: Moments,
@@ -58,7 +61,7 @@ pub fn Model.standard_error(self, features: Features) -> F64? {
 fn Model.spread(self) -> F64? {
   shrinkage = @penalty / @moments.count * @factor.inverse_trace()
   freedom = @moments.count - F64(1 + feature_count) + shrinkage
-  if freedom < 1 { return none }
+  if freedom < smallest_freedom { return none }
 
   weights = Features.of(feature => {
     if @scale.get(feature) > 0 { @coefficients.get(feature) / @scale.get(feature) } else { 0.0 }

@@ -86,3 +86,9 @@ test "a fit with no freedom left has no standard error" {
   expect fitted(market(6, 5), 0).standard_error(Features.zero()) is none
   expect fitted(market(6, 6), 0).standard_error(Features.zero()) is not none
 }
+
+// The prices' variance is 200, and the new parcel's leverage is 1 / 2.
+test "two sales with the same features leave one degree of freedom, whatever the penalty" {
+  model = fitted([sale(1, 1, 1, 1, 90), sale(1, 1, 1, 1, 110)], each(0.001, 0.1, 1.0, 3.0, 25.0))
+  expect agrees(model.standard_error(Features.zero()) else F64.nan(), 300.0.sqrt())
+}
