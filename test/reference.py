@@ -1,5 +1,7 @@
 #!/usr/bin/env python3
 """Compares $PROGRAM's reports with a slow model that refits for each parcel in exact fractions."""
+import collections
+import itertools
 import math
 import os
 import random
@@ -7,16 +9,23 @@ import subprocess
 from fractions import Fraction
 
 FEATURES = ["living_area", "lot_size", "age", "rooms"]
+THRESHOLD = 1.5
+
+
+class Refused(Exception):
+    """Holds the start of the reason that the program has to give."""
 
 
 def dot(a, b):
     return sum(x * y for x, y in zip(a, b))
 
 
-def inverse(matrix):
+def inverse(matrix, names):
     size = len(matrix)
     rows = [row + [Fraction(i == j) for j in range(size)] for i, row in enumerate(matrix)]
     for i in range(size):
+        if rows[i][i] == 0:
+            raise Refused(f"{names[i]} is constant or follows from the other features")
         rows[i] = [x / rows[i][i] for x in rows[i]]
         for j in range(size):
             if j != i:
@@ -24,31 +33,86 @@ def inverse(matrix):
     return [row[size:] for row in rows]
 
 
-def design_row(parcel):
-    return [Fraction(1)] + [Fraction(parcel[name]) for name in FEATURES]
-
-
 def fit(parcels, penalty):
-    """Returns the coefficients, a function that gives a row's leverage, and the error variance."""
+    """Returns the coefficients by name, and a function that gives a new parcel's prediction and
+    its standard error, which is None if there's less than one degree of freedom."""
+    # With a penalty, a feature that never varies counts for nothing.
+    names = ["intercept"] + [name for name in FEATURES if penalty == 0 or len({p[name] for p in parcels}) > 1]
+
+    def design_row(parcel):
+        return [Fraction(1)] + [Fraction(parcel[name]) for name in names[1:]]
+
     rows = [design_row(parcel) for parcel in parcels]
     prices = [parcel["sale_price"] for parcel in parcels]
     columns, count = list(zip(*rows)), len(rows)
     normal = [[dot(a, b) for b in columns] for a in columns]
     for i, column in enumerate(columns):
         normal[i][i] += penalty * (dot(column, column) / count - (sum(column) / count) ** 2)
-    solver = inverse(normal)
+    solver = inverse(normal, names)
     coefficients = [dot(row, [dot(column, prices) for column in columns]) for row in solver]
 
     def leverage(row):
         return dot(row, [dot(line, row) for line in solver])
 
     squares = sum((price - dot(row, coefficients)) ** 2 for row, price in zip(rows, prices))
-    return coefficients, leverage, squares / (count - sum(map(leverage, rows)))
+    freedom = count - sum(map(leverage, rows))
+
+    def estimate(parcel):
+        row = design_row(parcel)
+        if freedom < 1:
+            return dot(row, coefficients), None
+        variance = max(squares / freedom, Fraction(sum(prices), count * 10**6) ** 2)
+        return dot(row, coefficients), math.sqrt(variance * (1 + leverage(row)))
+
+    return dict(zip(names, coefficients)), estimate
 
 
-def random_parcel(rng, line):
+def appraise(parcels, penalty):
+    """Returns the coefficients, and each parcel's estimate from the others."""
+    needed = 6 if penalty == 0 else 2
+    if len(parcels) < needed:
+        raise Refused(f"this penalty needs at least {needed} parcels, but has {len(parcels)}\n")
+    coefficients, _ = fit(parcels, penalty)
+    estimates = []
+    for parcel in parcels:
+        try:
+            _, estimate = fit([other for other in parcels if other is not parcel], penalty)
+        except Refused as refusal:
+            raise Refused(f"without the parcel on line {parcel['line']}, {refusal}") from None
+        estimates.append(estimate(parcel))
+    return coefficients, estimates
+
+
+def screen(parcels):
+    """Returns the parcels to fit, and each of the others with the columns that exclude it."""
+    fitted, excluded = [], []
+    for parcel in parcels:
+        named = [name for name in FEATURES + ["sale_price"] if isinstance(parcel[name], str)]
+        named += ["year"] * (parcel["year"] < 2021)
+        if not named and parcel.get("parcel_id") and any(p["parcel_id"] == parcel["parcel_id"] for p in fitted):
+            named = ["parcel_id"]
+        if named:
+            excluded.append((parcel, named))
+        else:
+            fitted.append(parcel)
+    return fitted, excluded
+
+
+# Each shape changes a well-spread parcel, so that a set of them is hard to fit in some way.
+SHAPES = {
+    "well spread": lambda parcel: {},
+    "constant age": lambda parcel: {"age": 30},
+    "no lots": lambda parcel: {"lot_size": 0},
+    "one has a lot": lambda parcel: {"lot_size": 5000 * (parcel["line"] == 4)},
+    "area follows rooms": lambda parcel: {"living_area": 100 + 300 * parcel["rooms"]},
+    "one floor plan": lambda parcel: {"living_area": 1200, "lot_size": 0, "age": 7, "rooms": 4},
+}
+
+
+def random_parcel(rng, line, shape="well spread"):
     parcel = {"line": line, "year": rng.randint(2020, 2026), "living_area": rng.randint(700, 3500),
               "lot_size": rng.randint(0, 20000), "age": rng.randint(0, 90), "rooms": rng.randint(2, 11)}
+    parcel |= SHAPES[shape](parcel)
     price = 150_000 + dot([120, 3, -700, 5000], [parcel[name] for name in FEATURES])
     parcel["sale_price"] = price * rng.choice([1] * 9 + [2]) + rng.randint(-30_000, 30_000)
     if rng.random() < 0.1:
@@ -56,47 +120,93 @@ def random_parcel(rng, line):
     return parcel
 
 
-def run(parcels, options):
-    """Returns the report's tables by title, with each row split into words."""
-    names = ["year"] + FEATURES + ["sale_price"]
+def random_set(rng, shape, fitted_count):
+    """Returns parcels with ids, some blank and some repeated, of which this many are to be fitted."""
+    parcels = []
+    while not parcels or len(screen(parcels)[0]) != fitted_count:
+        if len(screen(parcels)[0]) > fitted_count:
+            parcels.clear()
+        line = len(parcels) + 2
+        parcel_id = rng.choice([f"P{line}"] * 3 + [f"P{rng.randint(2, line)}"] * 2 + [""])
+        parcels.append(random_parcel(rng, line, shape) | {"parcel_id": parcel_id})
+    return parcels
+
+
+def run(rng, parcels, options):
+    names = [name for name in parcels[0] if name != "line"]
+    rng.shuffle(names)
     lines = [names] + [[str(parcel[name]) for name in names] for parcel in parcels]
-    report = subprocess.run([os.environ["PROGRAM"], "-"] + options, check=True, text=True,
-                            input="\n".join(map(",".join, lines)), stdout=subprocess.PIPE).stdout
+    return subprocess.run([os.environ["PROGRAM"], "-"] + options, text=True, capture_output=True,
+                          input="\n".join(map(",".join, lines)))
+
+
+def tables_of(report):
+    """Returns the report's tables by title, with each row split into words."""
     sections = [section.splitlines() for section in report.split("\n\n")]
     return {lines[0].split()[0]: [line.split() for line in lines[1:]] for lines in sections}
 
 
-def check(seed, penalty):
-    rng = random.Random(seed)
-    parcels = [random_parcel(rng, line) for line in range(2, rng.randint(22, 36))]
-    tables = run(parcels, ["-p", penalty, "-t", "1.5", "-w", "year >= 2021"])
-    faults = {p["line"]: [name for name in p if isinstance(p[name], str)] for p in parcels}
-    fitted = [p for p in parcels if p["year"] >= 2021 and not faults[p["line"]]]
+def label(parcel):
+    return [str(parcel["line"]), parcel.get("parcel_id") or "-"]
 
-    excluded = [p for p in parcels if p not in fitted]
-    for parcel, row in zip(excluded, tables["Excluded"][1:], strict=True):
-        named = faults[parcel["line"]] + ["year"] * (parcel["year"] < 2021)
-        assert int(row[0]) == parcel["line"] and [w for w in row if w in parcel] == named, row
 
-    coefficients, _, _ = fit(fitted, Fraction(penalty))
-    for name, exact, row in zip(["intercept"] + FEATURES, coefficients, tables["Coefficients"], strict=True):
-        assert row[0] == name and math.isclose(float(row[1]), exact, rel_tol=1e-7), row
+def check(rng, parcels, penalty):
+    """Returns the kinds of case that this set met."""
+    result = run(rng, parcels, ["-p", penalty, "-t", str(THRESHOLD), "-w", "year >= 2021"])
+    fitted, excluded = screen(parcels)
+    try:
+        coefficients, estimates = appraise(fitted, Fraction(penalty))
+    except Refused as refusal:
+        assert (result.returncode, result.stdout) == (1, ""), result
+        assert result.stderr.startswith(f"hedonic: not fitted: {refusal}"), (result, refusal)
+        return [f"refused: {str(refusal).split()[0]}"]
 
-    flagged = []
-    for parcel, row in zip(fitted, tables["Fitted"][1:], strict=True):
-        others = [other for other in fitted if other is not parcel]
-        coefficients, leverage, variance = fit(others, Fraction(penalty))
-        prediction = dot(design_row(parcel), coefficients)
+    assert (result.returncode, result.stderr) == (0, ""), result
+    assert result.stdout.startswith(f"Penalty: {penalty}\nThreshold: {THRESHOLD}\n"), result
+    tables = tables_of(result.stdout)
+    for (parcel, named), row in zip(excluded, tables["Excluded"][1:], strict=True):
+        assert row[:2] == label(parcel) and [w for w in row if w in parcel and w != "line"] == named, row
+
+    for name, row in zip(["intercept"] + FEATURES, tables["Coefficients"], strict=True):
+        assert row[0] == name and math.isclose(float(row[1]), coefficients.get(name, 0), rel_tol=1e-7), row
+
+    flagged, unscored = [], 0
+    for parcel, (prediction, standard_error), row in zip(fitted, estimates, tables["Fitted"][1:], strict=True):
         residual = parcel["sale_price"] - prediction
-        score = residual / math.sqrt(variance * (1 + leverage(design_row(parcel))))
-        assert int(row[0]) == parcel["line"], row
-        for shown, exact in zip(row[2:], [parcel["sale_price"], prediction, residual, score], strict=True):
+        assert row[:2] == label(parcel), row
+        for shown, exact in zip(row[2:-1], [parcel["sale_price"], prediction, residual], strict=True):
             assert abs(float(shown) - exact) < 0.00501, (row, float(exact))
-        if abs(score) >= 1.5:
+        if standard_error is None:
+            assert row[-1] == "-", row
+            unscored += 1
+            continue
+        score = residual / standard_error
+        assert row[-1] != "-" and abs(float(row[-1]) - score) < 0.00501, (row, score)
+        if abs(score) >= THRESHOLD:
             flagged.append((-abs(score), row))
     assert tables["Flagged"][1:] == [row for _, row in sorted(flagged)]
+    assert (f"\nWarning: {unscored} of the fitted parcels" in result.stdout) == (unscored > 0), result
+
+    kinds = {"repeated id": any(named == ["parcel_id"] for _, named in excluded),
+             "constant feature": len(coefficients) < 5, "unscored": unscored > 0,
+             "flagged among six or fewer": len(fitted) <= 6 and len(flagged) > 0}
+    return [kind for kind, is_met in kinds.items() if is_met]
 
 
-for seed, penalty in enumerate(["0", "0.001", "1", "25"] * 3):
+PENALTIES = ["0", "0.001", "1", "25"]
+
+for seed, penalty in enumerate(PENALTIES * 3):
     print("seed", seed, "penalty", penalty)
-    check(seed, penalty)
+    rng = random.Random(seed)
+    assert check(rng, [random_parcel(rng, line) for line in range(2, rng.randint(22, 36))], penalty) == []
+
+met = collections.Counter()
+for seed, (shape, count, penalty) in enumerate(itertools.product(SHAPES, [*range(9), 15], PENALTIES)):
+    print("seed", seed, shape, count, "parcels, penalty", penalty)
+    rng = random.Random(seed)
+    met.update(check(rng, random_set(rng, shape, count), penalty))
+
+# A change to the drawing mustn't quietly lose a kind of case.
+assert set(met) == {"repeated id", "constant feature", "unscored", "flagged among six or fewer",
+                    "refused: this", "refused: without", "refused: living_area", "refused: lot_size",
+                    "refused: age", "refused: rooms"}, met
