@@ -26,6 +26,9 @@
   than zero is out of range below 1e-15 or above 1e15, which keeps a fit from overflowing.
 - A row with too few or too many cells is excluded, since its cells may be under the wrong names.
 - Blank lines are skipped. A quote that isn't closed makes the whole file unusable.
+- So do quotes that join two parcels' lines into one row, as two ditto marks would. A line counts as
+  a parcel's if it has a cell for each column, and at least three of the five numbers.
+- A lone CR ends a line only if the header ends with one. Otherwise it's read as a space.
 - Column names ignore ASCII case, and a space in one counts as `_`. Spaces around a cell are ignored.
 - A parcel with no id is fitted, and is known by its line. Ids are compared exactly.
 - A penalty of zero needs six parcels, so that the four coefficients and the intercept are still

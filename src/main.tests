@@ -69,6 +69,11 @@ test "a file that can't be used is reported" with scenarios {
       == stopped(2, "the sales file has no column named living_area")
     expect run_command("- -p 1", input: "{names}\n\"1")
       == stopped(2, "the sales file isn't valid CSV: line 2: a quote isn't closed")
+    expect run_command("- -p 1", input: "{names},note\n1,1,1,1,1,\"\n2,2,2,2,2,\"\n")
+      == stopped(2, "a quote in the row on line 2 takes in a later parcel's line")
+    expect run_command("- -p 1", input: "\n") == stopped(2, "the sales file is empty")
+    expect run_command("- -p 1", input: "{names},age\n")
+      == stopped(2, "the sales file has more than one column named age")
   })
 }
 

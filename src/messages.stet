@@ -10,6 +10,7 @@ pub fn unusable(problem: Unusable) -> Text {
     :not_csv(error) => "the sales file isn't valid CSV: line {error.line}: {error.kind.message()}"
     :missing_column(name) => "the sales file has no column named {name}"
     :repeated_column(name) => "the sales file has more than one column named {name}"
+    :joined_parcels(line) => "a quote in the row on line {line} takes in a later parcel's line"
   }
 }
 

@@ -5,6 +5,8 @@ import ./features { Feature }
 pub const id_column = "parcel_id"
 pub const price_column = "sale_price"
 
+const line_ends = ascii_set("\r\n")
+
 // `line` is where the row starts, counted from 1. A row may have too few or too many cells.
 pub data Row { line: Size, cells: List<Text> }
 
@@ -12,7 +14,12 @@ pub data Header { names: List<Text> } where names.size > 0
 
 pub data SalesFile { header: Header, rows: List<Row> }
 
-pub type Unusable = empty | not_csv(csv.ParseError) | missing_column(Text) | repeated_column(Text)
+pub type Unusable =
+  | empty
+  | not_csv(csv.ParseError)
+  | missing_column(Text)
+  | repeated_column(Text)
+  | joined_parcels(line: Size)
 
 // The form in which names are compared, so that "Living Area" is living_area.
 pub fn column_name(written: Str) -> Text { written.trim().lower_ascii().replace(" ", "_") }
@@ -37,11 +44,48 @@ pub fn read(text: Str) -> SalesFile {
   var rows = read_rows(text) catch problem { fail Unusable.not_csv(problem) }
   if rows.is_empty() { fail Unusable.empty }
 
-  header = Header { names: rows.remove(0).cells.map(cell => column_name(cell)) }
+  headings = rows.remove(0)
+  header = Header { names: headings.cells.map(cell => column_name(cell)) }
   for feature in Feature.all { header.check_has(feature.name) }
   header.check_has(price_column)
   if header.names.has(id_column) { header.check_has(id_column) }
+
+  // Two stray quotes, such as ditto marks, are valid CSV, and make one row of all that's between
+  // them. Parcels would vanish, and the first would be given the last one's numbers.
+  if parcels_joined(header, headings) > 0 { fail Unusable.joined_parcels(headings.line) }
+  for row in rows {
+    if parcels_joined(header, row) > 1 { fail Unusable.joined_parcels(row.line) }
+  }
+
   SalesFile { header, rows }
+}
+
+// How many of a row's lines would each be a parcel without the quotes, or 0 for a row on one line.
+fn parcels_joined(header: Header, row: Row) -> Int {
+  if row.cells.all(cell => cell.find_in(line_ends) is none) { return 0 }
+
+  var lines: List<List<Text>> = [[]]
+  for cell in row.cells {
+    parts = cell.split_in(line_ends)
+    for index, part in parts {
+      if index > 0 { lines.push([]) }
+      edit line = lines[lines.size - 1]
+      if parts.size == 1 {
+        line.push(part)
+      } else {
+        for piece in part.split(',') { line.push(piece) }
+      }
+    }
+  }
+
+  lines.count(cells => looks_like_parcel(header, Row { line: row.line, cells }))
+}
+
+// It takes three of a parcel's five numbers, so that one parcel's numbers can't count for two.
+fn looks_like_parcel(header: Header, row: Row) -> Bool {
+  columns = Feature.all.map(feature => feature.name) + [price_column]
+  row.cells.size == header.names.size
+    and columns.count(column => header.cell(row, column)?.to_float() is not none) >= 3
 }
 
 fn read_rows(text: Str) -> List<Row> {

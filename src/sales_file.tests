@@ -29,3 +29,22 @@ test "a quote that isn't closed is refused, since it would swallow the later par
     kind: :unclosed_quote,
   })
 }
+
+test "ditto marks are refused, since they would join two parcels into one" {
+  rows = each(
+    ["id,note,{names}", "A,Elm,1,1,1,1,1", `B,",2,2,2,2,2`, `C,",3,3,3,3,3`],
+    ["id,note,{names}", "A,Elm,1,1,1,1,1", `B,",2,,2,2,?`, "C,Oak,3,3,3,3,3", `D,",,,,,`],
+    ["id,{names},note", "A,1,1,1,1,1,", `"B, east",2,2,2,2,2,"old`, `C,3,3,3,3,3,main is 12"`],
+  )
+  expect read(rows.join(each("\n", "\r\n", "\r"))) fails :joined_parcels(3)
+}
+
+test "a quote in the header can't take in a parcel either" {
+  expect read("{names},\"note\n1,1,1,1,1,\"\n2,2,2,2,2,") fails :joined_parcels(1)
+  expect read("{names},\"sale\ndate\"\n1,1,1,1,1,").rows.size == 1
+}
+
+test "a note may have several lines, even if its commas line up with the columns" {
+  file = read("living_area,lot_size,note,age,rooms,sale_price\n1,2,\"a,b,c,d\ne,f,g\",3,4,5")
+  expect file.rows.map(row => row.cells.join("|")) == ["1|2|a,b,c,d\ne,f,g|3|4|5"]
+}
