@@ -22,6 +22,7 @@ pub type Reasons = List<Reason> where it.size > 0
 
 pub fn Reason.describe(self) -> Text {
   match self {
+    :field("", fault) => "a column with no name {fault.phrase}"
     :field(column, fault) => "{column} {fault.phrase}"
     :outside_condition(columns) => "outside {condition_on(columns)}"
     :untestable(columns) => "can't test {condition_on(columns)}"

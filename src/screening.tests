@@ -43,6 +43,15 @@ test "a ragged row is excluded, though its cells are numbers" {
     == "rooms is missing, as the row is short; sale_price is missing, as the row is short"
 }
 
+test "a header's trailing comma doesn't leave a reason without a subject" {
+  file = sales_file.read("{names},\nA,1,1,1,1,1\nB,1,1,1,1,1,,")
+  expect screen(file, none).excluded.flat_map(it => it.reasons.map(reason => reason.describe()))
+    == [
+      "a column with no name is missing, as the row is short",
+      "a column with no name is followed by extra cells",
+    ]
+}
+
 test "a row has to be sound and meet the condition" {
   expect reasons_for("A,1,1,9,1,1", "age < 10") == ""
   expect reasons_for("A,1,1,10,1,1", "age < 10") == "outside the condition on age"
