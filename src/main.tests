@@ -1,5 +1,6 @@
 // These tests run the real main on a simulated machine.
 import server/scenarios { CommandResult, run_command, start_command }
+import ./drawn_sales { DrawnFile, DrawnRow, draw_file, model_columns }
 
 const sample: [u8] = embed "../examples/sales.csv"
 const sample_report: [u8] = embed "../examples/report.txt"
@@ -130,6 +131,88 @@ test "a damaged file is refused, or has each row listed once" (position: u16, ne
     }
 
     expect listed.sorted() == expected
+  })
+}
+
+// The rows of one of a report's lists, each split into words. Its title has to count them.
+fn listed(printed: Str, title: Str) -> List<List<Text>> {
+  (_, some(rest)) = printed.cut_text("\n\n{title} (") else panic("this isn't a report")
+  lines = rest.cut_text("\n\n").0.lines()
+  rows = lines.last_items(max(lines.size - 2, 0)).map(line => line.words().map(word => "{word}"))
+  expect lines[0] == "{rows.size})"
+  rows
+}
+
+// What README.md and NOTES.md say is wrong with a row, with or without the condition year >= 2021.
+fn expected_reasons(file: DrawnFile, row: DrawnRow, is_narrowed: Bool) -> List<Text> {
+  if row.surplus > 0 {
+    return ["{file.columns[file.columns.size - 1]} is followed by extra cells"]
+  }
+
+  if row.surplus < 0 {
+    return file.columns.last_items(-row.surplus).map(it => "{it} is missing, as the row is short")
+  }
+
+  var reasons = model_columns.filter_map(it => row.cells[it].fault.map(fault => "{it} {fault}"))
+  if is_narrowed {
+    match row.cells["year"].text {
+      "" => reasons.append(["year is missing", "outside the condition on year"])
+      "old" => reasons.append(["year isn't a number", "can't test the condition on year"])
+      "2020" => reasons.push("outside the condition on year")
+      else => {}
+    }
+  }
+
+  reasons
+}
+
+// A fitted row is its line, id and price, and an excluded row is its line, id and reasons.
+data Lists { fitted: List<Text> = [], excluded: List<Text> = [] }
+
+fn expected_lists(file: DrawnFile, is_narrowed: Bool) -> Lists {
+  var lists = Lists {}, fitted_ids = List<Text>()
+  for index, line in file.written().lines {
+    row = file.rows[index]
+    position = file.columns.find("parcel_id") else -1
+    id = file.cells_of(row).get(position) else ""
+    label = "{line} {if id == "" { "-" } else { id }}"
+    reasons = expected_reasons(file, row, is_narrowed)
+    if not reasons.is_empty() {
+      lists.excluded.push("{label} {reasons.join("; ")}")
+    } else if id != "" and fitted_ids.has(id) {
+      lists.excluded.push("{label} parcel_id is already in the fit, from an earlier line")
+    } else {
+      lists.fitted.push("{label} {row.cells["sale_price"].text}")
+      fitted_ids.push(id)
+    }
+  }
+
+  lists
+}
+
+test "each row of a drawn file is printed once, with its own price or just its own faults" (
+  seed: u32,
+) with scenarios {
+  file = draw_file(seed)
+  is_narrowed = each(false, true)
+  expected = expected_lists(file, is_narrowed)
+  with_tool(() => {
+    narrowing = if is_narrowed { "-w 'year >= 2021'" } else { "" }
+    result = run_command("- -p 1 -t 0 {narrowing}", input: file.written().text)
+    expect result.exit_code == if expected.fitted.size < 2 { 1 } else { 0 }
+    if result.exit_code != 0 { return }
+
+    fitted = listed(result.stdout, "Fitted")
+    expect fitted.map(words => words[..3].join(" ")) == expected.fitted
+    expect listed(result.stdout, "Excluded").map(words => words.join(" ")) == expected.excluded
+    expect result.stdout.contains(
+      "\nParcels: {fitted.size} fitted, {file.rows.size - fitted.size} excluded\n"
+    )
+
+    // At a threshold of zero, the flagged rows are the fitted ones that have a score, worst first.
+    flagged = listed(result.stdout, "Flagged")
+    expect flagged.sorted() == fitted.filter(words => words[5] != "-").sorted()
+    expect flagged.map(words => -(words[5].to_float() else F64.nan()).abs()).is_sorted()
   })
 }
 
