@@ -92,26 +92,60 @@ pub fn Condition.check_columns(self, header: Header) {
   }
 }
 
+// What the condition sees in one of a row's columns, which is none if the cell can't be read.
+fn Condition.value_in(self, header: Header, row: Row, column: Str) -> Value? {
+  kind = try @columns.get(column)
+  cell = header.cell(row, column) else return :null
+  read_cell(cell, kind) catch _ { return none }
+}
+
+// Whether the row meets the condition, or none if that hangs on a cell that can't be read.
+pub fn Condition.answer(self, header: Header, row: Row) -> Bool? {
+  @filter.evaluate(name => @value_in(header, row, column_name(name.text)), (_, _) => none)
+}
+
+// What's wrong with the row's cell in a column, if the condition names that column.
+pub fn Condition.fault_in(self, header: Header, row: Row, column: Str) -> Fault? {
+  kind = try @columns.get(column)
+  cell = header.cell(row, column) else return :missing
+  _ = read_cell(cell, kind) catch fault { return fault }
+  none
+}
+
+// Whether this is a true reason that the row doesn't pass.
+pub spec fn Condition.objects(self, header: Header, row: Row, reason: Reason) -> Bool {
+  answer = @answer(header, row)
+  match reason {
+    :field(column, fault) => answer != some(true) and @fault_in(header, row, column) == some(fault)
+    :outside_condition(columns) => answer == some(false) and columns == @columns.keys()
+    :untestable(columns) => answer is none and columns == @columns.keys()
+  }
+}
+
 // Returns why the row doesn't pass, which is empty if it does.
 pub fn Condition.objections(self, header: Header, row: Row) -> List<Reason> {
-  var values = filters.Record(), reasons = List<Reason>()
-  for column, kind in @columns {
-    cell = header.cell(row, column) else {
-      reasons.push(:field(column, :missing))
-      values[column] = :null
-      continue
-    }
+  claim result.is_empty() == (@answer(header, row) == some(true))
 
-    values[column] = read_cell(cell, kind) catch fault {
-      reasons.push(:field(column, fault))
-      continue
-    }
+  // It gives every true reason, and no other.
+  claim every reason in result { @objects(header, row, reason) }
+  claim every reason: Reason {
+    if @objects(header, row, reason) { result.has(reason) }
   }
 
   // A faulty cell doesn't matter if the rest of the condition lets the row in.
-  match @filter.evaluate(name => values.get(column_name(name.text)), (_, _) => none) {
-    some(true) => []
-    some(false) => reasons + [Reason.outside_condition(@columns.keys())]
-    none => reasons + [Reason.untestable(@columns.keys())]
+  answer = @answer(header, row)
+  if answer == some(true) { return [] }
+
+  var reasons = List<Reason>()
+  columns = @columns.keys()
+  for index, column in columns {
+    invariant every done in columns[..index] {
+      if @fault_in(header, row, done) is some(fault) { reasons.has(:field(done, fault)) }
+    }
+
+    if @fault_in(header, row, column) is some(fault) { reasons.push(:field(column, fault)) }
   }
+
+  reasons.push(if answer is none { :untestable(columns) } else { :outside_condition(columns) })
+  reasons
 }

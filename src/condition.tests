@@ -51,3 +51,60 @@ test "a condition's columns have to be in the file" {
     "a"
   )
 }
+
+type Column = a | b
+
+table Sample | text: Str {
+  blank      | ""
+  unreadable | "x"
+  below      | "9"
+  equal      | "010.0"
+  above      | "1e2"
+}
+
+// Each is what's typed, and its answer for a cell that's blank, or below, equal to or above 10.
+table Check | typed: Str   | answers: [Bool; 4] {
+  equal     | "= 10"       | [false, false, true, false]
+  unequal   | "!= 10"      | [true, true, false, true]
+  less      | "< 10"       | [false, true, false, false]
+  at_most   | "<= 10"      | [false, true, true, false]
+  greater   | "> 10"       | [false, false, false, true]
+  at_least  | ">= 10"      | [false, false, true, true]
+  listed    | "in (9, 10)" | [false, true, true, false]
+}
+
+type Drawn = check(Column, Check) | negated(Drawn) | both(Drawn, Drawn) | either(Drawn, Drawn)
+
+fn Drawn.typed(self) -> Text {
+  match self {
+    :check(column, check) => "{column.name} {check.typed}"
+    :negated(inner) => "not ({inner.typed()})"
+    :both(left, right) => "({left.typed()}) and ({right.typed()})"
+    :either(left, right) => "({left.typed()}) or ({right.typed()})"
+  }
+}
+
+// 1 is yes, -1 is no, and 0 hangs on a cell that can't be read.
+fn Drawn.truth(self, cells: [Sample]) -> Int {
+  match self {
+    :check(column, check) => {
+      position = [Sample.blank, :below, :equal, :above].find(cells[Int(column)]) else return 0
+      if check.answers[position] { 1 } else { -1 }
+    }
+    :negated(inner) => -inner.truth(cells)
+    :both(left, right) => min(left.truth(cells), right.truth(cells))
+    :either(left, right) => max(left.truth(cells), right.truth(cells))
+  }
+}
+
+test "a drawn condition lets in just the rows that a plain model does" (drawn: Drawn) {
+  wanted = parse(drawn.typed())
+  for first in Sample.all {
+    for second in Sample.all {
+      file = sales_file.read("{names}\n1,1,1,1,1,{first.text},{second.text}")
+      truth = drawn.truth([first, second])
+      answer = wanted.answer(file.header, file.rows[0])
+      expect answer == if truth == 0 { none } else { some(truth > 0) }
+    }
+  }
+}
