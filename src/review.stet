@@ -3,7 +3,7 @@ import ./condition { Condition }
 import ./outliers { Threshold }
 import ./ridge { Model, Penalty }
 import ./sales_file { SalesFile }
-import ./screening { Excluded }
+import ./screening { Excluded, labels, offers }
 import ./valuation { Appraisal, Refusal }
 
 pub data Settings { penalty: Penalty, threshold: Threshold, condition: Condition? }
@@ -27,6 +27,21 @@ pub fn review(file: SalesFile, settings: Settings) -> Review {
           + result.excluded.count(it => it.label.line == line)
         == file.rows.count(row => row.line == line)
     }
+  }
+
+  // A fitted parcel has its own row's line, id and numbers, and that row meets the condition.
+  claim if succeeds {
+    every appraisal in result.fitted {
+      any row in file.rows {
+        labels(file.header, row, appraisal.parcel.label)
+          and offers(file.header, row, settings.condition, appraisal.parcel.sale)
+      }
+    }
+  }
+
+  // The exclusions keep their reasons.
+  claim if succeeds {
+    result.excluded == screening.screen(file, settings.condition).excluded
   }
 
   // A penalty of zero is never fitted to fewer parcels than features.

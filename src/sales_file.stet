@@ -26,6 +26,8 @@ pub fn column_name(written: Str) -> Text { written.trim().lower_ascii().replace(
 
 // Fails unless exactly one column has this name.
 pub fn Header.check_has(self, name: Str) {
+  claim succeeds == (@names.count(it => it == name) == 1)
+
   match @names.count(it => it == name) {
     0 => fail Unusable.missing_column(name)
     1 => {}
@@ -35,6 +37,18 @@ pub fn Header.check_has(self, name: Str) {
 
 // Returns a cell without the spaces around it, or none if it's blank or isn't there.
 pub fn Header.cell(self, row: Row, name: Str) -> Str? {
+  // It's this row's cell in the first column of that name.
+  claim if not @names.any(it => it == name) { result is none }
+  claim every position, heading in @names {
+    if heading == name and every earlier in 0..position { @names[earlier] != name } {
+      if position < row.cells.size and row.cells[position].trim().size > 0 {
+        result is some(found) and found == row.cells[position].trim()
+      } else {
+        result is none
+      }
+    }
+  }
+
   position = try @names.find_where(it => it == name)
   text = (try row.cells.get(position)).trim()
   if text.is_empty() { none } else { text }

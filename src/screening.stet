@@ -16,10 +16,90 @@ pub data Screened { accepted: List<Parcel>, excluded: List<Excluded> }
 
 type Verdict = accept(Sale) | exclude(Reasons)
 
+spec fn number_in(header: Header, row: Row, column: Str) -> F64? {
+  (try header.cell(row, column)).to_float()
+}
+
+// What's wrong with one of a parcel's five numbers, by the rules in NOTES.md.
+spec fn fault_in(header: Header, row: Row, column: Str) -> Fault? {
+  if header.cell(row, column) is none { return :missing }
+  number = number_in(header, row, column) else return :not_a_number
+  if 1e-15 <= number <= 1e15 { return none }
+  if number == 0 {
+    return if column == "lot_size" or column == "age" { none } else { :zero }
+  }
+
+  if number < 0 { :negative } else { :out_of_range }
+}
+
+spec fn is_faulty_number(header: Header, row: Row, reason: Reason) -> Bool {
+  reason is :field(column, fault)
+    and column is "living_area" | "lot_size" | "age" | "rooms" | "sale_price"
+    and fault_in(header, row, column) == some(fault)
+}
+
+// Whether the row's cell in this column is valid, and is this number.
+spec fn holds(header: Header, row: Row, column: Str, number: F64) -> Bool {
+  fault_in(header, row, column) is none and identical(number_in(header, row, column), some(number))
+}
+
+// Whether the row is whole, holds this sale's numbers and meets the condition.
+pub spec fn offers(header: Header, row: Row, condition: Condition?, sale: Sale) -> Bool {
+  row.cells.size == header.names.size
+    and holds(header, row, "living_area", sale.features.living_area)
+    and holds(header, row, "lot_size", sale.features.lot_size)
+    and holds(header, row, "age", sale.features.age)
+    and holds(header, row, "rooms", sale.features.rooms)
+    and holds(header, row, "sale_price", sale.price)
+    and if condition is some(wanted) { wanted.answer(header, row) == some(true) }
+}
+
+// Whether this is a true reason to exclude the row, whatever the other rows hold.
+spec fn is_reason(header: Header, row: Row, condition: Condition?, reason: Reason) -> Bool {
+  if row.cells.size < header.names.size {
+    return reason is :field(column, :cut_off) and header.names[row.cells.size..].has(column)
+  }
+
+  if row.cells.size > header.names.size {
+    return reason is :field(column, :overrun) and column == header.names[header.names.size - 1]
+  }
+
+  if condition is some(wanted) and wanted.objects(header, row, reason) { return true }
+  is_faulty_number(header, row, reason)
+}
+
+// Whether these are all of the true reasons to exclude the row, and no others.
+pub spec fn explains(header: Header, row: Row, condition: Condition?, reasons: [Reason]) -> Bool {
+  (every reason in reasons { is_reason(header, row, condition, reason) }) and every reason: Reason {
+    if is_reason(header, row, condition, reason) { reasons.has(reason) }
+  }
+}
+
+pub spec fn labels(header: Header, row: Row, label: Label) -> Bool {
+  label.line == row.line and label.id == header.cell(row, "parcel_id")
+}
+
+// Whether the row's only fault, and the only reason given, is that its parcel is among these.
+pub spec fn repeats(
+  header: Header,
+  row: Row,
+  condition: Condition?,
+  reasons: [Reason],
+  accepted: [Parcel],
+) -> Bool {
+  reasons == [Reason.field("parcel_id", :repeated)]
+    and explains(header, row, condition, [])
+    and header.cell(row, "parcel_id") is some(id)
+    and accepted.any(parcel => parcel.label.id == some(id))
+}
+
 // A new house has no age, and a condominium has no lot.
 fn may_be_zero(column: Str) -> Bool { column == "age" or column == "lot_size" }
 
 fn read_number(header: Header, row: Row, column: Str) -> F64 {
+  claim if succeeds { holds(header, row, column, result) }
+  claim if fails fault { fault_in(header, row, column) == some(fault) }
+
   text = header.cell(row, column) else fail Fault.missing
   number = text.to_float() else fail Fault.not_a_number
   if number < 0 { fail Fault.negative }
@@ -34,6 +114,11 @@ fn read_number(header: Header, row: Row, column: Str) -> F64 {
 
 // A faulty cell adds its reason, and the NaN that's returned for it is never fitted.
 fn number_or_reason(header: Header, row: Row, column: Str, edit reasons: List<Reason>) -> F64 {
+  claim match fault_in(header, row, column) {
+    none => reasons == old reasons and holds(header, row, column, result)
+    some(fault) => reasons == old reasons + [Reason.field(column, fault)]
+  }
+
   read_number(header, row, column) catch fault {
     reasons.push(:field(column, fault))
     F64.nan()
@@ -41,6 +126,10 @@ fn number_or_reason(header: Header, row: Row, column: Str, edit reasons: List<Re
 }
 
 fn judge(header: Header, row: Row, condition: Condition?) -> Verdict {
+  claim if result is :accept(sale) { offers(header, row, condition, sale) }
+  claim if result is :accept(_) { explains(header, row, condition, []) }
+  claim if result is :exclude(reasons) { explains(header, row, condition, reasons) }
+
   // The cells of a ragged row may be under the wrong names, as after an unquoted 250,000.
   if row.cells.size < header.names.size {
     return :exclude(header.names[row.cells.size..].map(name => Reason.field(name, :cut_off)))
@@ -53,8 +142,22 @@ fn judge(header: Header, row: Row, condition: Condition?) -> Verdict {
   var reasons = List<Reason>()
   features = Features.of(feature => number_or_reason(header, row, feature.name, edit reasons))
   price = number_or_reason(header, row, price_column, edit reasons)
+  prove every reason in reasons { is_faulty_number(header, row, reason) }
+  prove every reason: Reason {
+    if is_faulty_number(header, row, reason) { reasons.has(reason) }
+  }
+
   if condition is some(wanted) {
-    for reason in wanted.objections(header, row) { reasons.push_unique(reason) }
+    spec faults = reasons
+    objections = wanted.objections(header, row)
+    for index, reason in objections {
+      invariant every known in reasons { faults.has(known) or objections.has(known) }
+      invariant every known in faults { reasons.has(known) }
+      invariant every known in objections[..index] { reasons.has(known) }
+      invariant reasons.size >= faults.size and (index == 0 or reasons.size > 0)
+
+      reasons.push_unique(reason)
+    }
   }
 
   if reasons.is_empty() { :accept(Sale { features, price }) } else { :exclude(reasons) }
@@ -76,11 +179,29 @@ pub fn screen(file: SalesFile, condition: Condition?) -> Screened {
     }
   }
 
+  // An accepted parcel has its own row's line, id and numbers, and that row meets the condition.
+  claim every parcel in result.accepted {
+    any row in file.rows {
+      labels(file.header, row, parcel.label) and offers(file.header, row, condition, parcel.sale)
+    }
+  }
+
+  // An excluded row is given just its true reasons, unless it repeats a parcel that was accepted.
+  claim every left_out in result.excluded {
+    any row in file.rows {
+      labels(file.header, row, left_out.label)
+        and (explains(file.header, row, condition, left_out.reasons)
+          or repeats(file.header, row, condition, left_out.reasons, result.accepted))
+    }
+  }
+
   var accepted = List<Parcel>(), excluded = List<Excluded>(), accepted_ids = Set<Text>()
   for row in file.rows {
     invariant every parcel in accepted {
       if parcel.label.id is some(id) { accepted_ids.has(id) }
     }
+
+    invariant every id in accepted_ids { accepted.any(parcel => parcel.label.id == some(id)) }
 
     label = Label { line: row.line, id: file.header.cell(row, id_column) }
     match judge(file.header, row, condition) {
