@@ -5,7 +5,7 @@
 // Here each model is fitted to the sales before the parcel and the sales after it, and never sees
 // that price. The time is still linear, because moments can be merged.
 import ./features { Feature, Features }
-import ./moments { Moments, Sale }
+import ./moments { Moments, Sale, merged_forward }
 import ./ridge { Penalty }
 
 pub data Estimate { prediction: F64, standard_error: F64? }
@@ -21,12 +21,6 @@ fn estimate_from(others: Moments, features: Features, penalty: Penalty) -> Outco
     prediction: model.predict(features),
     standard_error: model.standard_error(features),
   })
-}
-
-// Floats round, so a spec has to merge the sales in the same order as the code does.
-spec fn merged_forward(sales: [Sale]) -> Moments {
-  last = sales.last() else return Moments.empty()
-  merged_forward(sales[..sales.size - 1]).merged(Moments.of_sale(last))
 }
 
 spec fn merged_backward(sales: [Sale]) -> Moments {

@@ -51,7 +51,16 @@ pub fn Moments.merged(self, other: Moments) -> Moments {
   }
 }
 
+// Floats round, so a spec has to merge the sales in the same order as the code does.
+pub spec fn merged_forward(sales: [Sale]) -> Moments {
+  last = sales.last() else return Moments.empty()
+  merged_forward(sales[..sales.size - 1]).merged(Moments.of_sale(last))
+}
+
 pub fn Moments.of(sales: [Sale]) -> Moments {
+  // Every sale is counted once.
+  claim identical(result, merged_forward(sales))
+
   var moments = Moments.empty()
   for sale in sales { moments = moments.merged(Moments.of_sale(sale)) }
   moments

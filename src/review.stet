@@ -47,6 +47,9 @@ pub fn review(file: SalesFile, settings: Settings) -> Review {
   // A penalty of zero is never fitted to fewer parcels than features.
   claim if succeeds and settings.penalty == 0 { result.fitted.size >= 4 }
 
+  // The settings that are shown are the ones that were asked for.
+  claim if succeeds { identical(result.settings, settings) }
+
   // The model and the appraisals are of the accepted parcels, at the penalty that's shown.
   claim if succeeds {
     valuation.appraise(

@@ -1,4 +1,5 @@
 import ./drawn_sales { Cell, draw_file }
+import ./features { Feature }
 
 fn reviewed(text: Str, penalty: Penalty, where_typed: Str? = none) -> Review {
   wanted = where_typed.map(typed => condition.parse(typed))
@@ -37,4 +38,42 @@ test "the prices on a parcel's other rows change nothing" {
     """
   expect reviewed(rows.replace("PRICE", each("1e15", "")), 1).fitted
     == reviewed(rows.replace("PRICE", "100"), 1).fitted
+}
+
+// What ridge regression minimizes, if each feature is scaled to a standard deviation of 1.
+fn objective(found: Review, intercept: F64, coefficient: fn(Feature) -> F64) -> F64 {
+  sales = found.fitted.map(it => it.parcel.sale)
+  var total = 0.0
+  for sale in sales {
+    prediction = intercept + Feature.all.map(it => coefficient(it) * sale.features.get(it)).sum()
+    total += (sale.price - prediction).powi(2)
+  }
+
+  for feature in Feature.all {
+    values = sales.map(it => it.features.get(feature))
+    mean = values.sum() / F64(values.size)
+    variance = values.map(value => (value - mean).powi(2)).sum() / F64(values.size)
+    total += found.settings.penalty * variance * coefficient(feature).powi(2)
+  }
+
+  total
+}
+
+test "no nearby model suits the fitted parcels better, at the penalty that's shown" (seed: u32) {
+  text = draw_file(seed).written().text
+  found = reviewed(text, each(0.0, 0.01, 5.0), "year >= 2021") catch Refused(_) { return }
+  (intercept, coefficients) = (found.model.intercept(), found.model.coefficients)
+  least = objective(found, intercept, it => coefficients.get(it))
+
+  // Each step moves a typical prediction by about a dollar.
+  for step in [-1.0, 1.0] {
+    expect objective(found, intercept + step, it => coefficients.get(it)) > least
+    for moved in Feature.all {
+      nudged = objective(found, intercept, it => {
+        coefficients.get(it) + if it == moved { step / 5000 } else { 0.0 }
+      })
+
+      expect nudged >= least  // They tie if the feature is zero in every parcel.
+    }
+  }
 }

@@ -1,7 +1,7 @@
 // Fits the value model to a set of parcels, and appraises each one from the others.
 import ./features { Feature, feature_count }
 import ./leave_one_out { Estimate }
-import ./moments { Moments, Sale }
+import ./moments { Moments, Sale, merged_forward }
 import ./ridge { Model, Penalty }
 
 // Where a parcel is in the sales file, and its id if the file has ids.
@@ -36,6 +36,20 @@ fn parcels_needed(penalty: Penalty) -> Size {
 pub fn appraise(parcels: [Parcel], penalty: Penalty) -> Valuation {
   // A penalty of zero with fewer parcels than features is refused.
   claim if penalty == 0 and parcels.size < 4 { fails Refusal.too_few_parcels(_) }
+
+  // The model is fitted to all of these parcels and no others, at this penalty.
+  claim if succeeds {
+    ridge.fit(merged_forward(parcels.map(parcel => parcel.sale)), penalty) returns model
+      and identical(result.model, model)
+  }
+
+  // A set is refused only if it's too small, or if a fit's equations can't be solved.
+  claim if fails {
+    sales = parcels.map(parcel => parcel.sale)
+    parcels.size < (if penalty == 0 { 6 } else { 2 })
+      or ridge.fit(merged_forward(sales), penalty) fails _
+      or leave_one_out.estimates(sales, penalty) fails _
+  }
 
   // Each parcel is appraised once, and is given its own leave-one-out estimate.
   claim if succeeds {
