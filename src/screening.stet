@@ -127,6 +127,11 @@ fn number_or_reason(header: Header, row: Row, column: Str, edit reasons: List<Re
 
 fn judge(header: Header, row: Row, condition: Condition?) -> Verdict {
   claim if result is :accept(sale) { offers(header, row, condition, sale) }
+  claim match result {
+    :accept(sale) => identical(sale_in(header, row, condition), some(sale))
+    :exclude(_) => sale_in(header, row, condition) is none
+  }
+
   claim if result is :accept(_) { explains(header, row, condition, []) }
   claim if result is :exclude(reasons) { explains(header, row, condition, reasons) }
 
@@ -163,7 +168,34 @@ fn judge(header: Header, row: Row, condition: Condition?) -> Verdict {
   if reasons.is_empty() { :accept(Sale { features, price }) } else { :exclude(reasons) }
 }
 
+// The sale that a row offers, if it's usable.
+pub spec fn sale_in(header: Header, row: Row, condition: Condition?) -> Sale? {
+  opaque
+
+  features = Features {
+    living_area: try number_in(header, row, "living_area"),
+    lot_size: try number_in(header, row, "lot_size"),
+    age: try number_in(header, row, "age"),
+    rooms: try number_in(header, row, "rooms"),
+  }
+
+  sale = Sale { features, price: try number_in(header, row, "sale_price") }
+  if offers(header, row, condition, sale) { sale } else { none }
+}
+
+// The first usable row of each parcel, in the file's order.
+pub spec fn first_usable(header: Header, rows: [Row], condition: Condition?) -> [Parcel] {
+  row = rows.last() else return []
+  earlier = first_usable(header, rows[..rows.size - 1], condition)
+  id = header.cell(row, "parcel_id")
+  if id is not none and earlier.any(parcel => parcel.label.id == id) { return earlier }
+  sale = sale_in(header, row, condition) else return earlier
+  earlier + [Parcel { label: Label { line: row.line, id }, sale }]
+}
+
 pub fn screen(file: SalesFile, condition: Condition?) -> Screened {
+  claim identical(result.accepted, first_usable(file.header, file.rows, condition))
+
   // Each row is either accepted or excluded, exactly once.
   claim every line: Int {
     result.accepted.count(it => it.label.line == line)
@@ -196,7 +228,8 @@ pub fn screen(file: SalesFile, condition: Condition?) -> Screened {
   }
 
   var accepted = List<Parcel>(), excluded = List<Excluded>(), accepted_ids = Set<Text>()
-  for row in file.rows {
+  for index, row in file.rows {
+    invariant identical(accepted, first_usable(file.header, file.rows[..index], condition))
     invariant every parcel in accepted {
       if parcel.label.id is some(id) { accepted_ids.has(id) }
     }
