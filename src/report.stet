@@ -8,6 +8,13 @@ import ./screening { Excluded }
 import ./valuation { Appraisal, Label }
 
 pub fn write(review: Review) -> Text {
+  // The report ends with the review's three lists, each under its own title.
+  claim result.ends_with(
+    "\nFlagged ({review.flagged.size})\n{appraisal_table(review.flagged)}"
+      + "\nFitted ({review.fitted.size})\n{appraisal_table(review.fitted)}"
+      + "\nExcluded ({review.excluded.size})\n{exclusion_table(review.excluded)}"
+  )
+
   sections: List<Text> = [
     summary(review),
     "Coefficients\n{coefficient_table(review.model)}",
@@ -51,8 +58,16 @@ fn coefficient_row(name: Str, value: F64) -> List<Text> {
 
 fn label_cells(label: Label) -> List<Text> { ["{label.line}", label.id else "-"] }
 
-fn appraisal_table(appraisals: [Appraisal]) -> Text {
-  if appraisals.is_empty() { return "" }
+spec fn starts_with_label(cells: [Text], label: Label) -> Bool {
+  cells.size >= 2 and cells[0] == "{label.line}" and if label.id is some(id) { cells[1] == id }
+}
+
+fn appraisal_rows(appraisals: [Appraisal]) -> List<List<Text>> {
+  // Below the headings, each parcel has one row, in order.
+  claim result.size == appraisals.size + 1
+  claim every i, appraisal in appraisals {
+    starts_with_label(result[i + 1], appraisal.parcel.label)
+  }
 
   var rows = List<List<Text>>()
   rows.push(["line", "parcel", "sale_price", "predicted", "residual", "standardized"])
@@ -67,11 +82,18 @@ fn appraisal_table(appraisals: [Appraisal]) -> Text {
     )
   }
 
-  unicode.format_table(rows, [:right, :left, :right, :right, :right, :right])
+  rows
 }
 
-fn exclusion_table(excluded: [Excluded]) -> Text {
-  if excluded.is_empty() { return "" }
+fn appraisal_table(appraisals: [Appraisal]) -> Text {
+  if appraisals.is_empty() { return "" }
+  unicode.format_table(appraisal_rows(appraisals), [:right, :left, :right, :right, :right, :right])
+}
+
+fn exclusion_rows(excluded: [Excluded]) -> List<List<Text>> {
+  // Below the headings, each parcel has one row, in order.
+  claim result.size == excluded.size + 1
+  claim every i, parcel in excluded { starts_with_label(result[i + 1], parcel.label) }
 
   var rows = List<List<Text>>()
   rows.push(["line", "parcel", "reason"])
@@ -80,5 +102,10 @@ fn exclusion_table(excluded: [Excluded]) -> Text {
     rows.push(label_cells(parcel.label) + [reasons])
   }
 
-  unicode.format_table(rows, [:right, :left, :left])
+  rows
+}
+
+fn exclusion_table(excluded: [Excluded]) -> Text {
+  if excluded.is_empty() { return "" }
+  unicode.format_table(exclusion_rows(excluded), [:right, :left, :left])
 }
