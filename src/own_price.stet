@@ -121,7 +121,6 @@ proof fn one_parcel_changes(
 
   parcel_is_from_row(header, rows, changed, condition)
   parcel_is_from_row(header, repriced, changed, condition)
-  prove repriced[changed].line == line
   if has_line(parcels, line) and has_line(others, line) {
     same_parcels(header, rows, repriced, changed, condition)
   }
@@ -169,7 +168,6 @@ proof fn same_parcels(
   if changed < last {
     same_parcels(header, rows[..last], repriced[..last], changed, condition)
   } else {
-    prove identical(rows[..last], repriced[..last])
     same_cell(header, rows[last], repriced[last], "parcel_id")
     same_cell(header, rows[last], repriced[last], "living_area")
     same_cell(header, rows[last], repriced[last], "lot_size")

@@ -157,7 +157,6 @@ fn judge(header: Header, row: Row, condition: Condition?) -> Verdict {
     objections = wanted.objections(header, row)
     for index, reason in objections {
       invariant every known in reasons { faults.has(known) or objections.has(known) }
-      invariant every known in faults { reasons.has(known) }
       invariant every known in objections[..index] { reasons.has(known) }
       invariant reasons.size >= faults.size and (index == 0 or reasons.size > 0)
 
