@@ -92,16 +92,17 @@ pub fn Condition.check_columns(self, header: Header) {
   }
 }
 
-// What the condition sees in one of a row's columns, which is none if the cell can't be read.
-fn Condition.value_in(self, header: Header, row: Row, column: Str) -> Value? {
-  kind = try @columns.get(column)
-  cell = header.cell(row, column) else return :null
-  read_cell(cell, kind) catch _ { return none }
-}
-
 // Whether the row meets the condition, or none if that hangs on a cell that can't be read.
 pub fn Condition.answer(self, header: Header, row: Row) -> Bool? {
-  @filter.evaluate(name => @value_in(header, row, column_name(name.text)), (_, _) => none)
+  var values = filters.Record()
+  for column, kind in @columns {
+    values[column] = match header.cell(row, column) {
+      none => :null
+      some(cell) => read_cell(cell, kind) catch _ { continue }
+    }
+  }
+
+  @filter.evaluate(name => values.get(column_name(name.text)), (_, _) => none)
 }
 
 // What's wrong with the row's cell in a column, if the condition names that column.
