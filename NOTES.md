@@ -10,6 +10,8 @@
   that parcel's id appears more than once. Should the latest sale be the one that's kept?
 - **Where does a parcel go that the condition leaves out?** Among the excluded, since every parcel
   has to appear. It has no faulty field to name, so the condition's columns are named.
+- **What if stray quotes join two parcels' lines?** Two ditto marks are valid CSV, but would hide a
+  parcel and misprice another. The file is refused, with the line. Should they be read as plain text?
 
 ## Rules that must always hold
 1. A parcel's leave-one-out prediction never depends on its own sale price.
@@ -24,6 +26,7 @@
 ## Other rules
 - Living area, rooms and price have to be above zero. Lot size and age may be zero. A number other
   than zero is out of range below 1e-15 or above 1e15, which keeps a fit from overflowing.
+  One too small for a 64-bit float, such as 1e-999, is read as zero.
 - A row with too few or too many cells is excluded, since its cells may be under the wrong names.
 - Blank lines are skipped. A quote that isn't closed makes the whole file unusable.
 - So do quotes that join two parcels' lines into one row, as two ditto marks would. A line counts as
