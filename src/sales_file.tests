@@ -14,6 +14,16 @@ test "every row is kept, with the line that it starts on" {
     == [(3, 6), (5, 2), (6, 6), (7, 7)]
 }
 
+test "a lone CR ends a line, whatever ends the header" {
+  file = read("{names}\n1,1,1,1,1\r2,2,2,2,2\r3,3,3,3,3\r")
+  expect file.rows.map(row => (Int(row.line), Int(row.cells.size))) == [(2, 5), (3, 5), (4, 5)]
+}
+
+test "a lone CR between quotes counts as a line" {
+  file = read("{names},note\r1,1,1,1,1,\"two\rlines\"\r2,2,2,2,2,\r")
+  expect file.rows.map(row => Int(row.line)) == [2, 4]
+}
+
 test "a file without the model's columns is unusable" {
   expect read(each("", "\n\n")) fails :empty
   expect read("living_area,lot_size,age,sale_price") fails :missing_column("rooms")
