@@ -27,7 +27,18 @@ const faulty_cells: List<Cell> = [
 ]
 
 // Some of these look like a part of a report.
-const notes: List<Text> = ["", "12\" main", "\"as is\"", "a, b", "x\n\nFitted (1)\n 9  P9", "née"]
+const notes: List<Text> = [
+  "",
+  "12\" main",
+  "\"as is\"",
+  "a, b",
+  "x\n\nFitted (1)\n 9  P9",
+  "one\rtwo\r\nthree",
+  "née",
+]
+
+// The number of the line on which the text ends.
+fn last_line(text: Str) -> Int { 1 + text.count("\n") + text.count("\r") - text.count("\r\n") }
 
 fn pick(edit rng: random.Rng, choices: [Text]) -> Text { choices[rng.below(choices.size)] }
 
@@ -72,7 +83,7 @@ fn written_line(edit rng: random.Rng, cells: [Text]) -> Text {
   var written = List<Text>()
   for cell in cells {
     padded = "{pick(edit rng, ["", "", " "])}{cell}{pick(edit rng, ["", "", "\t"])}"
-    is_quoted = rng.below(5) == 0 or cell.has(',') or cell.has('\n') or cell.starts_with("\"")
+    is_quoted = rng.below(5) == 0 or cell.has(',') or last_line(cell) > 1 or cell.starts_with("\"")
     written.push(if is_quoted { "\"{padded.replace("\"", "\"\"")}\"" } else { padded })
   }
 
@@ -85,11 +96,11 @@ pub fn DrawnFile.written(self) -> Written {
   headings = @columns.map(name => pick(edit rng, [name, name.upper_ascii().replace("_", " ")]))
   text.add(written_line(edit rng, headings))
   for row in @rows {
-    text.add(pick(edit rng, ["\n", "\n", "\r\n", "\n\n", "\r\n\r\n"]))
-    lines.push(text.count("\n") + 1)
+    text.add(pick(edit rng, ["\n", "\n", "\r\n", "\r", "\n\n", "\r\n\r\n", "\r\r", "\n\r"]))
+    lines.push(last_line(text))
     text.add(written_line(edit rng, @cells_of(row)))
   }
 
-  text.add(pick(edit rng, ["", "\n", "\r\n\n"]))
+  text.add(pick(edit rng, ["", "\n", "\r", "\r\n\n"]))
   Written { text, lines }
 }
