@@ -31,7 +31,7 @@
 - Blank lines are skipped. A quote that isn't closed makes the whole file unusable.
 - So do quotes that join two parcels' lines into one row, as two ditto marks would. A line counts as
   a parcel's if it has a cell for each column, and at least three of the five numbers.
-- A lone CR ends a line only if the header ends with one. Otherwise it's read as a space.
+- A line ends in LF, CR LF or a lone CR, and a file may mix them. They count between quotes too.
 - Column names ignore ASCII case, and a space in one counts as `_`. Spaces around a cell are ignored.
 - A parcel with no id is fitted, and is known by its line. Ids are compared exactly.
 - A penalty of zero needs six parcels, so that the four coefficients and the intercept are still

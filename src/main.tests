@@ -126,8 +126,8 @@ test "a damaged file is refused, or has each row listed once" (position: u16, ne
     (_, some(lists)) = result.stdout.cut_text("\nFitted (") else panic("this isn't a report")
     listed = lists.lines().filter_map(line => line.trim().cut(' ').0.to_int())
     var expected = List<Int>()
-    for at, line in input.utf8_lossy().lines() {
-      if at > 0 and not line.trim_chars("\r").is_empty() { expected.push(at + 1) }
+    for at, line in input.utf8_lossy().lines().flat_map(line => line.split('\r').list()) {
+      if at > 0 and not line.is_empty() { expected.push(at + 1) }
     }
 
     expect listed.sorted() == expected

@@ -5,8 +5,6 @@ import ./features { Feature }
 pub const id_column = "parcel_id"
 pub const price_column = "sale_price"
 
-const line_ends = ascii_set("\r\n")
-
 // `line` is where the row starts, counted from 1. A row may have too few or too many cells.
 pub data Row { line: Size, cells: List<Text> }
 
@@ -76,11 +74,11 @@ pub fn read(text: Str) -> SalesFile {
 
 // How many of a row's lines would each be a parcel without the quotes, or 0 for a row on one line.
 fn parcels_joined(header: Header, row: Row) -> Int {
-  if row.cells.all(cell => cell.find_in(line_ends) is none) { return 0 }
+  if row.cells.all(cell => not cell.has('\n')) { return 0 }
 
   var lines: List<List<Text>> = [[]]
   for cell in row.cells {
-    parts = cell.split_in(line_ends)
+    parts = cell.split('\n').list()
     for index, part in parts {
       if index > 0 { lines.push([]) }
       edit line = lines[lines.size - 1]
@@ -103,8 +101,11 @@ fn looks_like_parcel(header: Header, row: Row) -> Bool {
 }
 
 fn read_rows(text: Str) -> List<Row> {
+  // A file that was joined from several exports may have more than one kind of line ending.
+  lf_text = text.replace("\r\n", "\n").replace("\r", "\n")
+
   // A quote inside a cell, as in 12" main, shouldn't cost the analyst the whole file.
-  strict = csv.repair(text, ',', csv.Leniency { quotes: :allow_bare, allow_lone_cr: true })
+  strict = csv.repair(lf_text, ',', csv.Leniency { quotes: :allow_bare })
   var reader = csv.reader(strict, ','), rows = List<Row>()
   while reader.next() { rows.push(Row { line: reader.line, cells: reader.row }) }
   rows
