@@ -78,6 +78,18 @@ test "a file that can't be used is reported" with scenarios {
   })
 }
 
+test "quotes that may be a note's or may hide a parcel are pointed out" with scenarios {
+  rows = ["{names},note", "1,1,1,1,1,", `2,,,,2,"old`, `3,3,3,3,3,main is 12"`, "4,4,4,4,5,"]
+  with_tool(() => {
+    printed = run_command("- -p 1", input: rows.join("\n")).stdout
+    expect printed.ends_with("\n\nRows of several lines (1)\nfirst  last\n    3     4\n")
+    expect printed.contains(
+      "\nWarning: quotes join several lines in 1 row, so check that they hide no parcel."
+        + " The lines are listed at the end.\n"
+    )
+  })
+}
+
 test "a condition gives the fit that a file of only those parcels would" with scenarios {
   elmwood = sample.utf8_lossy().lines().filter(line => not line.contains("Riverside")).join("\n")
   with_tool(() => {

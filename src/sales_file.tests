@@ -49,6 +49,16 @@ test "ditto marks are refused, since they would join two parcels into one" {
   expect read(rows.join(each("\n", "\r\n", "\r"))) fails :joined_parcels(3)
 }
 
+test "ditto marks are refused even if their lines are faulty" {
+  rows = each(
+    ["id,note,{names}", `B,",2,,,,2`, `C,",3,3,3,3,3`],
+    ["id,note,{names}", `B,",2,2,2,2,2`, `C,",,,,3,3`],
+    ["id,note,{names}", `B,",2,2,2,2,250,000`, `C,",3,3,3,3,3`],
+    ["id,{names}", `B,",",",2,2`, `C,",",",3,3`],
+  )
+  expect read(rows.join("\n")) fails :joined_parcels(2)
+}
+
 test "a quote in the header can't take in a parcel either" {
   expect read("{names},\"note\n1,1,1,1,1,\"\n2,2,2,2,2,") fails :joined_parcels(1)
   expect read("{names},\"sale\ndate\"\n1,1,1,1,1,").rows.size == 1
