@@ -12,6 +12,8 @@
   has to appear. It has no faulty field to name, so the condition's columns are named.
 - **What if stray quotes join two parcels' lines?** Two ditto marks are valid CSV, but would hide a
   parcel and misprice another. The file is refused, with the line. Should they be read as plain text?
+  Some stray quotes can't be told from a note of several lines, and get only a warning. If no real
+  file has such notes, should every row of several lines be refused?
 
 ## Rules that must always hold
 1. A parcel's leave-one-out prediction never depends on its own sale price.
@@ -29,8 +31,10 @@
   One too small for a 64-bit float, such as 1e-999, is read as zero.
 - A row with too few or too many cells is excluded, since its cells may be under the wrong names.
 - Blank lines are skipped. A quote that isn't closed makes the whole file unusable.
-- So do quotes that join two parcels' lines into one row, as two ditto marks would. A line counts as
-  a parcel's if it has a cell for each column, and at least three of the five numbers.
+- So do two ditto marks on different lines, and other quotes that join two parcels' lines into one
+  row. A line counts as a parcel's if it has a cell for each column, and at least three of the five
+  numbers. Any other row of several lines is read as one parcel, and the report warns of it and ends
+  with a list of such rows' lines.
 - A line ends in LF, CR LF or a lone CR, and a file may mix them. They count between quotes too.
 - Column names ignore ASCII case, and a space in one counts as `_`. Spaces around a cell are ignored.
 - A parcel with no id is fitted, and is known by its line. Ids are compared exactly.

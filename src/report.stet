@@ -4,15 +4,17 @@ import unicode
 import ./features { Feature }
 import ./review { Review }
 import ./ridge { Model }
+import ./sales_file { Span }
 import ./screening { Excluded }
 import ./valuation { Appraisal, Label }
 
 pub fn write(review: Review) -> Text {
-  // The report ends with the review's three lists, each under its own title.
+  // The report ends with the review's three lists, each under its own title, and then any spans.
   claim result.ends_with(
     "\nFlagged ({review.flagged.size})\n{appraisal_table(review.flagged)}"
       + "\nFitted ({review.fitted.size})\n{appraisal_table(review.fitted)}"
       + "\nExcluded ({review.excluded.size})\n{exclusion_table(review.excluded)}"
+      + span_section(review.spans)
   )
 
   sections: List<Text> = [
@@ -22,7 +24,7 @@ pub fn write(review: Review) -> Text {
     "Fitted ({review.fitted.size})\n{appraisal_table(review.fitted)}",
     "Excluded ({review.excluded.size})\n{exclusion_table(review.excluded)}",
   ]
-  sections.join("\n")
+  sections.join("\n") + span_section(review.spans)
 }
 
 fn summary(review: Review) -> Text {
@@ -38,6 +40,11 @@ fn summary(review: Review) -> Text {
   if unscored > 0 {
     text.add("Warning: {unscored} of the fitted parcels can't be flagged, ")
     text.add("as there are too few sales to standardize their residuals\n")
+  }
+
+  if not review.spans.is_empty() {
+    text.add("Warning: quotes join several lines in {review.spans.size.with_noun("row", "rows")}, ")
+    text.add("so check that they hide no parcel. The lines are listed at the end.\n")
   }
 
   text
@@ -108,4 +115,12 @@ fn exclusion_rows(excluded: [Excluded]) -> List<List<Text>> {
 fn exclusion_table(excluded: [Excluded]) -> Text {
   if excluded.is_empty() { return "" }
   unicode.format_table(exclusion_rows(excluded), [:right, :left, :left])
+}
+
+fn span_section(spans: [Span]) -> Text {
+  if spans.is_empty() { return "" }
+
+  var rows: List<List<Text>> = [["first", "last"]]
+  for span in spans { rows.push(["{span.first}", "{span.last}"]) }
+  "\nRows of several lines ({spans.size})\n{unicode.format_table(rows, [:right, :right])}"
 }

@@ -2,7 +2,7 @@
 import ./condition { Condition }
 import ./outliers { Threshold }
 import ./ridge { Model, Penalty }
-import ./sales_file { SalesFile }
+import ./sales_file { SalesFile, Span }
 import ./screening { Excluded, labels, offers }
 import ./valuation { Appraisal, Refusal }
 
@@ -14,6 +14,7 @@ pub data Review {
   flagged: List<Appraisal>,
   fitted: List<Appraisal>,
   excluded: List<Excluded>,
+  spans: List<Span>,
 }
 
 // The exclusions come along, since they're often why too little was left to fit.
@@ -77,5 +78,6 @@ pub fn review(file: SalesFile, settings: Settings) -> Review {
     flagged: outliers.flagged(valued.appraisals, settings.threshold),
     fitted: valued.appraisals,
     excluded: screened.excluded,
+    spans: file.spans,
   }
 }

@@ -10,7 +10,10 @@ pub data Row { line: Size, cells: List<Text> }
 
 pub data Header { names: List<Text> } where names.size > 0
 
-pub data SalesFile { header: Header, rows: List<Row> }
+// The lines that quotes join into one row, or into the header.
+pub data Span { first: Size, last: Int }
+
+pub data SalesFile { header: Header, rows: List<Row>, spans: List<Span> }
 
 pub type Unusable =
   | empty
@@ -56,6 +59,7 @@ pub fn read(text: Str) -> SalesFile {
   var rows = read_rows(text) catch problem { fail Unusable.not_csv(problem) }
   if rows.is_empty() { fail Unusable.empty }
 
+  spans = rows.filter_map(row => span_of(row))
   headings = rows.remove(0)
   header = Header { names: headings.cells.map(cell => column_name(cell)) }
   for feature in Feature.all { header.check_has(feature.name) }
@@ -64,18 +68,35 @@ pub fn read(text: Str) -> SalesFile {
 
   // Two stray quotes, such as ditto marks, are valid CSV, and make one row of all that's between
   // them. Parcels would vanish, and the first would be given the last one's numbers.
-  if parcels_joined(header, headings) > 0 { fail Unusable.joined_parcels(headings.line) }
+  // Not every such row can be told from one with a long note, so the report lists the spans too.
+  if hides_parcel(header, headings, own_parcels: 0) { fail Unusable.joined_parcels(headings.line) }
   for row in rows {
-    if parcels_joined(header, row) > 1 { fail Unusable.joined_parcels(row.line) }
+    if hides_parcel(header, row, own_parcels: 1) { fail Unusable.joined_parcels(row.line) }
   }
 
-  SalesFile { header, rows }
+  SalesFile { header, rows, spans }
 }
 
-// How many of a row's lines would each be a parcel without the quotes, or 0 for a row on one line.
-fn parcels_joined(header: Header, row: Row) -> Int {
-  if row.cells.all(cell => not cell.has('\n')) { return 0 }
+// Returns none for a row on one line.
+fn span_of(row: Row) -> Span? {
+  breaks = row.cells.sum(cell => cell.bytes.count(byte => byte == '\n'))
+  if breaks > 0 { Span { first: row.line, last: row.line + breaks } } else { none }
+}
 
+fn hides_parcel(header: Header, row: Row, own_parcels: Int) -> Bool {
+  if span_of(row) is none { return false }
+  row.cells.any(cell => is_between_dittos(cell)) or parcels_joined(header, row) > own_parcels
+}
+
+// A ditto mark is alone in its cell, so what's between two of them starts and ends where cells do.
+// A note may well start and end with line breaks, so one of the ends has to be a comma.
+fn is_between_dittos(cell: Str) -> Bool {
+  text = cell.trim_chars(" ")
+  text.has('\n') and (text.first_bytes(1), text.last_bytes(1)) is (",", "," | "\n") | ("\n", ",")
+}
+
+// How many of a row's lines would each be a parcel without the quotes.
+fn parcels_joined(header: Header, row: Row) -> Int {
   var lines: List<List<Text>> = [[]]
   for cell in row.cells {
     parts = cell.split('\n').list()

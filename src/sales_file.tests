@@ -68,3 +68,13 @@ test "a note may have several lines, even if its commas line up with the columns
   file = read("living_area,lot_size,note,age,rooms,sale_price\n1,2,\"a,b,c,d\ne,f,g\",3,4,5")
   expect file.rows.map(row => row.cells.join("|")) == ["1|2|a,b,c,d\ne,f,g|3|4|5"]
 }
+
+test "a note isn't taken for ditto marks just because one end has a comma or a line break" {
+  note = each("\n", "\nsold as is\n", "12 Elm St,\nSpringfield,", ", and\nso on", ", a,")
+  expect read("{names},note\n1,2,3,4,5,\"{note}\"").rows[0].cells[5] == note
+}
+
+test "the header and each row of several lines have a span" {
+  file = read("{names},\"a\nb\"\n1,1,1,1,1,\n\n\"1\n\",1,1,1,1,\"c\r\n\r\nd\"\n1,1,1,1,1,")
+  expect file.spans == [Span { first: 1, last: 2 }, Span { first: 5, last: 8 }]
+}
