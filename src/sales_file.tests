@@ -14,6 +14,15 @@ test "every row is kept, with the line that it starts on" {
     == [(3, 6), (5, 2), (6, 6), (7, 7)]
 }
 
+test "spaces around a quoted cell are ignored" {
+  file = read("{names},note\n1, 2, 3, 4, 5, \"Elm, east\" ")
+  expect file.header.cell(file.rows[0], "note") == "Elm, east"
+}
+
+test "a line of spaces is blank" {
+  expect read(" \n{names}\n\t \n1,2,3,4,5\n ").rows.map(row => Int(row.line)) == [4]
+}
+
 test "a lone CR ends a line, whatever ends the header" {
   file = read("{names}\n1,1,1,1,1\r2,2,2,2,2\r3,3,3,3,3\r")
   expect file.rows.map(row => (Int(row.line), Int(row.cells.size))) == [(2, 5), (3, 5), (4, 5)]

@@ -66,3 +66,8 @@ test "a parcel with several rows is fitted from its first usable one" {
     == "sale_price is missing; outside the condition on age; "
       + "parcel_id is already in the fit, from an earlier line"
 }
+
+test "a no-break space doesn't make a second parcel of an id" {
+  expect reasons_for("A,1,1,1,1,1\nA\u{a0},1,1,1,1,1")
+    == "parcel_id is already in the fit, from an earlier line"
+}
