@@ -79,12 +79,21 @@ pub fn DrawnFile.cells_of(self, row: DrawnRow) -> List<Text> {
   })
 }
 
+const spaces: List<Text> = [" ", "\t", "\u{a0}", "\u{2009}", "\u{3000}"]
+
+fn padded(edit rng: random.Rng, text: Str, choices: [Text]) -> Text {
+  before = if rng.below(3) == 0 { pick(edit rng, choices) } else { "" }
+  after = if rng.below(3) == 0 { pick(edit rng, choices) } else { "" }
+  "{before}{text}{after}"
+}
+
 fn written_line(edit rng: random.Rng, cells: [Text]) -> Text {
   var written = List<Text>()
   for cell in cells {
-    padded = "{pick(edit rng, ["", "", " "])}{cell}{pick(edit rng, ["", "", "\t"])}"
+    inner = padded(edit rng, cell, spaces)
     is_quoted = rng.below(5) == 0 or cell.has(',') or last_line(cell) > 1 or cell.starts_with("\"")
-    written.push(if is_quoted { "\"{padded.replace("\"", "\"\"")}\"" } else { padded })
+    quoted = padded(edit rng, "\"{inner.replace("\"", "\"\"")}\"", [" ", "\t"])
+    written.push(if is_quoted { quoted } else { inner })
   }
 
   written.join(",")
@@ -92,10 +101,12 @@ fn written_line(edit rng: random.Rng, cells: [Text]) -> Text {
 
 pub fn DrawnFile.written(self) -> Written {
   var rng = random.new(@layout_seed), lines = List<Int>()
-  var text = pick(edit rng, ["", "\u{feff}", "\n"])
-  headings = @columns.map(name => pick(edit rng, [name, name.upper_ascii().replace("_", " ")]))
+  var text = pick(edit rng, ["", "\u{feff}", "\n", " \n"])
+  gap = pick(edit rng, spaces)
+  headings = @columns.map(name => pick(edit rng, [name, name.upper_ascii().replace("_", gap)]))
   text.add(written_line(edit rng, headings))
   for row in @rows {
+    if rng.below(10) == 0 { text.add("\n{pick(edit rng, spaces)}") }
     text.add(pick(edit rng, ["\n", "\n", "\r\n", "\r", "\n\n", "\r\n\r\n", "\r\r", "\n\r"]))
     lines.push(last_line(text))
     text.add(written_line(edit rng, @cells_of(row)))
