@@ -30,13 +30,15 @@
   than zero is out of range below 1e-15 or above 1e15, which keeps a fit from overflowing.
   One too small for a 64-bit float, such as 1e-999, is read as zero.
 - A row with too few or too many cells is excluded, since its cells may be under the wrong names.
-- Blank lines are skipped. A quote that isn't closed makes the whole file unusable.
+- Blank lines are skipped, even if they hold spaces.
+- A quote that isn't closed makes the whole file unusable.
 - So do two ditto marks on different lines, and other quotes that join two parcels' lines into one
   row. A line counts as a parcel's if it has a cell for each column, and at least three of the five
   numbers. Any other row of several lines is read as one parcel, and the report warns of it and ends
   with a list of such rows' lines.
 - A line ends in LF, CR LF or a lone CR, and a file may mix them. They count between quotes too.
 - Column names ignore ASCII case, and a space in one counts as `_`. Spaces around a cell are ignored.
+  That includes no-break and other Unicode spaces, except outside a quoted cell's quotes.
 - A parcel with no id is fitted, and is known by its line. Ids are compared exactly.
 - A penalty of zero needs six parcels, so that the four coefficients and the intercept are still
   determined with one left out. Any other penalty needs two.

@@ -271,10 +271,11 @@ test "ditto marks in any column are refused, whatever else their lines hold" (se
     with scenarios {
   var lines = with_stray_quotes(seed).map(line => line.replace(`"`, ""))
   column = each(0..7)
+  ditto = each(`"`, " \"\t")
   for index in [3, each(4, 7)] {
     var cells = lines[index].split(',').map(cell => "{cell}")
     cells.grow_to(column + 1, "")
-    cells[column] = `"`
+    cells[column] = ditto
     lines[index] = cells.join(",")
   }
 

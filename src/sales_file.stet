@@ -1,5 +1,6 @@
 // Splits a sales file, which is CSV with a header, into rows. It doesn't judge what they hold.
 import csv
+import unicode
 import ./features { Feature }
 
 pub const id_column = "parcel_id"
@@ -23,7 +24,14 @@ pub type Unusable =
   | joined_parcels(line: Size)
 
 // The form in which names are compared, so that "Living Area" is living_area.
-pub fn column_name(written: Str) -> Text { written.trim().lower_ascii().replace(" ", "_") }
+pub fn column_name(written: Str) -> Text {
+  var name = ""
+  for char in unicode.trim(written).chars {
+    name.push_char(if char.is_space() { '_' } else { char.lower_ascii() })
+  }
+
+  name
+}
 
 // Fails unless exactly one column has this name.
 pub fn Header.check_has(self, name: Str) {
@@ -42,8 +50,8 @@ pub fn Header.cell(self, row: Row, name: Str) -> Str? {
   claim if not @names.any(it => it == name) { result is none }
   claim every position, heading in @names {
     if heading == name and every earlier in 0..position { @names[earlier] != name } {
-      if position < row.cells.size and row.cells[position].trim().size > 0 {
-        result is some(found) and found == row.cells[position].trim()
+      if position < row.cells.size and unicode.trim(row.cells[position]).size > 0 {
+        result is some(found) and found == unicode.trim(row.cells[position])
       } else {
         result is none
       }
@@ -51,7 +59,7 @@ pub fn Header.cell(self, row: Row, name: Str) -> Str? {
   }
 
   position = try @names.find_where(it => it == name)
-  text = (try row.cells.get(position)).trim()
+  text = unicode.trim(try row.cells.get(position))
   if text.is_empty() { none } else { text }
 }
 
@@ -91,7 +99,7 @@ fn hides_parcel(header: Header, row: Row, own_parcels: Int) -> Bool {
 // A ditto mark is alone in its cell, so what's between two of them starts and ends where cells do.
 // A note may well start and end with line breaks, so one of the ends has to be a comma.
 fn is_between_dittos(cell: Str) -> Bool {
-  text = cell.trim_chars(" ")
+  text = cell.trim_chars(ascii_set(" \t"))
   text.has('\n') and (text.first_bytes(1), text.last_bytes(1)) is (",", "," | "\n") | ("\n", ",")
 }
 
@@ -126,8 +134,12 @@ fn read_rows(text: Str) -> List<Row> {
   lf_text = text.replace("\r\n", "\n").replace("\r", "\n")
 
   // A quote inside a cell, as in 12" main, shouldn't cost the analyst the whole file.
-  strict = csv.repair(lf_text, ',', csv.Leniency { quotes: :allow_bare })
+  strict = csv.repair(lf_text, ',', csv.Leniency { quotes: :allow_bare, trim_around_quotes: true })
   var reader = csv.reader(strict, ','), rows = List<Row>()
-  while reader.next() { rows.push(Row { line: reader.line, cells: reader.row }) }
+  while reader.next() {
+    is_blank = reader.row is [cell] and unicode.trim(cell).is_empty() and not cell.has('\n')
+    if not is_blank { rows.push(Row { line: reader.line, cells: reader.row }) }
+  }
+
   rows
 }
