@@ -63,6 +63,14 @@ test "a penalty or a threshold that's out of range is rejected" with scenarios {
   })
 }
 
+test "a second condition is rejected, so that it can't replace the first" with scenarios {
+  with_tool(() => {
+    result = run_command(`sales.csv -p 1 -w 'neighbourhood = "Elmwood"' -w 'parcel_id != "E-106"'`)
+    expect result.exit_code == 2 and result.stdout == ""
+    expect result.stderr.contains(" was given twice")
+  })
+}
+
 test "a file that can't be used is reported" with scenarios {
   with_tool(() => {
     expect run_command("x -p 1") == stopped(2, "\"x\": no such file or folder")
