@@ -55,7 +55,7 @@ fn stop(exit_code: u8, lines: [Text]) -> u8 {
 }
 
 fn main() -> u8 {
-  options = cli.read<Options>("hedonic") catch e { return cli.report(e) }
+  options = cli.read<Options>("hedonic", reject_repeats: true) catch e { return cli.report(e) }
   text = report_text(options) catch e {
     return match e {
       io.Error(problem) => stop(exit_bad_input, ["{problem}"])
