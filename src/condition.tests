@@ -43,6 +43,10 @@ test "a condition that makes no sense is refused" {
   expect parse(each(`a = 1 or A = "x"`, `a in (1, "x")`)) fails :mixed_kinds("a")
 }
 
+test "a column's name in quotes is refused, since it would be compared as a text" {
+  expect parse(each(`"sale date" >= "2026-01-01"`, `"neighbourhood" != "Elmwood"`)) fails :syntax(_)
+}
+
 test "a condition's columns have to be in the file" {
   header = sales_file.read(names).header
   parse("A = 1 and rooms > b").check_columns(header)
