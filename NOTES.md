@@ -53,5 +53,6 @@
 - Flags are chosen and sorted before rounding for display, and ties keep the file's order.
 - A condition reads a cell as the kind of value that it's compared with, so `age < "9"` compares
   texts. It can't compare one column with values of two kinds. `=` on texts minds case.
+- Each comparison has to name a column. A name goes bare or in backticks, as quotes make it a text.
 - A blank cell is `null` in a condition. It fails `=`, `<` and the like, and so passes `!=`.
 - If a condition's answer hangs on a cell that can't be read, the parcel is excluded.

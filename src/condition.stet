@@ -29,6 +29,9 @@ fn collect_columns(filter: Filter, edit columns: Columns) {
     :all_of(parts) | :any_of(parts) | :none_of(parts) => for part in parts {
       collect_columns(part, edit columns)
     }
+    // It would have the same answer for every row, so it's a mistake such as "sale date" >= "2026".
+    :compare(:value(_), _, :value(_)) | :one_of(:value(_), _) | :is_null(:value(_)) =>
+      fail BadCondition.syntax("a comparison has no column. Write a column's name without quotes")
     :compare(left, _, right) => {
       note_use(left, if right is :value(value) { kind_of(value) } else { none }, edit columns)
       note_use(right, if left is :value(value) { kind_of(value) } else { none }, edit columns)

@@ -115,8 +115,8 @@ test "a drawn condition lets in just the rows that a plain model does" (drawn: D
 
 test "a name in quotes is refused, wherever it is and whatever it's compared with" (drawn: Drawn) {
   comparison = each("= 1", `!= "x"`, "< 2026-01-01", `not in ("x")`, "!= null", `like "%"`)
-  name = each(`"b"`, "'b'")
-  _ = parse("({drawn.typed()}) or not b {comparison}")
+  name = each(`"c"`, "'c'")
+  _ = parse("({drawn.typed()}) or not c {comparison}")
   expect parse("({drawn.typed()}) or not {name} {comparison}") fails :syntax(_)
   if drawn.typed().has('b') {
     expect parse(drawn.typed().replace("b", name)) fails :syntax(_)
