@@ -21,6 +21,12 @@ test "a cell is read as what it's compared with" {
   expect objections("a = 12345678901234567890123", "12345678901234567890124,") != ""
 }
 
+test "a sale with a time of day is in a range of dates that has its day" {
+  in_2026 = "a >= 2026-01-01 and a <= 2026-12-31"
+  expect objections(in_2026, "2026-12-31T10:00:00Z,") == ""
+  expect objections(in_2026, "2025-12-31T20:00:00-05:00,") == "outside the condition on a"
+}
+
 test "two columns are compared as numbers, dates or texts" {
   expect objections("a < b", each("9,10", "2025-12-31,2026-01-01", "Ash,Elm")) == ""
   expect objections("a < b", "9,Elm") == "can't test the condition on a, b"
