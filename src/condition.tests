@@ -128,3 +128,17 @@ test "a name in quotes is refused, wherever it is and whatever it's compared wit
     expect parse(drawn.typed().replace("b", name)) fails :syntax(_)
   }
 }
+
+test "a cell's time and zone never change how it compares with a date" {
+  typed = "a {each("=", "!=", "<", "<=", ">", ">=")} 2026-03-15"
+  day = each("2026-03-14", "2026-03-15", "2026-03-16")
+  moment = "{day}T{each("00:00:00", "12:30:00", "23:59:59.9")}{each("Z", "-11:00", "+13:00")}"
+  expect objections(typed, "{moment},") == objections(typed, "{day},")
+}
+
+test "a cell is compared with a time as a moment" {
+  typed = "a > 2026-03-15T12:00:00Z"
+  expect objections(typed, each("2026-03-15T08:00:00-05:00,", "2026-03-16,")) == ""
+  expect objections(typed, each("2026-03-15T13:00:00+02:00,", "2026-03-15,"))
+    == "outside the condition on a"
+}
