@@ -53,6 +53,9 @@
 - Flags are chosen and sorted before rounding for display, and ties keep the file's order.
 - A condition reads a cell as the kind of value that it's compared with, so `age < "9"` compares
   texts. It can't compare one column with values of two kinds. `=` on texts minds case.
+- Dates are written 2026-12-31, and times 2026-12-31T10:00:00Z or with an offset. They're two kinds.
+  Compared with a date, a cell's time counts as the day that's written in it. Compared with a time,
+  in the condition or in another column, a cell's date counts as midnight in UTC.
 - Each comparison has to name a column. A name goes bare or in backticks, as quotes make it a text.
 - A blank cell is `null` in a condition. It fails `=`, `<` and the like, and so passes `!=`.
 - If a condition's answer hangs on a cell that can't be read, the parcel is excluded.

@@ -7,7 +7,7 @@ import ./sales_file { Header, Row, column_name }
 
 // A cell has no type, so it's read as whatever the condition compares it with. Then both zip = 2134
 // and zip = "02134" find the cell 02134, and one parcel's cell can't change how another's is read.
-type Kind = text | number | date | yes_no
+type Kind = text | number | date | time | yes_no
 
 // The columns that a condition names. One that's never compared with a value has no kind.
 type Columns = Map<Text, Kind?>
@@ -65,16 +65,23 @@ fn kind_of(value: Value) -> Kind? {
     :null => none
     :text(_) => :text
     :int(_) | :float(_) | :decimal(_) => :number
-    :date(_) | :time(_) => :date
+    :date(_) => :date
+    :time(_) => :time
     :bool(_) => :yes_no
   }
 }
 
 fn read_number(cell: Str) -> Value? { :decimal(try decimal.Unbounded.read(cell)) }
 
-fn read_date(cell: Str) -> Value? {
+fn read_date_or_time(cell: Str) -> Value? {
   if time.Date.read(cell) is some(date) { return :date(date) }
   :time(try time.parse(cell))
+}
+
+// A time counts as the day that's written in it, or it would come after its own date.
+fn read_date(cell: Str) -> Value? {
+  day = if time.parse(cell) is none { cell } else { cell.first_bytes("YYYY-MM-DD".size) }
+  :date(try time.Date.read(day))
 }
 
 fn read_cell(cell: Str, kind: Kind?) -> Value {
@@ -82,8 +89,9 @@ fn read_cell(cell: Str, kind: Kind?) -> Value {
     some(:text) => :text(cell)
     some(:number) => read_number(cell) else fail Fault.not_a_number
     some(:date) => read_date(cell) else fail Fault.not_a_date
+    some(:time) => read_date_or_time(cell) else fail Fault.not_a_date
     some(:yes_no) => :bool(cell.to_bool() else fail Fault.not_yes_or_no)
-    none => read_number(cell) else read_date(cell) else :text(cell)
+    none => read_number(cell) else read_date_or_time(cell) else :text(cell)
   }
 }
 

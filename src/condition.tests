@@ -46,6 +46,7 @@ test "a condition that makes no sense is refused" {
   expect parse(each("", "a =", "a = $b", "^a = 1", "(".repeat(100_000))) fails :syntax(_)
   expect parse(each("not ", "a.").repeat(100_000) + "a") fails :syntax(_)
   expect parse("owner.name = 1") fails :relation("owner")
+  expect parse("a > 2026-01-01 and a < 2026-06-01T12:00:00Z") fails :mixed_kinds("a")
   expect parse(each(`a = 1 or A = "x"`, `a in (1, "x")`)) fails :mixed_kinds("a")
 }
 
