@@ -92,3 +92,8 @@ test "two sales with the same features leave one degree of freedom, whatever the
   model = fitted([sale(1, 1, 1, 1, 90), sale(1, 1, 1, 1, 110)], each(0.001, 0.1, 1.0, 3.0, 25.0))
   expect agrees(model.standard_error(Features.zero()) else F64.nan(), 300.0.sqrt())
 }
+
+test "three sales of two floor plans leave one degree of freedom at a tiny penalty" {
+  sales = [sale(1200, 100, 7, 4, 90), sale(1730, 5300, 19, 7, 150), sale(1200, 100, 7, 4, 110)]
+  expect fitted(sales, each(1e-9, 1e-8)).standard_error(sales[0].features) is not none
+}
