@@ -97,3 +97,12 @@ test "three sales of two floor plans leave one degree of freedom at a tiny penal
   sales = [sale(1200, 100, 7, 4, 90), sale(1730, 5300, 19, 7, 150), sale(1200, 100, 7, 4, 110)]
   expect fitted(sales, each(1e-9, 1e-8)).standard_error(sales[0].features) is not none
 }
+
+// A small penalty lets the model pass through each plan's mean, so only a repeat is left over.
+test "a few floor plans leave a degree of freedom just if one was sold twice" (seed: u16) {
+  plans = market(seed, each(2..=5))
+  penalty = each(1e-9, 1e-8, 1e-7, 1e-5, 1e-3)
+  repeat = Sale { ..plans[0], price: plans[0].price + 1000 }
+  expect fitted(plans + [repeat], penalty).standard_error(repeat.features) is not none
+  expect fitted(plans, penalty).standard_error(repeat.features) is none
+}
