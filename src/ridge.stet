@@ -11,8 +11,9 @@ pub type Penalty = F64 where it >= 0 and it.is_finite(), "has to be zero or more
 // model exactly would be judged against a spread of zero, and rounding would pick the outliers.
 const smallest_relative_spread = 1e-6
 
-// Two sales with the same features leave exactly one degree of freedom, which may round to less.
-const smallest_freedom = 1 - 1e-12
+// Two sales with the same features leave one degree of freedom, which may round to less. This is
+// the allowance for that, and it's scaled up as the equations get closer to having no solution.
+const freedom_rounding = 1e-14
 
 pub type Model {
   pub readonly coefficients: Features,  // in price for each of the feature's own units
@@ -59,9 +60,10 @@ pub fn Model.standard_error(self, features: Features) -> F64? {
 // The standard deviation of the fitted sales' errors. Returns none if the model leaves less than
 // one degree of freedom to measure it with.
 fn Model.spread(self) -> F64? {
-  shrinkage = @penalty / @moments.count * @factor.inverse_trace()
+  inverse_trace = @factor.inverse_trace()
+  shrinkage = @penalty / @moments.count * inverse_trace
   freedom = @moments.count - F64(1 + feature_count) + shrinkage
-  if freedom < smallest_freedom { return none }
+  if freedom < 1 - freedom_rounding * (1 + inverse_trace) { return none }
 
   weights = Features.of(feature => {
     if @scale.get(feature) > 0 { @coefficients.get(feature) / @scale.get(feature) } else { 0.0 }
