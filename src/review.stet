@@ -48,6 +48,17 @@ pub fn review(file: SalesFile, settings: Settings) -> Review {
   // A penalty of zero is never fitted to fewer parcels than features.
   claim if succeeds and settings.penalty == 0 { result.fitted.size >= 4 }
 
+  // A fit is refused only if the accepted parcels can't be appraised at this penalty.
+  claim if fails Refused(_) {
+    valuation.appraise(
+      screening.screen(file, settings.condition).accepted,
+      settings.penalty,
+    ) fails _
+  }
+
+  // Without a condition to get wrong, there's no other way to fail.
+  claim if fails and settings.condition is none { fails Refused(_) }
+
   // The settings that are shown are the ones that were asked for.
   claim if succeeds { identical(result.settings, settings) }
 
