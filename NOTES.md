@@ -14,6 +14,12 @@
   parcel and misprice another. The file is refused, with the line. Should they be read as plain text?
   Some stray quotes can't be told from a note of several lines, and get only a warning. If no real
   file has such notes, should every row of several lines be refused?
+- **Should a file with no ids get a warning?** If the column has another name, such as `parcel-id` or
+  `PIN`, a parcel that's on two rows is fitted twice, and each price enters the other's prediction.
+- **Should a second header make a file unusable?** In two exports that were joined, it's listed as an
+  excluded row, and the rows below it are read by the first header, even if their order differs.
+- **Should a blank cell pass `!=` or `not`?** It does, so `not sale_date < 2026-01-01` fits a sale
+  with no date. It could be excluded as one that can't be tested.
 
 ## Rules that must always hold
 1. A parcel's leave-one-out prediction never depends on its own sale price.
