@@ -99,6 +99,97 @@ test "quotes that may be a note's or may hide a parcel are pointed out" with sce
   })
 }
 
+fn second_header(line: Int) -> CommandResult {
+  stopped(2, "the sales file has a second header on line {line}, which differs from the first")
+}
+
+test "joined exports are refused if their columns are in different orders" with scenarios {
+  input = """
+    parcel_id,living_area,lot_size,age,rooms,sale_price
+    E-101,1420,5200,48,6,228000
+    E-102,1880,6400,35,7,297500
+    E-103,1150,4800,62,5,166000
+    E-104,2340,8100,12,8,391000
+    parcel_id,lot_size,living_area,age,rooms,sale_price
+    E-105,7300,1610,41,6,249000
+    E-106,6300,1850,33,7,189000
+    E-107,6100,1290,55,6,211500
+    E-108,9400,2720,6,9,446000
+    """
+  with_tool(() => {
+    expect run_command("- -p 0.1", input: input) == second_header(6)
+  })
+}
+
+test "that holds of the columns that only a condition reads" with scenarios {
+  input = """
+    parcel_id,living_area,lot_size,age,rooms,sale_price,town,street
+    E-101,1420,5200,48,6,228000,Elmwood,Ash
+    E-102,1880,6400,35,7,297500,Elmwood,Ash
+    E-103,1150,4800,62,5,166000,Elmwood,Ash
+    parcel_id,living_area,lot_size,age,rooms,sale_price,town,street
+    E-104,2340,8100,12,8,391000,Elmwood,Oak
+    E-105,1610,7300,41,6,249000,Elmwood,Oak
+    E-106,1850,6300,33,7,189000,Elmwood,Oak
+    parcel_id,living_area,lot_size,age,rooms,sale_price,street,town
+    E-107,1290,6100,55,6,211500,Elmwood,Riverside
+    E-108,2720,9400,6,9,446000,Elmwood,Riverside
+    """
+  with_tool(() => {
+    expect run_command(`- -p 1 -w 'town = "Elmwood"'`, input: input) == second_header(9)
+  })
+}
+
+test "a header that's repeated is an excluded row, however it's spelled" with scenarios {
+  input = """
+    living_area,lot_size,age,rooms,sale_price,parcel_id
+    1420,5200,48,6,228000,E-101
+    1880,6400,35,7,297500,E-102
+    1150,4800,62,5,166000,E-103
+    2340,8100,12,8,391000,E-104
+    \u{feff}Living Area,Lot Size,AGE, Rooms ,Sale Price,Parcel ID
+    1610,7300,41,6,249000,E-105
+    1850,6300,33,7,189000,E-106
+    1290,6100,55,6,211500,E-107
+    2720,9400,6,9,446000,E-108
+    """
+  report = """
+    Penalty: 0.1
+    Threshold: 3
+    Parcels: 8 fitted, 1 excluded
+
+    Coefficients
+    intercept    -99987.975
+    living_area    70.51839
+    lot_size      24.711134
+    age          -150.08874
+    rooms         12807.791
+
+    Flagged (1)
+    line  parcel  sale_price  predicted    residual  standardized
+       8  E-106    189000.00  300694.22  -111694.22        -34.07
+
+    Fitted (8)
+    line  parcel  sale_price  predicted    residual  standardized
+       2  E-101    228000.00  182817.44    45182.56          0.74
+       3  E-102    297500.00  267608.76    29891.24          0.50
+       4  E-103    166000.00  142637.69    23362.31          0.31
+       5  E-104    391000.00  341108.71    49891.29          0.73
+       7  E-105    249000.00  302786.43   -53786.43         -0.60
+       8  E-106    189000.00  300694.22  -111694.22        -34.07
+       9  E-107    211500.00  207095.95     4404.05          0.05
+      10  E-108    446000.00  421837.04    24162.96          0.23
+
+    Excluded (1)
+    line  parcel     reason
+    """
+  reasons = model_columns.map(column => "{column} isn't a number").join("; ")
+  with_tool(() => {
+    expect run_command("- -p 0.1", input: input)
+      == CommandResult { stdout: "{report}\n   6  Parcel ID  {reasons}\n" }
+  })
+}
+
 test "a condition gives the fit that a file of only those parcels would" with scenarios {
   elmwood = sample.utf8_lossy().lines().filter(line => not line.contains("Riverside")).join("\n")
   with_tool(() => {
