@@ -38,7 +38,7 @@ const notes: List<Text> = [
 ]
 
 // The number of the line on which the text ends.
-fn last_line(text: Str) -> Int { 1 + text.count("\n") + text.count("\r") - text.count("\r\n") }
+pub fn last_line(text: Str) -> Int { 1 + text.count("\n") + text.count("\r") - text.count("\r\n") }
 
 fn pick(edit rng: random.Rng, choices: [Text]) -> Text { choices[rng.below(choices.size)] }
 

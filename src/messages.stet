@@ -11,6 +11,8 @@ pub fn unusable(problem: Unusable) -> Text {
     :missing_column(name) => "the sales file has no column named {name}"
     :repeated_column(name) => "the sales file has more than one column named {name}"
     :joined_parcels(line) => "a quote in the row on line {line} takes in a later parcel's line"
+    :second_header(line) =>
+      "the sales file has a second header on line {line}, which differs from the first"
   }
 }
 

@@ -22,6 +22,7 @@ pub type Unusable =
   | missing_column(Text)
   | repeated_column(Text)
   | joined_parcels(line: Size)
+  | second_header(line: Size)
 
 // The form in which names are compared, so that "Living Area" is living_area.
 pub fn column_name(written: Str) -> Text {
