@@ -16,8 +16,6 @@
   file has such notes, should every row of several lines be refused?
 - **Should a file with no ids get a warning?** If the column has another name, such as `parcel-id` or
   `PIN`, a parcel that's on two rows is fitted twice, and each price enters the other's prediction.
-- **Should a second header make a file unusable?** In two exports that were joined, it's listed as an
-  excluded row, and the rows below it are read by the first header, even if their order differs.
 - **Should a blank cell pass `!=` or `not`?** It does, so `not sale_date < 2026-01-01` fits a sale
   with no date. It could be excluded as one that can't be tested.
 
@@ -30,6 +28,7 @@
 4. A penalty of zero with fewer parcels than features is refused, not fitted.
 5. The coefficients are the ridge solution for the fitted parcels, at the penalty that's shown.
 6. No parcel enters the fit unless it meets the analyst's condition.
+7. No report comes from a file with a later header that differs from its first.
 
 ## Other rules
 - Living area, rooms and price have to be above zero. Lot size and age may be zero. A number other
@@ -42,6 +41,10 @@
   row. A line counts as a parcel's if it has a cell for each column, and at least three of the five
   numbers. Any other row of several lines is read as one parcel, and the report warns of it and ends
   with a list of such rows' lines.
+- A later row is a header if its cells, read as column names, include at least three of the five
+  required names. A byte order mark at its start is ignored. With just the first header's names, in
+  the same order, it's an excluded row. Otherwise the file is unusable, whatever the condition, and
+  the first such row's line is given.
 - A line ends in LF, CR LF or a lone CR, and a file may mix them. They count between quotes too.
 - Column names ignore ASCII case, and a space in one counts as `_`. Spaces around a cell are ignored.
   That includes no-break and other Unicode spaces, except outside a quoted cell's quotes.

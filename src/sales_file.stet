@@ -5,6 +5,8 @@ import ./features { Feature }
 
 pub const id_column = "parcel_id"
 pub const price_column = "sale_price"
+const required_columns: List<Text> = Feature.all.map(feature => "{feature.name}") + [price_column]
+const byte_order_mark = "\u{feff}"
 
 // `line` is where the row starts, counted from 1. A row may have too few or too many cells.
 pub data Row { line: Size, cells: List<Text> }
@@ -65,14 +67,15 @@ pub fn Header.cell(self, row: Row, name: Str) -> Str? {
 }
 
 pub fn read(text: Str) -> SalesFile {
-  var rows = read_rows(text) catch problem { fail Unusable.not_csv(problem) }
+  // A file that was joined from several exports may have more than one kind of line ending.
+  lf_text = text.replace("\r\n", "\n").replace("\r", "\n")
+  var rows = read_rows(lf_text) catch problem { fail Unusable.not_csv(problem) }
   if rows.is_empty() { fail Unusable.empty }
 
   spans = rows.filter_map(row => span_of(row))
   headings = rows.remove(0)
   header = Header { names: headings.cells.map(cell => column_name(cell)) }
-  for feature in Feature.all { header.check_has(feature.name) }
-  header.check_has(price_column)
+  for column in required_columns { header.check_has(column) }
   if header.names.has(id_column) { header.check_has(id_column) }
 
   // Two stray quotes, such as ditto marks, are valid CSV, and make one row of all that's between
@@ -83,7 +86,67 @@ pub fn read(text: Str) -> SalesFile {
     if hides_parcel(header, row, own_parcels: 1) { fail Unusable.joined_parcels(row.line) }
   }
 
+  check_later_headers(headings, rows, lf_text)
   SalesFile { header, rows, spans }
+}
+
+// Every row is read by the first header, so exports can be joined only if their headers agree.
+fn check_later_headers(first: Row, rows: [Row], lf_text: Str) {
+  unmarked = rows_after_marks(lf_text)
+  var header_end = 0
+  for as_read in rows {
+    if as_read.line <= header_end { continue }
+    row = unmarked.get(as_read.line) else as_read
+    if is_header(row) {
+      if names_in(row) != names_in(first) { fail Unusable.second_header(row.line) }
+      header_end = span_of(row)?.last else row.line
+    }
+  }
+}
+
+fn is_header(row: Row) -> Bool {
+  // This is only for speed, as reading every cell as a name would slow a large file by a fifth.
+  if row.cells.count(cell => starts_like_required_name(cell)) < 3 { return false }
+
+  names = names_in(row)
+  required_columns.count(column => names.has(column)) >= 3
+}
+
+fn starts_like_required_name(cell: Str) -> Bool {
+  [first, second, ..] = unicode.trim(cell.trim_prefix(byte_order_mark)).bytes else return false
+  first.is_letter() and required_columns.any(column => {
+    column[0] == first.lower_ascii() and column[1] == second.lower_ascii()
+  })
+}
+
+// A byte order mark may also be inside the first cell's quotes.
+fn names_in(row: Row) -> List<Text> {
+  List.filled_by(row.cells.size, index => {
+    cell = row.cells[index]
+    column_name(if index == 0 { cell.trim_prefix(byte_order_mark) } else { cell })
+  })
+}
+
+// A byte order mark in mid-file keeps a quote after it from opening a cell, which can split a name
+// over several cells or rows. So if a mark's line has a quote, this reads its row again as the
+// start of a file. It returns those rows by their lines.
+fn rows_after_marks(lf_text: Str) -> Map<Size, Row> {
+  exports = lf_text.split_text("\n{byte_order_mark}")
+  var rows = Map<Size, Row>(), lines_above = 0
+  for index in 1..exports.size {
+    lines_above += exports[index - 1].count("\n") + 1
+    if not exports[index].cut('\n').0.has('"') { continue }
+
+    strict = strict_csv(exports[index])
+    var reader = csv.reader(strict, ',')
+
+    // If that isn't CSV, the quote was a stray one, and the row stands as it was first read.
+    has_row = reader.next() catch _ { continue }
+    line = lines_above + reader.line
+    if has_row { rows[line] = Row { line, cells: reader.row } }
+  }
+
+  rows
 }
 
 // Returns none for a row on one line.
@@ -125,17 +188,17 @@ fn parcels_joined(header: Header, row: Row) -> Int {
 
 // It takes three of a parcel's five numbers, so that one parcel's numbers can't count for two.
 fn looks_like_parcel(header: Header, row: Row) -> Bool {
-  columns = Feature.all.map(feature => feature.name) + [price_column]
   row.cells.size == header.names.size
-    and columns.count(column => header.cell(row, column)?.to_float() is not none) >= 3
+    and required_columns.count(column => header.cell(row, column)?.to_float() is not none) >= 3
 }
 
-fn read_rows(text: Str) -> List<Row> {
-  // A file that was joined from several exports may have more than one kind of line ending.
-  lf_text = text.replace("\r\n", "\n").replace("\r", "\n")
+// A quote inside a cell, as in 12" main, shouldn't cost the analyst the whole file.
+fn strict_csv(lf_text: Str) -> Text {
+  csv.repair(lf_text, ',', csv.Leniency { quotes: :allow_bare, trim_around_quotes: true })
+}
 
-  // A quote inside a cell, as in 12" main, shouldn't cost the analyst the whole file.
-  strict = csv.repair(lf_text, ',', csv.Leniency { quotes: :allow_bare, trim_around_quotes: true })
+fn read_rows(lf_text: Str) -> List<Row> {
+  strict = strict_csv(lf_text)
   var reader = csv.reader(strict, ','), rows = List<Row>()
   while reader.next() {
     is_blank = reader.row is [cell] and unicode.trim(cell).is_empty() and not cell.has('\n')
