@@ -190,6 +190,95 @@ test "a header that's repeated is an excluded row, however it's spelled" with sc
   })
 }
 
+test "a file with no parcel_id column is fitted, with a warning" with scenarios {
+  input = """
+    PIN,living_area,lot_size,age,rooms,sale_price
+    E-101,1420,5200,48,6,228000
+    E-102,1880,6400,35,7,297500
+    E-103,1150,4800,62,5,166000
+    E-104,2340,8100,12,8,391000
+    E-105,1610,7300,41,6,249000
+    E-106,1850,6300,33,7,189000
+    E-107,1290,6100,55,6,211500
+    E-108,2720,9400,6,9,446000
+    E-106,1850,6300,33,7,189000
+    E-109,1760,,30,7,283000
+    """
+  report = """
+    Penalty: 0.1
+    Threshold: 3
+    Parcels: 9 fitted, 1 excluded
+    Warning: no parcel_id for 9 of the fitted parcels, so one that's on two rows may be predicted from its own price
+
+    Coefficients
+    intercept    -203704.95
+    living_area    85.97336
+    lot_size      37.940246
+    age           763.43636
+    rooms         4829.1168
+
+    Flagged (0)
+
+    Fitted (9)
+    line  parcel  sale_price  predicted   residual  standardized
+       2  -        228000.00  162077.81   65922.19          1.07
+       3  -        297500.00  251116.11   46383.89          0.74
+       4  -        166000.00  131302.26   34697.74          0.42
+       5  -        391000.00  317963.43   73036.57          1.04
+       6  -        249000.00  328214.57  -79214.57         -0.81
+       7  -        189000.00  270852.80  -81852.80         -1.53
+       8  -        211500.00  204539.17    6960.83          0.07
+       9  -        446000.00  409214.35   36785.65          0.31
+      10  -        189000.00  270852.80  -81852.80         -1.53
+
+    Excluded (1)
+    line  parcel  reason
+      11  -       lot_size is missing
+    """
+  with_tool(() => {
+    expect run_command("- -p 0.1", input: input) == CommandResult { stdout: "{report}\n" }
+  })
+}
+
+test "the warning of blank ids comes first, and counts only fitted parcels" with scenarios {
+  input = """
+    parcel_id,living_area,lot_size,age,rooms,sale_price
+    E-101,1420,5200,48,6,228000
+    ,1880,6400,35,7,297500
+    E-103,1150,4800,62,5,166000
+    ,1760,,30,7,283000
+    """
+  report = """
+    Penalty: 1
+    Threshold: 3
+    Parcels: 3 fitted, 1 excluded
+    Warning: no parcel_id for 1 of the fitted parcels, so one that's on two rows may be predicted from its own price
+    Warning: 3 of the fitted parcels can't be flagged, as there are too few sales to standardize their residuals
+
+    Coefficients
+    intercept     46268.677
+    living_area   40.078213
+    lot_size      15.680041
+    age          -1233.3137
+    rooms         16445.763
+
+    Flagged (0)
+
+    Fitted (3)
+    line  parcel  sale_price  predicted   residual  standardized
+       2  E-101    228000.00  221182.70    6817.30             -
+       3  -        297500.00  315933.57  -18433.57             -
+       4  E-103    166000.00  185570.82  -19570.82             -
+
+    Excluded (1)
+    line  parcel  reason
+       5  -       lot_size is missing
+    """
+  with_tool(() => {
+    expect run_command("- -p 1", input: input) == CommandResult { stdout: "{report}\n" }
+  })
+}
+
 test "a condition gives the fit that a file of only those parcels would" with scenarios {
   elmwood = sample.utf8_lossy().lines().filter(line => not line.contains("Riverside")).join("\n")
   with_tool(() => {
