@@ -417,6 +417,31 @@ test "each row of a drawn file is printed once, with its own price or just its o
   })
 }
 
+test "a drawn file's report warns of just the fitted parcels that have no id" (seed: u32)
+    with scenarios {
+  var file = draw_file(seed)
+
+  // Few drawn files have every id, so they're also tried with the blanks filled in.
+  if each(false, true) {
+    for edit row in file.rows {
+      if row.cells["parcel_id"].text == "" { row.cells["parcel_id"].text = "X" }
+    }
+  }
+
+  fitted = expected_lists(file, is_narrowed: true).fitted
+  if fitted.size < 2 { return }
+
+  count = fitted.count(row => row.contains(" - "))
+  warning = "Warning: no parcel_id for {count} of the fitted parcels, "
+    + "so one that's on two rows may be predicted from its own price"
+  with_tool(() => {
+    lines = run_command("- -p 1 -w 'year >= 2021'", input: file.written().text).stdout.lines()
+    expect lines[3].starts_with("Parcels: {fitted.size} fitted, ")
+    expect lines.count(line => line.contains("no parcel_id")) == min(count, 1)
+    if count > 0 { expect lines[4] == warning }
+  })
+}
+
 // A file with a parcel on each line, sound or not, and stray quotes in some of its cells.
 fn with_stray_quotes(seed: Int) -> List<Text> {
   var rng = random.new(seed), lines: List<Text> = ["street,{names},note"]

@@ -17,6 +17,12 @@ pub fn write(review: Review) -> Text {
       + span_section(review.spans)
   )
 
+  // No parcel is fitted without an id unless the report warns of it, with their number.
+  spec without_id = review.fitted.count(it => it.parcel.label.id is none)
+  claim if without_id > 0 {
+    result.contains("Warning: no parcel_id for {without_id} of the fitted parcels, ")
+  }
+
   sections: List<Text> = [
     summary(review),
     "Coefficients\n{coefficient_table(review.model)}",

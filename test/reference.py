@@ -186,6 +186,11 @@ def check(rng, parcels, penalty):
             flagged.append((-abs(score), row))
     assert tables["Flagged"][1:] == [row for _, row in sorted(flagged)]
     assert (f"\nWarning: {unscored} of the fitted parcels" in result.stdout) == (unscored > 0), result
+    without_id = sum(not parcel.get("parcel_id") for parcel in fitted)
+    warning = (f"Warning: no parcel_id for {without_id} of the fitted parcels, "
+               "so one that's on two rows may be predicted from its own price")
+    assert (f" excluded\n{warning}\n" in result.stdout) == (without_id > 0), result
+    assert result.stdout.count("no parcel_id") == (without_id > 0), result
 
     kinds = {"repeated id": any(named == ["parcel_id"] for _, named in excluded),
              "constant feature": len(coefficients) < 5, "unscored": unscored > 0,
