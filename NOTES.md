@@ -14,8 +14,6 @@
   parcel and misprice another. The file is refused, with the line. Should they be read as plain text?
   Some stray quotes can't be told from a note of several lines, and get only a warning. If no real
   file has such notes, should every row of several lines be refused?
-- **Should a file with no ids get a warning?** If the column has another name, such as `parcel-id` or
-  `PIN`, a parcel that's on two rows is fitted twice, and each price enters the other's prediction.
 - **Should a blank cell pass `!=` or `not`?** It does, so `not sale_date < 2026-01-01` fits a sale
   with no date. It could be excluded as one that can't be tested.
 
@@ -29,6 +27,7 @@
 5. The coefficients are the ridge solution for the fitted parcels, at the penalty that's shown.
 6. No parcel enters the fit unless it meets the analyst's condition.
 7. No report comes from a file with a later header that differs from its first.
+8. A report warns of missing ids exactly when a fitted parcel has none, and the count is right.
 
 ## Other rules
 - Living area, rooms and price have to be above zero. Lot size and age may be zero. A number other
@@ -48,7 +47,9 @@
 - A line ends in LF, CR LF or a lone CR, and a file may mix them. They count between quotes too.
 - Column names ignore ASCII case, and a space in one counts as `_`. Spaces around a cell are ignored.
   That includes no-break and other Unicode spaces, except outside a quoted cell's quotes.
-- A parcel with no id is fitted, and is known by its line. Ids are compared exactly.
+- A parcel with no id is fitted, and is known by its line. Such rows can't be matched, so each counts
+  as its own parcel, in rule 1 too. Their warning comes straight after the `Parcels:` line, and
+  doesn't count excluded rows. Ids are compared exactly.
 - A penalty of zero needs six parcels, so that the four coefficients and the intercept are still
   determined with one left out. Any other penalty needs two.
 - With a penalty of zero, or one too small to matter, the fit is also refused if a feature is

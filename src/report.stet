@@ -41,6 +41,12 @@ fn summary(review: Review) -> Text {
 
   text.add("Parcels: {review.fitted.size} fitted, {review.excluded.size} excluded\n")
 
+  without_id = review.fitted.count(appraisal => appraisal.parcel.label.id is none)
+  if without_id > 0 {
+    text.add("Warning: no parcel_id for {without_id} of the fitted parcels, ")
+    text.add("so one that's on two rows may be predicted from its own price\n")
+  }
+
   // Without this, an empty flagged list would read as a clean bill of health.
   unscored = review.fitted.count(appraisal => appraisal.standardized() is none)
   if unscored > 0 {
