@@ -309,6 +309,80 @@ test "a mistake in the condition is reported" with scenarios {
   })
 }
 
+fn quoted_column(name: Str) -> CommandResult {
+  stopped(2, "--where: {name} is a column, so write its name without quotes")
+}
+
+const eight_sales = """
+  parcel_id,living_area,lot_size,age,rooms,sale_price
+  E-101,1420,5200,48,6,228000
+  E-102,1880,6400,35,7,297500
+  E-103,1150,4800,62,5,166000
+  E-104,2340,8100,12,8,391000
+  E-105,1610,7300,41,6,249000
+  E-106,1850,6300,33,7,189000
+  E-107,1290,6100,55,6,211500
+  E-108,2720,9400,6,9,446000
+  """
+
+// Adds a column to the eight sales, with the same cell in each row.
+fn with_column(heading: Str, cell: Str) -> Text {
+  lines = eight_sales.lines()
+  "{lines[0]},{heading}\n" + lines[1..].map(line => "{line},{cell}\n").join("")
+}
+
+test "a column's name in quotes isn't put in order as a text" with scenarios {
+  with_tool(() => {
+    expect run_command(`- -p 1 -w '"lot size" > living_area'`, input: eight_sales)
+      == quoted_column("lot_size")
+    expect run_command(
+      `- -p 1 -w 'age < 40 or not (sale_price <= "Assessed Value")'`,
+      input: with_column("Assessed Value", "300000"),
+    ) == quoted_column("assessed_value")
+  })
+}
+
+test "a cell may hold a column's name, and a blank one passes !=" with scenarios {
+  input = with_column("exemption", "").replace("166000,", "166000,veteran")
+    + ",1530,4500,18,5,262000,age\n"
+  report = """
+    Penalty: 0.1
+    Threshold: 3
+    Condition: exemption != "age"
+    Parcels: 8 fitted, 1 excluded
+
+    Coefficients
+    intercept    -99987.975
+    living_area    70.51839
+    lot_size      24.711134
+    age          -150.08874
+    rooms         12807.791
+
+    Flagged (1)
+    line  parcel  sale_price  predicted    residual  standardized
+       7  E-106    189000.00  300694.22  -111694.22        -34.07
+
+    Fitted (8)
+    line  parcel  sale_price  predicted    residual  standardized
+       2  E-101    228000.00  182817.44    45182.56          0.74
+       3  E-102    297500.00  267608.76    29891.24          0.50
+       4  E-103    166000.00  142637.69    23362.31          0.31
+       5  E-104    391000.00  341108.71    49891.29          0.73
+       6  E-105    249000.00  302786.43   -53786.43         -0.60
+       7  E-106    189000.00  300694.22  -111694.22        -34.07
+       8  E-107    211500.00  207095.95     4404.05          0.05
+       9  E-108    446000.00  421837.04    24162.96          0.23
+
+    Excluded (1)
+    line  parcel  reason
+      10  -       outside the condition on exemption
+    """
+  with_tool(() => {
+    expect run_command(`- -p 0.1 -w 'exemption != "age"'`, input: input)
+      == CommandResult { stdout: "{report}\n" }
+  })
+}
+
 // Changes one byte of the sample below its header, or cuts it off there.
 test "a damaged file is refused, or has each row listed once" (position: u16, new_byte: u8?)
     with scenarios {
