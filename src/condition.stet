@@ -14,7 +14,12 @@ type Columns = Map<Text, Kind?>
 
 pub type Condition { pub readonly typed: Text, filter: Filter, columns: Columns }
 
-pub type BadCondition = syntax(Text) | relation(Text) | mixed_kinds(Text) | unknown_column(Text)
+pub type BadCondition =
+  | syntax(Text)
+  | relation(Text)
+  | mixed_kinds(Text)
+  | unknown_column(Text)
+  | quoted_column(Text)
 
 pub fn parse(typed: Str) -> Condition {
   filter = filters.parse(typed) catch e { fail BadCondition.syntax(e.public_message()) }

@@ -130,6 +130,60 @@ test "a name in quotes is refused, wherever it is and whatever it's compared wit
   }
 }
 
+table Operator | typed: Str    | is_order: Bool {
+  less         | "<"           | true
+  at_most      | "<="          | true
+  greater      | ">"           | true
+  at_least     | ">="          | true
+  equal        | "="           | false
+  unequal      | "!="          | false
+  contains     | "contains"    | false
+  starts_with  | "starts_with" | false
+  like         | "like"        | false
+  unlike       | "not like"    | false
+}
+
+// Puts a comparison in place of the drawn condition's check that `path` leads to.
+fn Drawn.typed_with(self, comparison: Str, path: Int) -> Text {
+  match self {
+    :check(_, _) => comparison
+    :negated(inner) => "not ({inner.typed_with(comparison, path)})"
+    :both(left, right) | :either(left, right) => {
+      var parts = [left.typed(), right.typed()]
+      parts[path % 2] = (if path % 2 == 0 { left } else { right }).typed_with(comparison, path / 2)
+      "({parts[0]}) {if self is :both(_, _) { "and" } else { "or" }} ({parts[1]})"
+    }
+  }
+}
+
+test "a text is refused just if it names a column and is put in order, however deep it is" (
+  drawn: Drawn,
+  path: u16,
+) {
+  // The last column has no name.
+  header = sales_file.read("{names},Sale Date,note,note,").header
+  texts: List<(Text, Text?)> = [
+    (`"lot_size"`, "lot_size"),
+    (`' SALE date '`, "sale_date"),
+    (`"note"`, "note"),
+    (`"lot"`, none),
+    (`"parcel_id"`, none),
+    (`""`, none),
+  ]
+  for operator in Operator.all {
+    for (text, named) in texts {
+      for comparison in ["{text} {operator.typed} rooms", "rooms {operator.typed} {text}"] {
+        wanted = parse(drawn.typed_with(comparison, path))
+        if operator.is_order and named is some(column) {
+          expect wanted.check_columns(header) fails :quoted_column(name) and name == column
+        } else {
+          wanted.check_columns(header)
+        }
+      }
+    }
+  }
+}
+
 test "a cell's time and zone never change how it compares with a date" {
   typed = "a {each("=", "!=", "<", "<=", ">", ">=")} 2026-03-15"
   day = each("2026-03-14", "2026-03-15", "2026-03-16")

@@ -342,6 +342,32 @@ test "a column's name in quotes isn't put in order as a text" with scenarios {
   })
 }
 
+test "a quoted column is named ahead of the condition's other mistakes" with scenarios {
+  typed = each(
+    `"lot size" > 5000`,
+    `"x" <= "lot size"`,
+    `"lot size" > living_area and living_area > 1000`,
+    `yeer > 2020 and age < "lot size"`,
+    `owner.age >= "lot size"`,
+  )
+  with_tool(() => {
+    expect run_command("sales.csv -p 1 -w '{typed}'") == quoted_column("lot_size")
+  })
+}
+
+test "a condition's own mistake is reported if its texts name no column of a usable file"
+    with scenarios {
+  command = each(
+    `sales.csv -w '"lot" > 5000'`,
+    `sales.csv -w '"lot size" = 5000'`,
+    `missing.csv -w '"lot size" > 5000'`,
+  )
+  with_tool(() => {
+    expect run_command("{command} -p 1")
+      == stopped(2, "--where: a comparison has no column. Write a column's name without quotes")
+  })
+}
+
 test "a cell may hold a column's name, and a blank one passes !=" with scenarios {
   input = with_column("exemption", "").replace("166000,", "166000,veteran")
     + ",1530,4500,18,5,262000,age\n"

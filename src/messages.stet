@@ -22,6 +22,7 @@ pub fn bad_condition(problem: BadCondition) -> Text {
     :relation(name) => "--where: put backticks around a column's name that has a dot, after {name}"
     :mixed_kinds(column) => "--where: {column} is compared with values of different kinds"
     :unknown_column(name) => "--where: no column is named {name}. If it's a value, put it in quotes"
+    :quoted_column(name) => "--where: {name} is a column, so write its name without quotes"
   }
 }
 
