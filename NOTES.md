@@ -67,5 +67,8 @@
   Compared with a date, a cell's time counts as the day that's written in it. Compared with a time,
   in the condition or in another column, a cell's date counts as midnight in UTC.
 - Each comparison has to name a column. A name goes bare or in backticks, as quotes make it a text.
+- A condition is refused if `<`, `<=`, `>` or `>=` has on either side a quoted text that, read as a
+  column name, names one of the file's columns. That's reported ahead of its other mistakes, so long
+  as it can be parsed. `""` names no column, even if a heading is blank.
 - A blank cell is `null` in a condition. It fails `=`, `<` and the like, and so passes `!=`.
 - If a condition's answer hangs on a cell that can't be read, the parcel is excluded.

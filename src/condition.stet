@@ -100,8 +100,35 @@ fn read_cell(cell: Str, kind: Kind?) -> Value {
   }
 }
 
-// Fails unless the file has exactly one column for each name in the condition.
+// The texts that <, <=, > or >= compare, read as column names. With any other operator, a text that
+// looks like a name may well be what a cell holds.
+fn ordered_texts(filter: Filter) -> List<Text> {
+  match filter {
+    :all_of(parts) | :any_of(parts) | :none_of(parts) => parts.flat_map(part => ordered_texts(part))
+    :exists(_, inner) => ordered_texts(inner)
+    :compare(left, :less | :at_most | :greater | :at_least, right) => [left, right].filter_map(
+      side => if side is :value(:text(text)) { column_name(text) } else { none }
+    )
+    :compare(_, _, _) | :one_of(_, _) | :is_null(_) => []
+  }
+}
+
+// The same, for a condition that `parse` may have refused.
+pub fn ordered_texts_in(typed: Str) -> List<Text> {
+  ordered_texts(filters.parse(typed) catch _ { return [] })
+}
+
+// Fails if one of the texts is a column's name. An empty one isn't, even if a heading is blank.
+pub fn check_not_columns(texts: [Text], header: Header) {
+  for text in texts {
+    if text != "" and header.names.has(text) { fail BadCondition.quoted_column(text) }
+  }
+}
+
+// Fails unless the file has exactly one column for each name in the condition, and none for a text
+// that it puts in order.
 pub fn Condition.check_columns(self, header: Header) {
+  check_not_columns(ordered_texts(@filter), header)
   for column, _ in @columns {
     if not header.names.has(column) { fail BadCondition.unknown_column(column) }
     header.check_has(column)

@@ -2,13 +2,13 @@
 import cli
 import io
 import system
-import ./condition { BadCondition }
+import ./condition { BadCondition, Condition }
 import ./messages
 import ./outliers { Threshold }
 import ./report
 import ./review { Refused, Settings }
 import ./ridge { Penalty }
-import ./sales_file { Unusable }
+import ./sales_file { SalesFile, Unusable }
 
 // Fits property values by ridge regression, and flags parcels whose prices are far from what the
 // other sales imply. SALES is a CSV file, or - for standard input, with the columns living_area,
@@ -33,16 +33,33 @@ const exit_output_lost: u8 = 3
 
 type NotUtf8 {}
 
+fn read_sales(sales: cli.FileOrDash) -> SalesFile {
+  reader = io.reader_or_stdin(sales.path())
+  text = reader.read_all().into_text() else fail NotUtf8 {}
+  sales_file.read(text)
+}
+
+fn parse_condition(typed: Str, sales: cli.FileOrDash) -> Condition {
+  condition.parse(typed) catch mistake {
+    // The cause may be a quoted column, as in "lot size" > 5000, which only the header can show.
+    texts = condition.ordered_texts_in(typed)
+    if not texts.is_empty() {
+      file = read_sales(sales) catch _ { fail mistake }
+      condition.check_not_columns(texts, file.header)
+    }
+
+    fail mistake
+  }
+}
+
 fn report_text(options: Options) -> Text {
   settings = Settings {
     penalty: options.penalty,
     threshold: options.threshold,
-    condition: options.condition.map(typed => condition.parse(typed)),
+    condition: options.condition.map(typed => parse_condition(typed, options.sales)),
   }
 
-  reader = io.reader_or_stdin(options.sales.path())
-  text = reader.read_all().into_text() else fail NotUtf8 {}
-  report.write(review.review(sales_file.read(text), settings))
+  report.write(review.review(read_sales(options.sales), settings))
 }
 
 // Prints the lines on standard error, with any control characters escaped, and returns the code.
