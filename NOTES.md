@@ -1,21 +1,7 @@
 # Notes
 
 ## Open questions
-- **What is a parcel's "assessment"?** The spec's sales file has a sale price and no assessed value.
-  So the sale price is what's judged, and a column of assessed values wouldn't be.
-- **Who are its "neighbours"?** All the other parcels in the fit. The file has no locations, so an
-  analyst narrows the fit to a neighbourhood with a condition.
-- **What if a parcel has two rows?** Fitting both would let its own price into its prediction. So
-  the first usable row is fitted, and the others are listed as excluded. Each row appears once, so
-  that parcel's id appears more than once. Should the latest sale be the one that's kept?
-- **Where does a parcel go that the condition leaves out?** Among the excluded, since every parcel
-  has to appear. It has no faulty field to name, so the condition's columns are named.
-- **What if stray quotes join two parcels' lines?** Two ditto marks are valid CSV, but would hide a
-  parcel and misprice another. The file is refused, with the line. Should they be read as plain text?
-  Some stray quotes can't be told from a note of several lines, and get only a warning. If no real
-  file has such notes, should every row of several lines be refused?
-- **Should a blank cell pass `!=` or `not`?** It does, so `not sale_date < 2026-01-01` fits a sale
-  with no date. It could be excluded as one that can't be tested.
+None.
 
 ## Rules that must always hold
 1. A parcel's leave-one-out prediction never depends on its own sale price.
@@ -30,16 +16,21 @@
 8. A report warns of missing ids exactly when a fitted parcel has none, and the count is right.
 
 ## Other rules
+- A parcel's "assessment" is its sale price, and its "neighbours" are the other fitted parcels.
+- A parcel on two rows is fitted from its first usable one, and the others are listed as excluded.
+  Each row appears once, so that parcel's id appears more than once.
+- A parcel outside the condition is listed as excluded, with the condition's columns named.
 - Living area, rooms and price have to be above zero. Lot size and age may be zero. A number other
   than zero is out of range below 1e-15 or above 1e15, which keeps a fit from overflowing.
   One too small for a 64-bit float, such as 1e-999, is read as zero.
 - A row with too few or too many cells is excluded, since its cells may be under the wrong names.
+- A file that's cut off inside its last number is read as whole, with the shorter number.
 - Blank lines are skipped, even if they hold spaces.
 - A quote that isn't closed makes the whole file unusable.
 - So do two ditto marks on different lines, and other quotes that join two parcels' lines into one
   row. A line counts as a parcel's if it has a cell for each column, and at least three of the five
-  numbers. Any other row of several lines is read as one parcel, and the report warns of it and ends
-  with a list of such rows' lines.
+  numbers. Any other row of several lines is read as one parcel, as real files have long notes. The
+  report warns of it, and ends with a list of such rows' lines.
 - A later row is a header if its cells, read as column names, include at least three of the five
   required names. A byte order mark at its start is ignored. With just the first header's names, in
   the same order, it's an excluded row. Otherwise the file is unusable, whatever the condition, and
@@ -70,5 +61,7 @@
 - A condition is refused if `<`, `<=`, `>` or `>=` has on either side a quoted text that, read as a
   column name, names one of the file's columns. That's reported ahead of its other mistakes, so long
   as it can be parsed. `""` names no column, even if a heading is blank.
-- A blank cell is `null` in a condition. It fails `=`, `<` and the like, and so passes `!=`.
+- A blank cell is `null` in a condition. It fails `=`, `<` and the like, and so passes `!=`, and
+  `not` turns its failure into a pass. Offices leave the sale type blank for an ordinary sale, so
+  `sale_type != "family"` has to keep those.
 - If a condition's answer hangs on a cell that can't be read, the parcel is excluded.

@@ -42,6 +42,13 @@ test "a cell that's blank or unreadable is named, if the row is left out" {
   expect objections(each("a = null", "a != 5"), ",") == ""
 }
 
+test "a blank cell passes != and not, unless it's ruled out" {
+  (typed, cells) = each((`a != "family"`, "estate,"), ("not a < 2026-01-01", "2026-02-03,"))
+  expect objections(typed, ",") == ""
+  expect objections("{typed} and a != null", ",") == "a is missing; outside the condition on a"
+  expect objections("{typed} and a != null", cells) == ""
+}
+
 test "a condition that makes no sense is refused" {
   expect parse(each("", "a =", "a = $b", "^a = 1", "(".repeat(100_000))) fails :syntax(_)
   expect parse(each("not ", "a.").repeat(100_000) + "a") fails :syntax(_)
