@@ -1,24 +1,41 @@
 # Notes
 
 ## Open questions
-None.
+- Should `--assessed` refuse a feature's column, such as `lot_size`? The ticket lists what to refuse,
+  and that isn't among it, so it's accepted. The column is then still a feature, and so is the one
+  case in which what's called an assessed value enters a prediction.
 
 ## Rules that must always hold
-1. A parcel's leave-one-out prediction never depends on its own sale price.
-2. Every parcel in the file appears exactly once: as fitted, or as excluded with the missing or
-   invalid field named.
-3. The flagged list is sorted by the size of the standardized residual, largest first. It has no
-   parcel below the threshold, and misses none that reaches it.
-4. A penalty of zero with fewer parcels than features is refused, not fitted.
-5. The coefficients are the ridge solution for the fitted parcels, at the penalty that's shown.
-6. No parcel enters the fit unless it meets the analyst's condition.
+1. A parcel's prediction comes only from other parcels' fitted sales in its own group: never from
+   its own price, on any row with its id, nor from an assessed value.
+2. Every row in the file appears exactly once: as fitted, as unsold, or as excluded with the missing
+   or invalid field named.
+3. The flagged list has exactly the valued parcels that reach the threshold, sorted by the size of
+   the standardized residual, largest first, with ties in the file's order.
+4. A penalty of zero with fewer sales than features is refused, not fitted, in any group.
+5. A group's coefficients are the ridge solution for its fitted parcels, at the penalty that's shown.
+6. No parcel is valued unless it meets `--where`, and no sale is fitted unless it meets `--sales`.
 7. No report comes from a file with a later header that differs from its first.
-8. A report warns of missing ids exactly when a fitted parcel has none, and the count is right.
+8. A report warns of missing ids exactly when a valued parcel has none, and the count is right.
 
 ## Other rules
-- A parcel's "assessment" is its sale price, and its "neighbours" are the other fitted parcels.
-- A parcel on two rows is fitted from its first usable one, and the others are listed as excluded.
-  Each row appears once, so that parcel's id appears more than once.
+- A parcel's "assessment" is its `--assessed` cell, or without that option its sale price. Its
+  "neighbours" are the other fitted parcels in its group. Without `--by`, the file is one group.
+- Fitted and unsold parcels are together called valued. Only `--assessed` makes any unsold.
+- A parcel on two rows is valued from its first sale that could be fitted, or else from its first
+  unsold row, and the others are listed as excluded. Each row appears once, so that parcel's id
+  appears more than once. The row is chosen before any group is fitted, and stands even if its group
+  is then refused. With `--by` or `--assessed`, the other usable rows give the chosen row's line.
+- An excluded row names its numbers' faults, then a blank `--by` cell, then the condition's. A blank
+  or zero price is named only beside another of those. `--sales` is asked only of a sale with none
+  of them, even if it's a repeat, and excludes the row if it can't be tested.
+- A group is refused just when a file of only its parcels would be. Unsold parcels don't count
+  towards the sales that it needs, and are excluded with it.
+- An unsold parcel is predicted by its group's whole model. That's what it would have had if it had
+  sold, but for rounding, and unsold parcels that are alike tie exactly.
+- An assessed value has to be a valid price, so zero isn't usable. A parcel with no usable one and
+  too few sales to standardize by is counted in both warnings.
+- `--by` and `--assessed` are read as column names, and an empty one names no column.
 - A parcel outside the condition is listed as excluded, with the condition's columns named.
 - Living area, rooms and price have to be above zero. Lot size and age may be zero. A number other
   than zero is out of range below 1e-15 or above 1e15, which keeps a fit from overflowing.
@@ -38,17 +55,18 @@ None.
 - A line ends in LF, CR LF or a lone CR, and a file may mix them. They count between quotes too.
 - Column names ignore ASCII case, and a space in one counts as `_`. Spaces around a cell are ignored.
   That includes no-break and other Unicode spaces, except outside a quoted cell's quotes.
-- A parcel with no id is fitted, and is known by its line. Such rows can't be matched, so each counts
+- A parcel with no id is valued, and is known by its line. Such rows can't be matched, so each counts
   as its own parcel, in rule 1 too. Their warning comes straight after the `Parcels:` line, and
   doesn't count excluded rows. Ids are compared exactly.
-- A penalty of zero needs six parcels, so that the four coefficients and the intercept are still
+- A penalty of zero needs six sales, so that the four coefficients and the intercept are still
   determined with one left out. Any other penalty needs two.
 - With a penalty of zero, or one too small to matter, the fit is also refused if a feature is
   constant or follows from the others, in the whole set or with any one parcel left out.
 - A refused fit prints no report. It says why, and how many parcels were excluded for each reason.
+  Rows whose `parcel_id` is taken are counted together there, whichever lines took them.
 - Each leave-one-out model is a full refit, which scales the features by the other parcels alone.
 - A parcel has no standardized residual if the others leave less than one degree of freedom, which
-  only happens with six parcels or fewer. It's fitted but can't be flagged, and the report warns so.
+  only happens with five other sales or fewer. It can't be flagged, and the report warns so.
 - The spread of the errors counts as at least a millionth of the mean price, so that rounding
   doesn't make outliers of prices that fit exactly.
 - Flags are chosen and sorted before rounding for display, and ties keep the file's order.
