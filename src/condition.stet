@@ -163,6 +163,7 @@ pub spec fn Condition.objects(self, header: Header, row: Row, reason: Reason) ->
     :field(column, fault) => answer != some(true) and @fault_in(header, row, column) == some(fault)
     :outside_condition(columns) => answer == some(false) and columns == @columns.keys()
     :untestable(columns) => answer is none and columns == @columns.keys()
+    :taken(_) => false
   }
 }
 

@@ -17,6 +17,7 @@ pub type Reason =
   | field(Text, Fault)
   | outside_condition(columns: List<Text>)
   | untestable(columns: List<Text>)
+  | taken(line: Size)
 
 pub type Reasons = List<Reason> where it.size > 0
 
@@ -26,6 +27,7 @@ pub fn Reason.describe(self) -> Text {
     :field(column, fault) => "{column} {fault.phrase}"
     :outside_condition(columns) => "outside {condition_on(columns)}"
     :untestable(columns) => "can't test {condition_on(columns)}"
+    :taken(line) => "parcel_id is taken from line {line}"
   }
 }
 

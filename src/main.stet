@@ -3,6 +3,7 @@ import cli
 import io
 import system
 import ./condition { BadCondition, Condition }
+import ./criteria { Criteria }
 import ./messages
 import ./outliers { Threshold }
 import ./report
@@ -56,7 +57,9 @@ fn report_text(options: Options) -> Text {
   settings = Settings {
     penalty: options.penalty,
     threshold: options.threshold,
-    condition: options.condition.map(typed => parse_condition(typed, options.sales)),
+    criteria: Criteria {
+      condition: options.condition.map(typed => parse_condition(typed, options.sales)),
+    },
   }
 
   report.write(review.review(read_sales(options.sales), settings))

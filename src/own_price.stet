@@ -1,10 +1,10 @@
 // Proves that a parcel's estimate ignores its own price cell, from a sales file's rows to a review.
-import ./condition { Condition }
+import ./criteria { Criteria }
 import ./leave_one_out
 import ./review { Settings, review }
 import ./ridge { Penalty }
 import ./sales_file { Header, Row, SalesFile }
-import ./screening { first_usable, sale_in, screen }
+import ./screening { first_usable, parcel_in, screen }
 import ./valuation { Appraisal, Parcel, appraise }
 
 spec fn differ_only_in_price(header: Header, row: Row, other: Row) -> Bool {
@@ -50,10 +50,10 @@ pub proof fn price_cell_is_ignored(
     agree_on_line(first.fitted, second.fitted, file.rows[changed].line)
   }
 
-  condition = settings.condition
-  place = first_usable(file.header, file.rows[..changed], condition).size
-  one_parcel_changes(file.header, file.rows, other.rows, changed, condition)
-  if screen(file, condition) returns first and screen(other, condition) returns second {
+  criteria = settings.criteria
+  place = first_usable(file.header, file.rows[..changed], criteria).size
+  one_parcel_changes(file.header, file.rows, other.rows, changed, criteria)
+  if screen(file, criteria) returns first and screen(other, criteria) returns second {
     line = file.rows[changed].line
     appraisals_agree(first.accepted, second.accepted, line, place, settings.penalty)
   }
@@ -110,43 +110,43 @@ proof fn one_parcel_changes(
   rows: [Row],
   repriced: [Row],
   changed: Int,
-  condition: Condition?,
+  criteria: Criteria,
 ) {
   require is_repricing(header, rows, repriced, changed)
 
-  spec parcels = first_usable(header, rows, condition)
-  spec others = first_usable(header, repriced, condition)
+  spec parcels = first_usable(header, rows, criteria)
+  spec others = first_usable(header, repriced, criteria)
   spec line = rows[changed].line
-  claim is_one_change(parcels, others, line, first_usable(header, rows[..changed], condition).size)
+  claim is_one_change(parcels, others, line, first_usable(header, rows[..changed], criteria).size)
 
-  parcel_is_from_row(header, rows, changed, condition)
-  parcel_is_from_row(header, repriced, changed, condition)
+  parcel_is_from_row(header, rows, changed, criteria)
+  parcel_is_from_row(header, repriced, changed, criteria)
   if has_line(parcels, line) and has_line(others, line) {
-    same_parcels(header, rows, repriced, changed, condition)
+    same_parcels(header, rows, repriced, changed, criteria)
   }
 }
 
 // A parcel on a row's line is that row's, and comes right after the parcels of the earlier rows.
-proof fn parcel_is_from_row(header: Header, rows: [Row], index: Int, condition: Condition?) {
+proof fn parcel_is_from_row(header: Header, rows: [Row], index: Int, criteria: Criteria) {
   require 0 <= index < rows.size
   require every i in 0..rows.size { i == index or rows[i].line != rows[index].line }
 
-  spec parcels = first_usable(header, rows, condition)
+  spec parcels = first_usable(header, rows, criteria)
   spec line = rows[index].line
-  claim if has_line(parcels, line) { sale_in(header, rows[index], condition) is not none }
-  claim is_only_at(parcels, line, first_usable(header, rows[..index], condition).size)
+  claim if has_line(parcels, line) { parcel_in(header, rows[index], criteria) is not none }
+  claim is_only_at(parcels, line, first_usable(header, rows[..index], criteria).size)
 
   if index < rows.size - 1 {
-    parcel_is_from_row(header, rows[..rows.size - 1], index, condition)
+    parcel_is_from_row(header, rows[..rows.size - 1], index, criteria)
   } else {
-    no_parcel_on_line(header, rows[..index], line, condition)
+    no_parcel_on_line(header, rows[..index], line, criteria)
   }
 }
 
-proof fn no_parcel_on_line(header: Header, rows: [Row], line: Int, condition: Condition?) {
+proof fn no_parcel_on_line(header: Header, rows: [Row], line: Int, criteria: Criteria) {
   require every row in rows { row.line != line }
 
-  claim every parcel in first_usable(header, rows, condition) { parcel.label.line != line }
+  claim every parcel in first_usable(header, rows, criteria) { parcel.label.line != line }
 }
 
 // If the row is usable at both prices, the same parcels are fitted, and only its price differs.
@@ -155,18 +155,18 @@ proof fn same_parcels(
   rows: [Row],
   repriced: [Row],
   changed: Int,
-  condition: Condition?,
+  criteria: Criteria,
 ) {
   require is_repricing(header, rows, repriced, changed)
-  require sale_in(header, rows[changed], condition) is not none
-  require sale_in(header, repriced[changed], condition) is not none
+  require parcel_in(header, rows[changed], criteria) is not none
+  require parcel_in(header, repriced[changed], criteria) is not none
 
-  spec parcels = first_usable(header, rows, condition)
-  claim differ_only_on(parcels, first_usable(header, repriced, condition), rows[changed].line)
+  spec parcels = first_usable(header, rows, criteria)
+  claim differ_only_on(parcels, first_usable(header, repriced, criteria), rows[changed].line)
 
   last = rows.size - 1
   if changed < last {
-    same_parcels(header, rows[..last], repriced[..last], changed, condition)
+    same_parcels(header, rows[..last], repriced[..last], changed, criteria)
   } else {
     same_cell(header, rows[last], repriced[last], "parcel_id")
     same_cell(header, rows[last], repriced[last], "living_area")

@@ -35,7 +35,7 @@ pub fn write(review: Review) -> Text {
 
 fn summary(review: Review) -> Text {
   var text = "Penalty: {review.settings.penalty}\nThreshold: {review.settings.threshold}\n"
-  if review.settings.condition is some(condition) {
+  if review.settings.criteria.condition is some(condition) {
     text.add("Condition: {printf.replace_control_chars(condition.typed)}\n")
   }
 

@@ -1,12 +1,12 @@
 // The whole job, from a sales file's rows to what the report shows.
-import ./condition { Condition }
+import ./criteria { Criteria }
 import ./outliers { Threshold }
 import ./ridge { Model, Penalty }
 import ./sales_file { SalesFile, Span }
-import ./screening { Excluded, labels, offers }
+import ./screening { Excluded, offers }
 import ./valuation { Appraisal, Refusal }
 
-pub data Settings { penalty: Penalty, threshold: Threshold, condition: Condition? }
+pub data Settings { penalty: Penalty, threshold: Threshold, criteria: Criteria }
 
 pub data Review {
   settings: Settings,
@@ -34,15 +34,14 @@ pub fn review(file: SalesFile, settings: Settings) -> Review {
   claim if succeeds {
     every appraisal in result.fitted {
       any row in file.rows {
-        labels(file.header, row, appraisal.parcel.label)
-          and offers(file.header, row, settings.condition, appraisal.parcel.sale)
+        offers(file.header, row, settings.criteria, appraisal.parcel)
       }
     }
   }
 
   // The exclusions keep their reasons.
   claim if succeeds {
-    result.excluded == screening.screen(file, settings.condition).excluded
+    result.excluded == screening.screen(file, settings.criteria).excluded
   }
 
   // A penalty of zero is never fitted to fewer parcels than features.
@@ -50,14 +49,11 @@ pub fn review(file: SalesFile, settings: Settings) -> Review {
 
   // A fit is refused only if the accepted parcels can't be appraised at this penalty.
   claim if fails Refused(_) {
-    valuation.appraise(
-      screening.screen(file, settings.condition).accepted,
-      settings.penalty,
-    ) fails _
+    valuation.appraise(screening.screen(file, settings.criteria).accepted, settings.penalty) fails _
   }
 
   // Without a condition to get wrong, there's no other way to fail.
-  claim if fails and settings.condition is none { fails Refused(_) }
+  claim if fails and settings.criteria.condition is none { fails Refused(_) }
 
   // The settings that are shown are the ones that were asked for.
   claim if succeeds { identical(result.settings, settings) }
@@ -65,7 +61,7 @@ pub fn review(file: SalesFile, settings: Settings) -> Review {
   // The model and the appraisals are of the accepted parcels, at the penalty that's shown.
   claim if succeeds {
     valuation.appraise(
-      screening.screen(file, settings.condition).accepted,
+      screening.screen(file, settings.criteria).accepted,
       result.settings.penalty,
     ) returns expected
       and identical(result.model, expected.model)
@@ -77,8 +73,8 @@ pub fn review(file: SalesFile, settings: Settings) -> Review {
     identical(result.flagged, outliers.flagged(result.fitted, settings.threshold))
   }
 
-  if settings.condition is some(wanted) { wanted.check_columns(file.header) }
-  screened = screening.screen(file, settings.condition)
+  if settings.criteria.condition is some(wanted) { wanted.check_columns(file.header) }
+  screened = screening.screen(file, settings.criteria)
   valued = valuation.appraise(screened.accepted, settings.penalty) catch refusal {
     fail Refused { refusal, usable: screened.accepted.size, excluded: screened.excluded }
   }

@@ -1,9 +1,14 @@
+import ./condition
 import ./drawn_sales { Cell, draw_file }
 import ./features { Feature }
 
 fn reviewed(text: Str, penalty: Penalty, where_typed: Str? = none) -> Review {
   wanted = where_typed.map(typed => condition.parse(typed))
-  review(sales_file.read(text), Settings { penalty, threshold: 3, condition: wanted })
+  review(sales_file.read(text), Settings {
+    penalty,
+    threshold: 3,
+    criteria: Criteria { condition: wanted },
+  })
 }
 
 // The second condition reads the price, but lets in both the old one and the new.

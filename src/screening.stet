@@ -1,7 +1,7 @@
 // Decides which rows of a sales file enter the fit, and why the others don't.
 part screening_rules
 
-import ./condition { Condition }
+import ./criteria { Criteria }
 import ./exclusion { Fault, Reason, Reasons }
 import ./features { Features }
 import ./moments { Sale }
@@ -16,7 +16,7 @@ pub data Excluded { label: Label, reasons: Reasons }
 
 pub data Screened { accepted: List<Parcel>, excluded: List<Excluded> }
 
-type Verdict = accept(Sale) | exclude(Reasons)
+type Verdict = accept(Parcel) | exclude(Reasons)
 
 // A new house has no age, and a condominium has no lot.
 fn may_be_zero(column: Str) -> Bool { column == "age" or column == "lot_size" }
@@ -50,15 +50,19 @@ fn number_or_reason(header: Header, row: Row, column: Str, edit reasons: List<Re
   }
 }
 
-fn judge(header: Header, row: Row, condition: Condition?) -> Verdict {
-  claim if result is :accept(sale) { offers(header, row, condition, sale) }
+fn label_of(header: Header, row: Row) -> Label {
+  Label { line: row.line, id: header.cell(row, id_column) }
+}
+
+fn judge(header: Header, row: Row, criteria: Criteria) -> Verdict {
+  claim if result is :accept(parcel) { offers(header, row, criteria, parcel) }
   claim match result {
-    :accept(sale) => identical(sale_in(header, row, condition), some(sale))
-    :exclude(_) => sale_in(header, row, condition) is none
+    :accept(parcel) => identical(parcel_in(header, row, criteria), some(parcel))
+    :exclude(_) => parcel_in(header, row, criteria) is none
   }
 
-  claim if result is :accept(_) { explains(header, row, condition, []) }
-  claim if result is :exclude(reasons) { explains(header, row, condition, reasons) }
+  claim if result is :accept(_) { explains(header, row, criteria, []) }
+  claim if result is :exclude(reasons) { explains(header, row, criteria, reasons) }
 
   // The cells of a ragged row may be under the wrong names, as after an unquoted 250,000.
   if row.cells.size < header.names.size {
@@ -77,7 +81,13 @@ fn judge(header: Header, row: Row, condition: Condition?) -> Verdict {
     if is_faulty_number(header, row, reason) { reasons.has(reason) }
   }
 
-  if condition is some(wanted) {
+  var group: Text? = none
+  if criteria.by is some(column) {
+    group = header.cell(row, column)
+    if group is none { reasons.push_unique(:field(column, :missing)) }
+  }
+
+  if criteria.condition is some(wanted) {
     spec faults = reasons
     objections = wanted.objections(header, row)
     for index, reason in objections {
@@ -89,12 +99,18 @@ fn judge(header: Header, row: Row, condition: Condition?) -> Verdict {
     }
   }
 
-  if reasons.is_empty() { :accept(Sale { features, price }) } else { :exclude(reasons) }
+  if not reasons.is_empty() { return :exclude(reasons) }
+  :accept(Parcel { label: label_of(header, row), group, sale: Sale { features, price } })
 }
 
-pub fn screen(file: SalesFile, condition: Condition?) -> Screened {
+// Why a usable row is left out, if its parcel is taken from the row on this line.
+fn repeat_reason(criteria: Criteria, line: Size) -> Reason {
+  if criteria.by is none { :field(id_column, :repeated) } else { :taken(line) }
+}
+
+pub fn screen(file: SalesFile, criteria: Criteria) -> Screened {
   // Each parcel is accepted from its first usable row.
-  claim identical(result.accepted, first_usable(file.header, file.rows, condition))
+  claim identical(result.accepted, first_usable(file.header, file.rows, criteria))
 
   // Each row is either accepted or excluded, exactly once.
   claim every line: Int {
@@ -111,40 +127,38 @@ pub fn screen(file: SalesFile, condition: Condition?) -> Screened {
     }
   }
 
-  // An accepted parcel has its own row's line, id and numbers, and that row meets the condition.
+  // An accepted parcel has its own row's line, id, group and numbers, and that row meets the
+  // condition.
   claim every parcel in result.accepted {
-    any row in file.rows {
-      labels(file.header, row, parcel.label) and offers(file.header, row, condition, parcel.sale)
-    }
+    any row in file.rows { offers(file.header, row, criteria, parcel) }
   }
 
   // An excluded row is given just its true reasons, unless it repeats a parcel that was accepted.
   claim every left_out in result.excluded {
     any row in file.rows {
       labels(file.header, row, left_out.label)
-        and (explains(file.header, row, condition, left_out.reasons)
-          or repeats(file.header, row, condition, left_out.reasons, result.accepted))
+        and (explains(file.header, row, criteria, left_out.reasons)
+          or repeats(file.header, row, criteria, left_out.reasons, result.accepted))
     }
   }
 
-  var accepted = List<Parcel>(), excluded = List<Excluded>(), accepted_ids = Set<Text>()
+  var accepted = List<Parcel>(), excluded = List<Excluded>(), accepted_lines = Map<Text, Size>()
   for index, row in file.rows {
-    invariant identical(accepted, first_usable(file.header, file.rows[..index], condition))
+    invariant identical(accepted, first_usable(file.header, file.rows[..index], criteria))
     invariant every parcel in accepted {
-      if parcel.label.id is some(id) { accepted_ids.has(id) }
+      if parcel.label.id is some(id) { accepted_lines.get(id) == parcel.label.line }
     }
 
-    invariant every id in accepted_ids { accepted.any(parcel => parcel.label.id == some(id)) }
+    invariant every id, _ in accepted_lines { accepted.any(parcel => parcel.label.id == some(id)) }
 
-    label = Label { line: row.line, id: file.header.cell(row, id_column) }
-    match judge(file.header, row, condition) {
-      :accept(_) if label.id is some(id) and accepted_ids.has(id) =>
-        excluded.push(Excluded { label, reasons: [:field(id_column, :repeated)] })
-      :accept(sale) => {
-        if label.id is some(id) { _ = accepted_ids.add(id) }
-        accepted.push(Parcel { label, sale })
+    match judge(file.header, row, criteria) {
+      :accept(parcel) if parcel.label.id is some(id) and accepted_lines.get(id) is some(line) =>
+        excluded.push(Excluded { label: parcel.label, reasons: [repeat_reason(criteria, line)] })
+      :accept(parcel) => {
+        if parcel.label.id is some(id) { accepted_lines[id] = row.line }
+        accepted.push(parcel)
       }
-      :exclude(reasons) => excluded.push(Excluded { label, reasons })
+      :exclude(reasons) => excluded.push(Excluded { label: label_of(file.header, row), reasons })
     }
   }
 

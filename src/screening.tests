@@ -1,9 +1,11 @@
+import ./condition
 import ./samples { sale }
 
 const names = "parcel_id,living_area,lot_size,age,rooms,sale_price"
 
 fn screened(rows: Str, where_typed: Str? = none) -> Screened {
-  screen(sales_file.read("{names}\n{rows}"), where_typed.map(typed => condition.parse(typed)))
+  wanted = where_typed.map(typed => condition.parse(typed))
+  screen(sales_file.read("{names}\n{rows}"), Criteria { condition: wanted })
 }
 
 // Returns the reasons in words, for a file of one row.
@@ -45,7 +47,8 @@ test "a ragged row is excluded, though its cells are numbers" {
 
 test "a header's trailing comma doesn't leave a reason without a subject" {
   file = sales_file.read("{names},\nA,1,1,1,1,1\nB,1,1,1,1,1,,")
-  expect screen(file, none).excluded.flat_map(it => it.reasons.map(reason => reason.describe()))
+  expect screen(file, Criteria {}).excluded
+      .flat_map(it => it.reasons.map(reason => reason.describe()))
     == [
       "a column with no name is missing, as the row is short",
       "a column with no name is followed by extra cells",
@@ -70,4 +73,36 @@ test "a parcel with several rows is fitted from its first usable one" {
 test "a no-break space doesn't make a second parcel of an id" {
   expect reasons_for("A,1,1,1,1,1\nA\u{a0},1,1,1,1,1")
     == "parcel_id is already in the fit, from an earlier line"
+}
+
+fn screened_roll(rows: [Str], criteria: Criteria) -> Screened {
+  screen(sales_file.read("{names},town\n{rows.join("\n")}"), criteria)
+}
+
+// Returns each excluded row's line and reasons.
+fn exclusions(rows: [Str], criteria: Criteria) -> List<Text> {
+  screened_roll(rows, criteria).excluded
+    .map(it => "{it.label.line}: {it.reasons.map(reason => reason.describe()).join("; ")}")
+}
+
+test "groups are compared as ids are" {
+  rows = ["Elm", " Elm\u{a0}", "elm", "01", "1"].map(town => ",1,1,1,1,1,{town}")
+  expect screened_roll(rows.map(row => row[..]), Criteria { by: "town" }).accepted
+      .filter_map(it => it.group)
+    == ["Elm", "Elm", "elm", "01", "1"]
+}
+
+test "a blank group is named once, after the numbers' faults and before the condition's" {
+  criteria = Criteria { by: "town", condition: condition.parse(`age < 5 and town = "Elm"`) }
+  expect exclusions(["A,1,,9,1,x, "], criteria) == [
+    "2: lot_size is missing; sale_price isn't a number; town is missing; "
+      + "outside the condition on age, town",
+  ]
+  expect exclusions(["A,1,1,,1,1,Elm"], Criteria { by: "age" }) == ["2: age is missing"]
+}
+
+test "a parcel's row is chosen across the groups" {
+  rows = ["A,1,1,1,1,1,", "A,1,1,1,1,2,Elm", "A,1,1,1,1,3,Oak"]
+  expect exclusions(rows, Criteria { by: "town" })
+    == ["2: town is missing", "4: parcel_id is taken from line 3"]
 }

@@ -28,19 +28,26 @@ spec fn holds(header: Header, row: Row, column: Str, number: F64) -> Bool {
   fault_in(header, row, column) is none and identical(number_in(header, row, column), some(number))
 }
 
-// Whether the row is whole, holds this sale's numbers and meets the condition.
-pub spec fn offers(header: Header, row: Row, condition: Condition?, sale: Sale) -> Bool {
+spec fn group_in(header: Header, row: Row, criteria: Criteria) -> Str? {
+  header.cell(row, try criteria.by)
+}
+
+// Whether the row is whole, holds all that this parcel does and meets the condition.
+pub spec fn offers(header: Header, row: Row, criteria: Criteria, parcel: Parcel) -> Bool {
   row.cells.size == header.names.size
-    and holds(header, row, "living_area", sale.features.living_area)
-    and holds(header, row, "lot_size", sale.features.lot_size)
-    and holds(header, row, "age", sale.features.age)
-    and holds(header, row, "rooms", sale.features.rooms)
-    and holds(header, row, "sale_price", sale.price)
-    and if condition is some(wanted) { wanted.answer(header, row) == some(true) }
+    and labels(header, row, parcel.label)
+    and parcel.group == group_in(header, row, criteria)
+    and (criteria.by is none or parcel.group is not none)
+    and holds(header, row, "living_area", parcel.sale.features.living_area)
+    and holds(header, row, "lot_size", parcel.sale.features.lot_size)
+    and holds(header, row, "age", parcel.sale.features.age)
+    and holds(header, row, "rooms", parcel.sale.features.rooms)
+    and holds(header, row, "sale_price", parcel.sale.price)
+    and if criteria.condition is some(wanted) { wanted.answer(header, row) == some(true) }
 }
 
 // Whether this is a true reason to exclude the row, whatever the other rows hold.
-spec fn is_reason(header: Header, row: Row, condition: Condition?, reason: Reason) -> Bool {
+spec fn is_reason(header: Header, row: Row, criteria: Criteria, reason: Reason) -> Bool {
   if row.cells.size < header.names.size {
     return reason is :field(column, :cut_off) and header.names[row.cells.size..].has(column)
   }
@@ -49,14 +56,18 @@ spec fn is_reason(header: Header, row: Row, condition: Condition?, reason: Reaso
     return reason is :field(column, :overrun) and column == header.names[header.names.size - 1]
   }
 
-  if condition is some(wanted) and wanted.objects(header, row, reason) { return true }
+  if criteria.condition is some(wanted) and wanted.objects(header, row, reason) { return true }
+  if criteria.by is some(column) and reason == :field(column, :missing) {
+    return header.cell(row, column) is none
+  }
+
   is_faulty_number(header, row, reason)
 }
 
 // Whether these are all of the true reasons to exclude the row, and no others.
-spec fn explains(header: Header, row: Row, condition: Condition?, reasons: [Reason]) -> Bool {
-  (every reason in reasons { is_reason(header, row, condition, reason) }) and every reason: Reason {
-    if is_reason(header, row, condition, reason) { reasons.has(reason) }
+spec fn explains(header: Header, row: Row, criteria: Criteria, reasons: [Reason]) -> Bool {
+  (every reason in reasons { is_reason(header, row, criteria, reason) }) and every reason: Reason {
+    if is_reason(header, row, criteria, reason) { reasons.has(reason) }
   }
 }
 
@@ -68,18 +79,24 @@ pub spec fn labels(header: Header, row: Row, label: Label) -> Bool {
 spec fn repeats(
   header: Header,
   row: Row,
-  condition: Condition?,
+  criteria: Criteria,
   reasons: [Reason],
   accepted: [Parcel],
 ) -> Bool {
-  reasons == [Reason.field("parcel_id", :repeated)]
-    and explains(header, row, condition, [])
+  explains(header, row, criteria, [])
     and header.cell(row, "parcel_id") is some(id)
-    and accepted.any(parcel => parcel.label.id == some(id))
+    and any parcel in accepted {
+      parcel.label.id == some(id)
+        and if criteria.by is none {
+          reasons == [Reason.field("parcel_id", :repeated)]
+        } else {
+          reasons == [Reason.taken(parcel.label.line)]
+        }
+    }
 }
 
-// The sale that a row offers, if it's usable.
-pub spec fn sale_in(header: Header, row: Row, condition: Condition?) -> Sale? {
+// The parcel that a row offers, if it's usable.
+pub spec fn parcel_in(header: Header, row: Row, criteria: Criteria) -> Parcel? {
   opaque
 
   features = Features {
@@ -89,16 +106,21 @@ pub spec fn sale_in(header: Header, row: Row, condition: Condition?) -> Sale? {
     rooms: try number_in(header, row, "rooms"),
   }
 
-  sale = Sale { features, price: try number_in(header, row, "sale_price") }
-  if offers(header, row, condition, sale) { sale } else { none }
+  parcel = Parcel {
+    label: Label { line: row.line, id: header.cell(row, "parcel_id") },
+    group: group_in(header, row, criteria),
+    sale: Sale { features, price: try number_in(header, row, "sale_price") },
+  }
+
+  if offers(header, row, criteria, parcel) { parcel } else { none }
 }
 
 // The first usable row of each parcel, in the file's order.
-pub spec fn first_usable(header: Header, rows: [Row], condition: Condition?) -> [Parcel] {
+pub spec fn first_usable(header: Header, rows: [Row], criteria: Criteria) -> [Parcel] {
   row = rows.last() else return []
-  earlier = first_usable(header, rows[..rows.size - 1], condition)
+  earlier = first_usable(header, rows[..rows.size - 1], criteria)
   id = header.cell(row, "parcel_id")
   if id is not none and earlier.any(parcel => parcel.label.id == id) { return earlier }
-  sale = sale_in(header, row, condition) else return earlier
-  earlier + [Parcel { label: Label { line: row.line, id }, sale }]
+  parcel = parcel_in(header, row, criteria) else return earlier
+  earlier + [parcel]
 }

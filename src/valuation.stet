@@ -7,7 +7,8 @@ import ./ridge { Model, Penalty }
 // Where a parcel is in the sales file, and its id if the file has ids.
 pub data Label { line: Size, id: Text? }
 
-pub data Parcel { label: Label, sale: Sale }
+// A parcel has no group if the file isn't split into groups.
+pub data Parcel { label: Label, group: Text? = none, sale: Sale }
 
 pub data Appraisal { parcel: Parcel, estimate: Estimate }
 
