@@ -1,6 +1,6 @@
 // The options that decide how each row of a sales file is read.
 import ./condition { Condition }
-import ./sales_file { price_column }
+import ./sales_file { Header, Unusable, price_column }
 
 // A column's name. Grouping by the price would let a parcel's own price choose its model.
 pub type Column = Text where it != price_column
@@ -8,4 +8,16 @@ pub type Column = Text where it != price_column
 pub data Criteria {
   condition: Condition? = none,  // that each parcel has to meet
   by: Column? = none,            // which holds each parcel's group
+}
+
+// The file hasn't exactly one column with a name that this option gives.
+pub data BadColumn { option: Text, problem: Unusable }
+
+fn check_column(header: Header, option: Str, column: Str) {
+  header.check_has(column) catch problem { fail BadColumn { option, problem } }
+}
+
+pub fn Criteria.check_columns(self, header: Header) {
+  if @condition is some(wanted) { wanted.check_columns(header) }
+  if @by is some(column) { check_column(header, "--by", column) }
 }

@@ -11,6 +11,8 @@ pub table Fault | phrase: Str {
   zero          | "is zero"
   out_of_range  | "is out of range"
   repeated      | "is already in the fit, from an earlier line"
+  too_few_sales | "has too few sales"
+  undetermined  | "has sales that don't determine a model"
 }
 
 pub type Reason =

@@ -3,13 +3,20 @@ import cli
 import io
 import system
 import ./condition { BadCondition, Condition }
-import ./criteria { Criteria }
+import ./criteria { BadColumn, Criteria }
 import ./messages
 import ./outliers { Threshold }
 import ./report
 import ./review { Refused, Settings }
 import ./ridge { Penalty }
-import ./sales_file { SalesFile, Unusable }
+import ./sales_file { SalesFile, Unusable, column_name, price_column }
+
+type TypedColumn = Text where is_other_column(it), "has to name a column other than sale_price"
+
+fn is_other_column(typed: Str) -> Bool {
+  name = column_name(typed)
+  name != "" and name != price_column
+}
 
 // Fits property values by ridge regression, and flags parcels whose prices are far from what the
 // other sales imply. SALES is a CSV file, or - for standard input, with the columns living_area,
@@ -19,13 +26,15 @@ data Options {
   penalty: Penalty,  // the ridge penalty, which is 0 for ordinary least squares
   threshold: Threshold = 3,  // flag standardized residuals of this size or more
   condition: Text?,  // fit only the parcels that meet this, as in 'neighbourhood = "Elmwood"'
+  by: TypedColumn?,  // fit a separate model for each value in this column
 }
 
 Options is cli.Cli {
   sales as "SALES",
   penalty as "-p --penalty NUMBER",
   threshold as "-t --threshold NUMBER",
-  condition as "-w --where CONDITION"
+  condition as "-w --where CONDITION",
+  by as "-b --by COLUMN"
 }
 
 const exit_refused: u8 = 1
@@ -59,6 +68,7 @@ fn report_text(options: Options) -> Text {
     threshold: options.threshold,
     criteria: Criteria {
       condition: options.condition.map(typed => parse_condition(typed, options.sales)),
+      by: options.by.map(typed => column_name(typed)),
     },
   }
 
@@ -82,6 +92,7 @@ fn main() -> u8 {
       NotUtf8(_) => stop(exit_bad_input, ["the sales file isn't UTF-8 text"])
       Unusable(problem) => stop(exit_bad_input, [messages.unusable(problem)])
       BadCondition(problem) => stop(exit_bad_input, [messages.bad_condition(problem)])
+      BadColumn(failure) => stop(exit_bad_input, [messages.bad_column(failure)])
       Refused(failure) => stop(exit_refused, messages.refused(failure))
     }
   }

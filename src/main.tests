@@ -605,3 +605,129 @@ test "a reader that goes away ends the tool with 141" with scenarios {
     expect process.wait_for_exit(1m) == 141
   })
 }
+
+const roll_names = "parcel_id,neighbourhood,sale_year,sale_type,{names},assessed_value"
+
+test "each neighbourhood gets its own model" with scenarios {
+  input = """
+    {roll_names}
+    E-0,Elmwood,,,1700,6000,30,7,,270000
+    R-1,Riverside,2025,,1340,3900,15,5,371000,365000
+    E-1,Elmwood,2025,,1420,5200,48,6,228000,221000
+    E-2,Elmwood,2025,,1880,6400,35,7,297500,301000
+    E-3,Elmwood,2026,,1150,4800,62,5,166000,171000
+    E-4,Elmwood,2025,,2340,8100,12,8,391000,384000
+    R-2,Riverside,2025,,2460,7200,38,9,594000,601000
+    R-3,Riverside,2026,,1690,5600,9,6,468000,459000
+    R-4,Riverside,2026,,1820,5100,44,6,337000,445000
+    H-1,Hilltop,2026,,2000,9000,10,7,510000,500000
+    X-1,,2026,,1600,,20,6,280000,275000
+    E-5,Elmwood,2026,,1610,7300,41,6,249000,342000
+    E-6,Elmwood,2026,,1290,6100,55,6,211500,199000
+    E-7,Elmwood,2026,,2720,9400,6,9,446000,452000
+    E-8,Elmwood,2025,,1530,4500,18,5,262000,257000
+    R-5,Riverside,2026,,2110,8300,27,8,542000,533000
+    R-6,Riverside,2025,,1480,4400,60,6,349000,356000
+    R-7,Riverside,2026,,2890,6900,21,9,703000,694000
+    E-2,Riverside,2026,,1880,6400,35,7,455000,301000
+    """
+  report = """
+    Penalty: 0.1
+    Threshold: 3
+    By: neighbourhood
+    Parcels: 15 fitted, 4 excluded
+
+    Coefficients
+    group      fitted  intercept  living_area    lot_size         age      rooms
+    Riverside       7  42775.366     51.88456  -12.411823  -2815.5582   70723.74
+    Elmwood         8  89615.954    52.205931   1.4488578  -1738.9688  23326.255
+
+    Flagged (3)
+    line  parcel  group      sale_price  predicted   residual  standardized
+      10  R-4     Riverside   337000.00  427079.43  -90079.43         -6.18
+      18  R-6     Riverside   349000.00  246392.14  102607.86          5.04
+      13  E-5     Elmwood     249000.00  262023.14  -13023.14         -3.94
+
+    Fitted (15)
+    line  parcel  group      sale_price  predicted   residual  standardized
+       3  R-1     Riverside   371000.00  384583.02  -13583.02         -0.19
+       4  E-1     Elmwood     228000.00  227481.15     518.85          0.13
+       5  E-2     Elmwood     297500.00  300226.40   -2726.40         -0.89
+       6  E-3     Elmwood     166000.00  164409.11    1590.89          0.42
+       7  E-4     Elmwood     391000.00  388461.44    2538.56          0.70
+       8  R-2     Riverside   594000.00  633828.56  -39828.56         -0.86
+       9  R-3     Riverside   468000.00  453666.24   14333.76          0.24
+      10  R-4     Riverside   337000.00  427079.43  -90079.43         -6.18
+      13  E-5     Elmwood     249000.00  262023.14  -13023.14         -3.94
+      14  E-6     Elmwood     211500.00  208540.73    2959.27          0.79
+      15  E-7     Elmwood     446000.00  443505.15    2494.85          0.55
+      16  E-8     Elmwood     262000.00  252461.06    9538.94          0.93
+      17  R-5     Riverside   542000.00  524663.91   17336.09          0.18
+      18  R-6     Riverside   349000.00  246392.14  102607.86          5.04
+      19  R-7     Riverside   703000.00  609315.78   93684.22          1.59
+
+    Excluded (4)
+    line  parcel  reason
+       2  E-0     sale_price is missing
+      11  H-1     neighbourhood has too few sales
+      12  X-1     lot_size is missing; neighbourhood is missing
+      20  E-2     parcel_id is taken from line 5
+    """
+  command = "- -p 0.1 --by neighbourhood"
+  with_tool(() => {
+    expect run_command(command, input: input) == CommandResult { stdout: "{report}\n" }
+  })
+}
+
+test "a run is refused if no group can be fitted" with scenarios {
+  input = """
+    {roll_names}
+    E-1,Elmwood,2025,,1420,5200,48,6,228000,221000
+    E-2,Elmwood,2025,,1880,6400,35,7,297500,301000
+    E-3,Elmwood,2026,,1150,4800,62,5,166000,171000
+    E-4,Elmwood,2025,,2340,8100,12,8,391000,384000
+    E-5,Elmwood,2026,,1610,7300,41,6,249000,342000
+    R-1,Riverside,2025,,1340,3900,15,5,371000,365000
+    R-2,Riverside,2025,,2460,7200,38,9,594000,601000
+    R-3,Riverside,2026,,1690,5600,9,6,468000,459000
+    R-4,Riverside,2026,,1820,5100,44,6,437000,445000
+    R-5,Riverside,2026,,2110,8300,27,8,542000,533000
+    """
+  repeats = input.lines()[1..3].join("\n")
+  refusal =
+    "not fitted: no group can be fitted\n" + "hedonic: 10 excluded: neighbourhood has too few sales"
+  with_tool(() => {
+    expect run_command("- -p 0 --by neighbourhood", input: input) == stopped(1, refusal)
+    expect run_command("- -p 0 --by neighbourhood", input: "{input}\n{repeats}")
+      == stopped(1, "{refusal}\nhedonic: 2 excluded: parcel_id is taken from another line")
+    expect run_command("- -p 0 --by neighbourhood", input: roll_names)
+      == stopped(1, "not fitted: no group can be fitted")
+  })
+}
+
+const elmwood_roll = """
+  {roll_names}
+  E-1,Elmwood,2025,,1420,5200,48,6,228000,221000
+  E-2,Elmwood,2025,,1880,6400,35,7,297500,301000
+  E-3,Elmwood,2026,,1150,4800,62,5,166000,171000
+  E-4,Elmwood,2025,,2340,8100,12,8,391000,384000
+  E-5,Elmwood,2026,,1610,7300,41,6,249000,342000
+  E-6,Elmwood,2026,,1290,6100,55,6,211500,199000
+  E-7,Elmwood,2026,,2720,9400,6,9,446000,452000
+  E-8,Elmwood,2025,,1530,4500,18,5,262000,257000
+  """
+
+test "an option has to name just one column, and not the price" with scenarios {
+  option = "--by"
+  with_tool(() => {
+    for name in ["Sale Price", " "] {
+      expect run_command("- -p 1 {option} '{name}'", input: elmwood_roll)
+        == stopped(2, "{option}: has to name a column other than sale_price (see --help)")
+    }
+
+    expect run_command("- -p 1 {option} 'Tax Area'", input: elmwood_roll)
+      == stopped(2, "{option}: the sales file has no column named tax_area")
+    expect run_command("- -p 1 {option} town", input: with_column("town,Town", "1,1"))
+      == stopped(2, "{option}: the sales file has more than one column named town")
+  })
+}

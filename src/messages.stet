@@ -1,5 +1,7 @@
 // Says why a run ended without a report.
 import ./condition { BadCondition }
+import ./criteria { BadColumn }
+import ./exclusion { Reason }
 import ./review { Refused }
 import ./sales_file { Unusable }
 import ./valuation { Refusal }
@@ -26,16 +28,23 @@ pub fn bad_condition(problem: BadCondition) -> Text {
   }
 }
 
+pub fn bad_column(failure: BadColumn) -> Text { "{failure.option}: {unusable(failure.problem)}" }
+
 // The refusal comes first, and then a line for each reason that parcels were excluded.
 pub fn refused(failure: Refused) -> List<Text> {
   var counts = Map<Text, Int>()
   for parcel in failure.excluded {
-    for reason in parcel.reasons { counts.increment(reason.describe()) }
+    for reason in parcel.reasons { counts.increment(kind_of(reason)) }
   }
 
   var lines: List<Text> = ["not fitted: {explain(failure.refusal, failure.usable)}"]
   for reason, count in counts { lines.push("{count} excluded: {reason}") }
   lines
+}
+
+// With their lines, a roll's repeats would each be counted alone, and would bury the refusal.
+fn kind_of(reason: Reason) -> Text {
+  if reason is :taken(_) { "parcel_id is taken from another line" } else { reason.describe() }
 }
 
 fn explain(refusal: Refusal, usable: Size) -> Text {
@@ -45,5 +54,6 @@ fn explain(refusal: Refusal, usable: Size) -> Text {
     :undetermined(feature) => "{feature.name} {advice}"
     :undetermined_without(label, feature) =>
       "without the parcel on line {label.line}, {feature.name} {advice}"
+    :every_group_refused => "no group can be fitted"
   }
 }

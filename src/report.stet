@@ -1,18 +1,22 @@
 // Writes a review as plain text.
 import printf
 import unicode
+import ./criteria { Criteria }
 import ./features { Feature }
-import ./review { Review }
+import ./groups { GroupModel }
+import ./review { Models, Review }
 import ./ridge { Model }
 import ./sales_file { Span }
 import ./screening { Excluded }
 import ./valuation { Appraisal, Label }
 
+const coefficient_names: List<Text> = ["intercept"] + Feature.all.map(feature => "{feature.name}")
+
 pub fn write(review: Review) -> Text {
   // The report ends with the review's three lists, each under its own title, and then any spans.
   claim result.ends_with(
-    "\nFlagged ({review.flagged.size})\n{appraisal_table(review.flagged)}"
-      + "\nFitted ({review.fitted.size})\n{appraisal_table(review.fitted)}"
+    "\nFlagged ({review.flagged.size})\n{appraisal_table(review.flagged, review.settings.criteria)}"
+      + "\nFitted ({review.fitted.size})\n{appraisal_table(review.fitted, review.settings.criteria)}"
       + "\nExcluded ({review.excluded.size})\n{exclusion_table(review.excluded)}"
       + span_section(review.spans)
   )
@@ -25,20 +29,23 @@ pub fn write(review: Review) -> Text {
 
   sections: List<Text> = [
     summary(review),
-    "Coefficients\n{coefficient_table(review.model)}",
-    "Flagged ({review.flagged.size})\n{appraisal_table(review.flagged)}",
-    "Fitted ({review.fitted.size})\n{appraisal_table(review.fitted)}",
+    "Coefficients\n{coefficient_table(review.models)}",
+    "Flagged ({review.flagged.size})\n{appraisal_table(review.flagged, review.settings.criteria)}",
+    "Fitted ({review.fitted.size})\n{appraisal_table(review.fitted, review.settings.criteria)}",
     "Excluded ({review.excluded.size})\n{exclusion_table(review.excluded)}",
   ]
   sections.join("\n") + span_section(review.spans)
 }
 
+fn option_line(title: Str, given: Str?) -> Text {
+  if given is some(typed) { "{title}: {printf.replace_control_chars(typed)}\n" } else { "" }
+}
+
 fn summary(review: Review) -> Text {
   var text = "Penalty: {review.settings.penalty}\nThreshold: {review.settings.threshold}\n"
-  if review.settings.criteria.condition is some(condition) {
-    text.add("Condition: {printf.replace_control_chars(condition.typed)}\n")
-  }
-
+  criteria = review.settings.criteria
+  text.add(option_line("Condition", criteria.condition?.typed))
+  text.add(option_line("By", criteria.by))
   text.add("Parcels: {review.fitted.size} fitted, {review.excluded.size} excluded\n")
 
   without_id = review.fitted.count(appraisal => appraisal.parcel.label.id is none)
@@ -62,17 +69,28 @@ fn summary(review: Review) -> Text {
   text
 }
 
-fn coefficient_table(model: Model) -> Text {
-  var rows: List<List<Text>> = [coefficient_row("intercept", model.intercept())]
-  for feature in Feature.all {
-    rows.push(coefficient_row(feature.name, model.coefficients.get(feature)))
+fn coefficient_table(models: Models) -> Text {
+  match models {
+    :whole(model) => {
+      cells = coefficient_cells(model)
+      rows: List<List<Text>> = List.filled_by(cells.size, i => [coefficient_names[i], cells[i]])
+      unicode.format_table(rows, [:left, :right])
+    }
+    :by_group(each_group) => {
+      var rows: List<List<Text>> = [["group", "fitted"] + coefficient_names]
+      for fit in each_group { rows.push(group_row(fit)) }
+      unicode.format_table(rows, [:left, :right, :right, :right, :right, :right, :right])
+    }
   }
-
-  unicode.format_table(rows, [:left, :right])
 }
 
-fn coefficient_row(name: Str, value: F64) -> List<Text> {
-  [name, printf.format_double(value, 'g', 8)]
+fn group_row(fit: GroupModel) -> List<Text> {
+  [fit.group else "-", "{fit.fitted}"] + coefficient_cells(fit.model)
+}
+
+fn coefficient_cells(model: Model) -> List<Text> {
+  values = [model.intercept()] + Feature.all.map(feature => model.coefficients.get(feature))
+  values.map(value => printf.format_double(value, 'g', 8))
 }
 
 fn label_cells(label: Label) -> List<Text> { ["{label.line}", label.id else "-"] }
@@ -81,7 +99,24 @@ spec fn starts_with_label(cells: [Text], label: Label) -> Bool {
   cells.size >= 2 and cells[0] == "{label.line}" and if label.id is some(id) { cells[1] == id }
 }
 
-fn appraisal_rows(appraisals: [Appraisal]) -> List<List<Text>> {
+fn appraisal_headings(criteria: Criteria) -> List<Text> {
+  var headings: List<Text> = ["line", "parcel"]
+  if criteria.by is not none { headings.push("group") }
+  headings + ["sale_price", "predicted", "residual", "standardized"]
+}
+
+fn appraisal_cells(appraisal: Appraisal, criteria: Criteria) -> List<Text> {
+  var cells = label_cells(appraisal.parcel.label)
+  if criteria.by is not none { cells.push(appraisal.parcel.group else "-") }
+  cells + [
+    appraisal.parcel.sale.price.to_fixed(2),
+    appraisal.estimate.prediction.to_fixed(2),
+    appraisal.residual().to_fixed(2),
+    appraisal.standardized().map(score => score.to_fixed(2)) else "-",
+  ]
+}
+
+fn appraisal_rows(appraisals: [Appraisal], criteria: Criteria) -> List<List<Text>> {
   // Below the headings, each parcel has one row, in order.
   claim result.size == appraisals.size + 1
   claim every i, appraisal in appraisals {
@@ -89,24 +124,16 @@ fn appraisal_rows(appraisals: [Appraisal]) -> List<List<Text>> {
   }
 
   var rows = List<List<Text>>()
-  rows.push(["line", "parcel", "sale_price", "predicted", "residual", "standardized"])
-  for appraisal in appraisals {
-    rows.push(
-      label_cells(appraisal.parcel.label) + [
-        appraisal.parcel.sale.price.to_fixed(2),
-        appraisal.estimate.prediction.to_fixed(2),
-        appraisal.residual().to_fixed(2),
-        appraisal.standardized().map(score => score.to_fixed(2)) else "-",
-      ]
-    )
-  }
-
+  rows.push(appraisal_headings(criteria))
+  for appraisal in appraisals { rows.push(appraisal_cells(appraisal, criteria)) }
   rows
 }
 
-fn appraisal_table(appraisals: [Appraisal]) -> Text {
+fn appraisal_table(appraisals: [Appraisal], criteria: Criteria) -> Text {
   if appraisals.is_empty() { return "" }
-  unicode.format_table(appraisal_rows(appraisals), [:right, :left, :right, :right, :right, :right])
+  alignments = appraisal_headings(criteria)
+    .map(heading => if heading is "parcel" | "group" { unicode.Align.left } else { :right })
+  unicode.format_table(appraisal_rows(appraisals, criteria), alignments)
 }
 
 fn exclusion_rows(excluded: [Excluded]) -> List<List<Text>> {

@@ -1,16 +1,19 @@
 // The whole job, from a sales file's rows to what the report shows.
 import ./criteria { Criteria }
+import ./groups { GroupModel }
 import ./outliers { Threshold }
 import ./ridge { Model, Penalty }
 import ./sales_file { SalesFile, Span }
-import ./screening { Excluded, offers }
+import ./screening { Excluded, Screened, offers }
 import ./valuation { Appraisal, Refusal }
 
 pub data Settings { penalty: Penalty, threshold: Threshold, criteria: Criteria }
 
+pub type Models = whole(Model) | by_group(List<GroupModel>)
+
 pub data Review {
   settings: Settings,
-  model: Model,
+  models: Models,
   flagged: List<Appraisal>,
   fitted: List<Appraisal>,
   excluded: List<Excluded>,
@@ -19,6 +22,31 @@ pub data Review {
 
 // The exclusions come along, since they're often why too little was left to fit.
 pub data Refused { refusal: Refusal, usable: Size, excluded: List<Excluded> }
+
+data Outcome { models: Models, appraisals: List<Appraisal>, excluded: List<Excluded> }
+
+fn fit_whole(take screened: Screened, penalty: Penalty) -> Outcome {
+  valued = valuation.appraise(screened.accepted, penalty) catch refusal {
+    fail Refused { refusal, usable: screened.accepted.size, excluded: screened.excluded }
+  }
+
+  Outcome {
+    models: :whole(valued.model),
+    appraisals: valued.appraisals,
+    excluded: screened.excluded,
+  }
+}
+
+fn fit_by_group(take screened: Screened, column: Str, penalty: Penalty) -> Outcome {
+  grouped = groups.appraise(screened.accepted, column, penalty)
+  var excluded = screened.excluded + grouped.excluded
+  excluded.sort_by_int(it => it.label.line)
+  if grouped.models.is_empty() {
+    fail Refused { refusal: :every_group_refused, usable: screened.accepted.size, excluded }
+  }
+
+  Outcome { models: :by_group(grouped.models), appraisals: grouped.appraisals, excluded }
+}
 
 pub fn review(file: SalesFile, settings: Settings) -> Review {
   // Each row is either fitted or excluded, exactly once.
@@ -41,6 +69,12 @@ pub fn review(file: SalesFile, settings: Settings) -> Review {
 
   // The exclusions keep their reasons.
   claim if succeeds {
+    every left_out in screening.screen(file, settings.criteria).excluded {
+      result.excluded.has(left_out)
+    }
+  }
+
+  claim if succeeds and settings.criteria.by is none {
     result.excluded == screening.screen(file, settings.criteria).excluded
   }
 
@@ -48,23 +82,25 @@ pub fn review(file: SalesFile, settings: Settings) -> Review {
   claim if succeeds and settings.penalty == 0 { result.fitted.size >= 4 }
 
   // A fit is refused only if the accepted parcels can't be appraised at this penalty.
-  claim if fails Refused(_) {
+  claim if fails Refused(_) and settings.criteria.by is none {
     valuation.appraise(screening.screen(file, settings.criteria).accepted, settings.penalty) fails _
   }
 
-  // Without a condition to get wrong, there's no other way to fail.
-  claim if fails and settings.criteria.condition is none { fails Refused(_) }
+  // Without an option to get wrong, there's no other way to fail.
+  claim if fails and settings.criteria is Criteria { condition: none, by: none } {
+    fails Refused(_)
+  }
 
   // The settings that are shown are the ones that were asked for.
   claim if succeeds { identical(result.settings, settings) }
 
   // The model and the appraisals are of the accepted parcels, at the penalty that's shown.
-  claim if succeeds {
+  claim if succeeds and settings.criteria.by is none {
     valuation.appraise(
       screening.screen(file, settings.criteria).accepted,
       result.settings.penalty,
     ) returns expected
-      and identical(result.model, expected.model)
+      and identical(result.models, Models.whole(expected.model))
       and identical(result.fitted, expected.appraisals)
   }
 
@@ -73,18 +109,19 @@ pub fn review(file: SalesFile, settings: Settings) -> Review {
     identical(result.flagged, outliers.flagged(result.fitted, settings.threshold))
   }
 
-  if settings.criteria.condition is some(wanted) { wanted.check_columns(file.header) }
+  settings.criteria.check_columns(file.header)
   screened = screening.screen(file, settings.criteria)
-  valued = valuation.appraise(screened.accepted, settings.penalty) catch refusal {
-    fail Refused { refusal, usable: screened.accepted.size, excluded: screened.excluded }
+  outcome = match settings.criteria.by {
+    none => fit_whole(screened, settings.penalty)
+    some(column) => fit_by_group(screened, column, settings.penalty)
   }
 
   Review {
     settings,
-    model: valued.model,
-    flagged: outliers.flagged(valued.appraisals, settings.threshold),
-    fitted: valued.appraisals,
-    excluded: screened.excluded,
+    models: outcome.models,
+    flagged: outliers.flagged(outcome.appraisals, settings.threshold),
+    fitted: outcome.appraisals,
+    excluded: outcome.excluded,
     spans: file.spans,
   }
 }

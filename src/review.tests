@@ -67,7 +67,8 @@ fn objective(found: Review, intercept: F64, coefficient: fn(Feature) -> F64) -> 
 test "no nearby model suits the fitted parcels better, at the penalty that's shown" (seed: u32) {
   text = draw_file(seed).written().text
   found = reviewed(text, each(0.0, 0.01, 5.0), "year >= 2021") catch Refused(_) { return }
-  (intercept, coefficients) = (found.model.intercept(), found.model.coefficients)
+  :whole(model) = found.models else panic("no groups were asked for")
+  (intercept, coefficients) = (model.intercept(), model.coefficients)
   least = objective(found, intercept, it => coefficients.get(it))
 
   // Each step moves a typical prediction by about a dollar.

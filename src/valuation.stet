@@ -18,6 +18,7 @@ pub type Refusal =
   | too_few_parcels(needed: Size)
   | undetermined(Feature)
   | undetermined_without(Label, Feature)
+  | every_group_refused
 
 // Positive if the parcel sold for more than the other sales imply.
 pub fn Appraisal.residual(self) -> F64 { @parcel.sale.price - @estimate.prediction }

@@ -1,0 +1,40 @@
+import ./samples { market }
+import ./valuation { Label }
+
+// A parcel in each of these groups, on lines from 2.
+fn roll(names: [Text]) -> List<Parcel> {
+  sales = market(1, names.size)
+  List.filled_by(names.size, index => {
+    Parcel { label: Label { line: index + 2, id: none }, group: names[index], sale: sales[index] }
+  })
+}
+
+type Town = elm | oak | ash
+
+test "each group is appraised or refused as it would be alone" (towns: List<Town>) {
+  penalty = each(0.0, 1.0)
+  parcels = roll(towns.map(town => "{town.name}"))
+  grouped = appraise(parcels, "town", penalty)
+  expect grouped.appraisals.map(it => it.parcel.label.line).is_sorted()
+  expect grouped.appraisals.size + grouped.excluded.size == parcels.size
+  for town in Town.all {
+    members = parcels.filter(it => it.group == town.name)
+    alone = valuation.appraise(members, penalty) catch _ {
+      expect members.all(parcel => grouped.excluded.any(it => it.label == parcel.label))
+      continue
+    }
+
+    expect grouped.appraisals.filter(it => it.parcel.group == town.name) == alone.appraisals
+    expect grouped.models.filter(it => it.group == town.name).map(it => it.model.coefficients)
+      == [alone.model.coefficients]
+  }
+}
+
+test "a refused group's parcels say why" {
+  var parcels = roll(List.filled(7, "Condos") + ["Hilltop"])
+  for edit parcel in parcels { parcel.sale.features.lot_size = 0 }
+  parcels[0].sale.features.lot_size = each(0.0, 5000.0)
+  expect appraise(parcels, "town", 0).excluded.flat_map(it => it.reasons.map(why => why.describe()))
+    == List<Text>.filled(7, "town has sales that don't determine a model")
+      + ["town has too few sales"]
+}
