@@ -2,12 +2,13 @@
 import ./condition { Condition }
 import ./sales_file { Header, Unusable, price_column }
 
-// A column's name. Grouping by the price would let a parcel's own price choose its model.
+// A column's name. It isn't the price's, which mustn't choose a model or pass for an assessment.
 pub type Column = Text where it != price_column
 
 pub data Criteria {
   condition: Condition? = none,  // that each parcel has to meet
   by: Column? = none,            // which holds each parcel's group
+  assessed: Column? = none,      // which holds the values to judge, in place of the prices
 }
 
 // The file hasn't exactly one column with a name that this option gives.
@@ -20,4 +21,5 @@ fn check_column(header: Header, option: Str, column: Str) {
 pub fn Criteria.check_columns(self, header: Header) {
   if @condition is some(wanted) { wanted.check_columns(header) }
   if @by is some(column) { check_column(header, "--by", column) }
+  if @assessed is some(column) { check_column(header, "--assessed", column) }
 }

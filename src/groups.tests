@@ -1,11 +1,10 @@
-import ./samples { market }
-import ./valuation { Label }
+import ./samples { market, sold_parcel }
 
 // A parcel in each of these groups, on lines from 2.
 fn roll(names: [Text]) -> List<Parcel> {
   sales = market(1, names.size)
   List.filled_by(names.size, index => {
-    Parcel { label: Label { line: index + 2, id: none }, group: names[index], sale: sales[index] }
+    Parcel { ..sold_parcel(index + 2, sales[index]), group: names[index] }
   })
 }
 

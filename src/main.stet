@@ -18,6 +18,10 @@ fn is_other_column(typed: Str) -> Bool {
   name != "" and name != price_column
 }
 
+fn is_same_column(typed: Str?, other: Str?) -> Bool {
+  (typed, other) is (some(a), some(b)) and column_name(a) == column_name(b)
+}
+
 // Fits property values by ridge regression, and flags parcels whose prices are far from what the
 // other sales imply. SALES is a CSV file, or - for standard input, with the columns living_area,
 // lot_size, age, rooms and sale_price, and optionally parcel_id.
@@ -27,14 +31,16 @@ data Options {
   threshold: Threshold = 3,  // flag standardized residuals of this size or more
   condition: Text?,  // fit only the parcels that meet this, as in 'neighbourhood = "Elmwood"'
   by: TypedColumn?,  // fit a separate model for each value in this column
-}
+  assessed: TypedColumn?,  // judge this column's values in place of the sale prices
+} where not is_same_column(by, assessed), "--by and --assessed name the same column"
 
 Options is cli.Cli {
   sales as "SALES",
   penalty as "-p --penalty NUMBER",
   threshold as "-t --threshold NUMBER",
   condition as "-w --where CONDITION",
-  by as "-b --by COLUMN"
+  by as "-b --by COLUMN",
+  assessed as "-a --assessed COLUMN"
 }
 
 const exit_refused: u8 = 1
@@ -69,6 +75,7 @@ fn report_text(options: Options) -> Text {
     criteria: Criteria {
       condition: options.condition.map(typed => parse_condition(typed, options.sales)),
       by: options.by.map(typed => column_name(typed)),
+      assessed: options.assessed.map(typed => column_name(typed)),
     },
   }
 

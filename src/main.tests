@@ -718,7 +718,7 @@ const elmwood_roll = """
   """
 
 test "an option has to name just one column, and not the price" with scenarios {
-  option = "--by"
+  option = each("--by", "--assessed")
   with_tool(() => {
     for name in ["Sale Price", " "] {
       expect run_command("- -p 1 {option} '{name}'", input: elmwood_roll)
@@ -729,5 +729,25 @@ test "an option has to name just one column, and not the price" with scenarios {
       == stopped(2, "{option}: the sales file has no column named tax_area")
     expect run_command("- -p 1 {option} town", input: with_column("town,Town", "1,1"))
       == stopped(2, "{option}: the sales file has more than one column named town")
+  })
+}
+
+test "--by and --assessed can't name the same column" with scenarios {
+  with_tool(() => {
+    expect run_command("- -p 1 -b assessed_value -a 'Assessed Value'", input: elmwood_roll)
+      == stopped(2, "--by and --assessed name the same column (see --help)")
+  })
+}
+
+test "an assessed value is judged against the sales' prediction" with scenarios {
+  input = elmwood_roll.replace("171000", "exempt")
+  with_tool(() => {
+    printed = run_command("- -p 0.1 -a assessed_value", input: input).stdout
+    expect listed(printed, "Flagged").map(words => words.join(" "))
+      == ["6 E-5 249000.00 342000.00 262023.14 79976.86 24.20"]
+    expect listed(printed, "Fitted")[2].join(" ") == "4 E-3 166000.00 - 164409.11 - -"
+    expect printed.contains(
+      " excluded\nWarning: no usable assessed_value for 1 of the valued parcels\n\n"
+    )
   })
 }

@@ -1,6 +1,5 @@
 import ./leave_one_out { Estimate }
-import ./samples { sale }
-import ./valuation { Label, Parcel }
+import ./samples { sale, sold_parcel }
 
 // Returns the positions of the flagged parcels, given each parcel's standardized residual.
 fn flagged_positions(scores: [F64?], threshold: Threshold) -> List<Int> {
@@ -9,7 +8,7 @@ fn flagged_positions(scores: [F64?], threshold: Threshold) -> List<Int> {
     standard_error = F64(1 << (2 * index))
     residual = (scores[index] else 1e9) * standard_error
     Appraisal {
-      parcel: Parcel { label: Label { line: index, id: none }, sale: sale(1, 1, 1, 1, residual) },
+      parcel: sold_parcel(index, sale(1, 1, 1, 1, residual)),
       estimate: Estimate { prediction: 0, standard_error: scores[index].map(_ => standard_error) },
     }
   })

@@ -24,7 +24,7 @@ pub fn write(review: Review) -> Text {
   // No parcel is fitted without an id unless the report warns of it, with their number.
   spec without_id = review.fitted.count(it => it.parcel.label.id is none)
   claim if without_id > 0 {
-    result.contains("Warning: no parcel_id for {without_id} of the fitted parcels, ")
+    result.contains("Warning: no parcel_id for {without_id} of the {counted(review)} parcels, ")
   }
 
   sections: List<Text> = [
@@ -41,24 +41,36 @@ fn option_line(title: Str, given: Str?) -> Text {
   if given is some(typed) { "{title}: {printf.replace_control_chars(typed)}\n" } else { "" }
 }
 
+// What the warnings call the parcels that they count.
+fn counted(review: Review) -> Text {
+  if review.settings.criteria.assessed is none { "fitted" } else { "valued" }
+}
+
 fn summary(review: Review) -> Text {
   var text = "Penalty: {review.settings.penalty}\nThreshold: {review.settings.threshold}\n"
   criteria = review.settings.criteria
   text.add(option_line("Condition", criteria.condition?.typed))
   text.add(option_line("By", criteria.by))
+  text.add(option_line("Assessed", criteria.assessed))
   text.add("Parcels: {review.fitted.size} fitted, {review.excluded.size} excluded\n")
 
   without_id = review.fitted.count(appraisal => appraisal.parcel.label.id is none)
   if without_id > 0 {
-    text.add("Warning: no parcel_id for {without_id} of the fitted parcels, ")
+    text.add("Warning: no parcel_id for {without_id} of the {counted(review)} parcels, ")
     text.add("so one that's on two rows may be predicted from its own price\n")
   }
 
   // Without this, an empty flagged list would read as a clean bill of health.
-  unscored = review.fitted.count(appraisal => appraisal.standardized() is none)
+  unscored = review.fitted.count(appraisal => appraisal.estimate.standard_error is none)
   if unscored > 0 {
-    text.add("Warning: {unscored} of the fitted parcels can't be flagged, ")
+    text.add("Warning: {unscored} of the {counted(review)} parcels can't be flagged, ")
     text.add("as there are too few sales to standardize their residuals\n")
+  }
+
+  unassessed = review.fitted.count(appraisal => appraisal.parcel.judged is none)
+  if unassessed > 0 and criteria.assessed is some(column) {
+    text.add("Warning: no usable {printf.replace_control_chars(column)} ")
+    text.add("for {unassessed} of the valued parcels\n")
   }
 
   if not review.spans.is_empty() {
@@ -102,17 +114,22 @@ spec fn starts_with_label(cells: [Text], label: Label) -> Bool {
 fn appraisal_headings(criteria: Criteria) -> List<Text> {
   var headings: List<Text> = ["line", "parcel"]
   if criteria.by is not none { headings.push("group") }
-  headings + ["sale_price", "predicted", "residual", "standardized"]
+  headings.push("sale_price")
+  if criteria.assessed is not none { headings.push("assessed") }
+  headings + ["predicted", "residual", "standardized"]
 }
+
+fn number_cell(number: F64?) -> Text { number.map(it => it.to_fixed(2)) else "-" }
 
 fn appraisal_cells(appraisal: Appraisal, criteria: Criteria) -> List<Text> {
   var cells = label_cells(appraisal.parcel.label)
   if criteria.by is not none { cells.push(appraisal.parcel.group else "-") }
+  cells.push(number_cell(appraisal.parcel.sale.price))
+  if criteria.assessed is not none { cells.push(number_cell(appraisal.parcel.judged)) }
   cells + [
-    appraisal.parcel.sale.price.to_fixed(2),
-    appraisal.estimate.prediction.to_fixed(2),
-    appraisal.residual().to_fixed(2),
-    appraisal.standardized().map(score => score.to_fixed(2)) else "-",
+    number_cell(appraisal.estimate.prediction),
+    number_cell(appraisal.residual()),
+    number_cell(appraisal.standardized()),
   ]
 }
 

@@ -2,12 +2,18 @@
 import random
 import ./features { Features }
 import ./moments { Sale }
+import ./valuation { Label, Parcel }
 
 pub const true_intercept = 40_000.0
 pub const true_coefficients = Features { living_area: 120, lot_size: 4, age: -900, rooms: 6000 }
 
 pub fn sale(living_area: F64, lot_size: F64, age: F64, rooms: F64, price: F64) -> Sale {
   Sale { features: Features { living_area, lot_size, age, rooms }, price }
+}
+
+// A parcel with no id or group, which is judged by its price.
+pub fn sold_parcel(line: Size, sold: Sale) -> Parcel {
+  Parcel { label: Label { line, id: none }, sale: sold, judged: sold.price }
 }
 
 // Sales whose prices follow the true model, with normal errors whose standard deviation is `noise`.

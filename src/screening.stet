@@ -50,6 +50,14 @@ fn number_or_reason(header: Header, row: Row, column: Str, edit reasons: List<Re
   }
 }
 
+// An assessed value has to be a valid price, even if it's in a column that may hold zero.
+fn read_assessed(header: Header, row: Row, column: Str) -> F64? {
+  claim identical(result, value_in(header, row, column))
+
+  number = read_number(header, row, column) catch _ { return none }
+  if number == 0 { none } else { number }
+}
+
 fn label_of(header: Header, row: Row) -> Label {
   Label { line: row.line, id: header.cell(row, id_column) }
 }
@@ -100,12 +108,22 @@ fn judge(header: Header, row: Row, criteria: Criteria) -> Verdict {
   }
 
   if not reasons.is_empty() { return :exclude(reasons) }
-  :accept(Parcel { label: label_of(header, row), group, sale: Sale { features, price } })
+  judged = if criteria.assessed is some(column) {
+    read_assessed(header, row, column)
+  } else {
+    price
+  }
+
+  :accept(Parcel { label: label_of(header, row), group, sale: Sale { features, price }, judged })
 }
 
 // Why a usable row is left out, if its parcel is taken from the row on this line.
 fn repeat_reason(criteria: Criteria, line: Size) -> Reason {
-  if criteria.by is none { :field(id_column, :repeated) } else { :taken(line) }
+  if criteria.by is none and criteria.assessed is none {
+    :field(id_column, :repeated)
+  } else {
+    :taken(line)
+  }
 }
 
 pub fn screen(file: SalesFile, criteria: Criteria) -> Screened {

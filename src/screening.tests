@@ -1,5 +1,5 @@
 import ./condition
-import ./samples { sale }
+import ./samples { sale, sold_parcel }
 
 const names = "parcel_id,living_area,lot_size,age,rooms,sale_price"
 
@@ -16,13 +16,13 @@ fn reasons_for(row: Str, where_typed: Str? = none) -> Text {
 }
 
 test "a sound row is accepted with its numbers in the right fields" {
+  parcel = sold_parcel(2, sale(1500, 6000.5, 12, 7, 310_000))
   expect screened("A,1500,6000.5,12,7,3.1e5").accepted
-    == [Parcel { label: Label { line: 2, id: "A" }, sale: sale(1500, 6000.5, 12, 7, 310_000) }]
+    == [Parcel { ..parcel, label: Label { line: 2, id: "A" } }]
 }
 
 test "a parcel needs no id, no lot and no age" {
-  expect screened(",900,0,0,3,1000").accepted
-    == [Parcel { label: Label { line: 2, id: none }, sale: sale(900, 0, 0, 3, 1000) }]
+  expect screened(",900,0,0,3,1000").accepted == [sold_parcel(2, sale(900, 0, 0, 3, 1000))]
 }
 
 test "every faulty field is named" {
@@ -105,4 +105,17 @@ test "a parcel's row is chosen across the groups" {
   rows = ["A,1,1,1,1,1,", "A,1,1,1,1,2,Elm", "A,1,1,1,1,3,Oak"]
   expect exclusions(rows, Criteria { by: "town" })
     == ["2: town is missing", "4: parcel_id is taken from line 3"]
+}
+
+test "an assessed cell that wouldn't be a valid price excludes nothing, and isn't judged" {
+  cell = each("", "0", "-5", "exempt", "2e15", "1e-16")
+  [parcel] = screened_roll(["A,1,1,1,1,9,{cell}"], Criteria { assessed: "town" }).accepted
+    else panic("the row was excluded")
+  expect parcel.judged is none
+}
+
+test "an assessed value of zero isn't judged, even in a column that may hold zero" {
+  rows = ["A,1,0,1,1,9,", "B,1,7,1,1,9,"]
+  expect screened_roll(rows, Criteria { assessed: "lot_size" }).accepted.map(it => it.judged)
+    == [none, some(7.0)]
 }

@@ -28,6 +28,15 @@ spec fn holds(header: Header, row: Row, column: Str, number: F64) -> Bool {
   fault_in(header, row, column) is none and identical(number_in(header, row, column), some(number))
 }
 
+spec fn value_in(header: Header, row: Row, column: Str) -> F64? {
+  number = try number_in(header, row, column)
+  if 1e-15 <= number <= 1e15 { number } else { none }
+}
+
+spec fn judged_in(header: Header, row: Row, criteria: Criteria) -> F64? {
+  value_in(header, row, criteria.assessed else "sale_price")
+}
+
 spec fn group_in(header: Header, row: Row, criteria: Criteria) -> Str? {
   header.cell(row, try criteria.by)
 }
@@ -38,6 +47,7 @@ pub spec fn offers(header: Header, row: Row, criteria: Criteria, parcel: Parcel)
     and labels(header, row, parcel.label)
     and parcel.group == group_in(header, row, criteria)
     and (criteria.by is none or parcel.group is not none)
+    and identical(parcel.judged, judged_in(header, row, criteria))
     and holds(header, row, "living_area", parcel.sale.features.living_area)
     and holds(header, row, "lot_size", parcel.sale.features.lot_size)
     and holds(header, row, "age", parcel.sale.features.age)
@@ -87,7 +97,7 @@ spec fn repeats(
     and header.cell(row, "parcel_id") is some(id)
     and any parcel in accepted {
       parcel.label.id == some(id)
-        and if criteria.by is none {
+        and if criteria.by is none and criteria.assessed is none {
           reasons == [Reason.field("parcel_id", :repeated)]
         } else {
           reasons == [Reason.taken(parcel.label.line)]
@@ -110,6 +120,7 @@ pub spec fn parcel_in(header: Header, row: Row, criteria: Criteria) -> Parcel? {
     label: Label { line: row.line, id: header.cell(row, "parcel_id") },
     group: group_in(header, row, criteria),
     sale: Sale { features, price: try number_in(header, row, "sale_price") },
+    judged: judged_in(header, row, criteria),
   }
 
   if offers(header, row, criteria, parcel) { parcel } else { none }

@@ -7,8 +7,12 @@ import ./ridge { Model, Penalty }
 // Where a parcel is in the sales file, and its id if the file has ids.
 pub data Label { line: Size, id: Text? }
 
-// A parcel has no group if the file isn't split into groups.
-pub data Parcel { label: Label, group: Text? = none, sale: Sale }
+pub data Parcel {
+  label: Label,
+  group: Text? = none,  // none if the file isn't split into groups
+  sale: Sale,
+  judged: F64?,  // its assessed value if that's usable, or its price if none are being checked
+}
 
 pub data Appraisal { parcel: Parcel, estimate: Estimate }
 
@@ -20,13 +24,17 @@ pub type Refusal =
   | undetermined_without(Label, Feature)
   | every_group_refused
 
-// Positive if the parcel sold for more than the other sales imply.
-pub fn Appraisal.residual(self) -> F64 { @parcel.sale.price - @estimate.prediction }
+// Positive if the parcel is valued at more than the other sales imply.
+pub fn Appraisal.residual(self) -> F64? {
+  judged = try @parcel.judged
+  judged - @estimate.prediction
+}
 
-// The residual in standard errors, or none if the other parcels are too few to give one.
+// The residual in standard errors, or none if there's no residual, or too few other sales.
 pub fn Appraisal.standardized(self) -> F64? {
+  residual = try @residual()
   standard_error = try @estimate.standard_error
-  @residual() / standard_error
+  residual / standard_error
 }
 
 // One parcel is left out of each fit. With no penalty, the rest have to determine the intercept

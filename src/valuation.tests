@@ -1,9 +1,7 @@
-import ./samples { market }
+import ./samples { market, sold_parcel }
 
 fn numbered(sales: [Sale]) -> List<Parcel> {
-  List.filled_by(sales.size, index => {
-    Parcel { label: Label { line: index + 2, id: none }, sale: sales[index] }
-  })
+  List.filled_by(sales.size, index => sold_parcel(index + 2, sales[index]))
 }
 
 fn scores(sales: [Sale], penalty: Penalty) -> List<F64> {
@@ -69,7 +67,7 @@ test "extreme numbers are refused or give finite answers" (rows: List<[Extreme; 
 
   expect valuation.model.intercept().is_finite()
   for appraisal in valuation.appraisals {
-    expect appraisal.residual().is_finite()
+    expect appraisal.residual() is some(residual) and residual.is_finite()
     if appraisal.standardized() is some(score) { expect score.is_finite() }
   }
 }
