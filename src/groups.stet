@@ -29,8 +29,8 @@ pub fn appraise(parcels: [Parcel], column: Str, penalty: Penalty) -> Grouped {
       continue
     }
 
-    first_line = members[0].label.line
-    models.push(GroupModel { group, fitted: members.size, first_line, model: valued.model })
+    lines = members.filter_map(parcel => if parcel.is_sold() { parcel.label.line } else { none })
+    models.push(GroupModel { group, fitted: lines.size, first_line: lines[0], model: valued.model })
     appraisals.append(valued.appraisals)
   }
 

@@ -31,9 +31,16 @@ test "each group is appraised or refused as it would be alone" (towns: List<Town
 
 test "a refused group's parcels say why" {
   var parcels = roll(List.filled(7, "Condos") + ["Hilltop"])
-  for edit parcel in parcels { parcel.sale.features.lot_size = 0 }
-  parcels[0].sale.features.lot_size = each(0.0, 5000.0)
+  for edit parcel in parcels { parcel.features.lot_size = 0 }
+  parcels[0].features.lot_size = each(0.0, 5000.0)
   expect appraise(parcels, "town", 0).excluded.flat_map(it => it.reasons.map(why => why.describe()))
     == List<Text>.filled(7, "town has sales that don't determine a model")
       + ["town has too few sales"]
+}
+
+test "a group's place and size go by its fitted parcels alone" {
+  var parcels = roll(["Elm", "Oak", "Elm", "Oak", "Elm"])
+  parcels[0].standing = :unsold
+  expect appraise(parcels, "town", 1).models.map(it => "{it.group else "-"} {it.fitted}")
+    == ["Oak 2", "Elm 2"]
 }

@@ -6,9 +6,14 @@
 // that price. The time is still linear, because moments can be merged.
 import ./features { Feature, Features }
 import ./moments { Moments, Sale, merged_forward }
-import ./ridge { Penalty }
+import ./ridge { Model, Penalty }
 
 pub data Estimate { prediction: F64, standard_error: F64? }
+
+// The estimate for a parcel that isn't among the model's sales.
+pub fn Estimate.of(model: Model, features: Features) -> Estimate {
+  Estimate { prediction: model.predict(features), standard_error: model.standard_error(features) }
+}
 
 // Without the sale at this index, the others don't determine this feature's coefficient.
 pub data Indispensable { index: Size, feature: Feature }
@@ -17,10 +22,7 @@ type Outcome = estimated(Estimate) | undetermined(Feature)
 
 fn estimate_from(others: Moments, features: Features, penalty: Penalty) -> Outcome {
   model = ridge.fit(others, penalty) catch singular { return :undetermined(singular.feature) }
-  :estimated(Estimate {
-    prediction: model.predict(features),
-    standard_error: model.standard_error(features),
-  })
+  :estimated(Estimate.of(model, features))
 }
 
 spec fn merged_backward(sales: [Sale]) -> Moments {

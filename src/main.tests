@@ -751,3 +751,140 @@ test "an assessed value is judged against the sales' prediction" with scenarios 
     )
   })
 }
+
+test "an unsold parcel is valued, and can be flagged" with scenarios {
+  input = """
+    {roll_names}
+    E-1,Elmwood,2025,,1420,5200,48,6,228000,221000
+    E-2,Elmwood,2025,,1880,6400,35,7,297500,301000
+    E-3,Elmwood,2026,,1150,4800,62,5,166000,171000
+    E-9,Elmwood,,,1970,8800,67,8,,188000
+    E-4,Elmwood,2025,,2340,8100,12,8,391000,384000
+    E-5,Elmwood,2026,,1610,7300,41,6,249000,342000
+    E-6,Elmwood,2026,,1290,6100,55,6,211500,199000
+    E-7,Elmwood,2026,,2720,9400,6,9,446000,452000
+    E-8,Elmwood,2025,,1530,4500,18,5,262000,257000
+    E-10,Elmwood,,,2180,6700,29,7,0,344000
+    E-11,Elmwood,,,1760,,30,7,,283000
+    E-12,Elmwood,2026,,1850,6300,33,7,n/a,290000
+    """
+  report = """
+    Penalty: 0.1
+    Threshold: 3
+    Assessed: assessed_value
+    Parcels: 8 fitted, 2 unsold, 2 excluded
+
+    Coefficients
+    intercept     89615.954
+    living_area   52.205931
+    lot_size      1.4488578
+    age          -1738.9688
+    rooms         23326.255
+
+    Flagged (3)
+    line  parcel  sale_price   assessed  predicted   residual  standardized
+       7  E-5      249000.00  342000.00  262023.14   79976.86         24.20
+       5  E-9              -  188000.00  275310.71  -87310.71        -18.07
+      11  E-10             -  344000.00  325985.91   18014.09          4.47
+
+    Fitted (8)
+    line  parcel  sale_price   assessed  predicted  residual  standardized
+       2  E-1      228000.00  221000.00  227481.15  -6481.15         -1.65
+       3  E-2      297500.00  301000.00  300226.40    773.60          0.25
+       4  E-3      166000.00  171000.00  164409.11   6590.89          1.74
+       6  E-4      391000.00  384000.00  388461.44  -4461.44         -1.24
+       7  E-5      249000.00  342000.00  262023.14  79976.86         24.20
+       8  E-6      211500.00  199000.00  208540.73  -9540.73         -2.55
+       9  E-7      446000.00  452000.00  443505.15   8494.85          1.86
+      10  E-8      262000.00  257000.00  252461.06   4538.94          0.44
+
+    Unsold (2)
+    line  parcel  sale_price   assessed  predicted   residual  standardized
+       5  E-9              -  188000.00  275310.71  -87310.71        -18.07
+      11  E-10             -  344000.00  325985.91   18014.09          4.47
+
+    Excluded (2)
+    line  parcel  reason
+      12  E-11    lot_size is missing; sale_price is missing
+      13  E-12    sale_price isn't a number
+    """
+  command = "- -p 0.1 --assessed assessed_value"
+  with_tool(() => {
+    expect run_command(command, input: input) == CommandResult { stdout: "{report}\n" }
+  })
+}
+
+test "a group that can't be fitted has its unsold parcels excluded too" with scenarios {
+  input = """
+    {roll_names}
+    C-1,Condos,2025,,820,0,12,3,151000,149000
+    C-2,Condos,2025,,960,0,20,4,163000,166000
+    C-3,Condos,2026,,1110,0,7,4,204000,199000
+    C-4,Condos,2026,,700,0,31,3,118000,121000
+    C-5,Condos,2026,,1250,0,15,5,219000,224000
+    C-6,Condos,2025,,1020,0,3,4,196000,191000
+    C-7,Condos,,,890,0,9,3,,165000
+    E-1,Elmwood,2025,,1420,5200,48,6,228000,221000
+    E-2,Elmwood,2025,,1880,6400,35,7,297500,301000
+    E-3,Elmwood,2026,,1150,4800,62,5,166000,171000
+    E-4,Elmwood,2025,,2340,8100,12,8,391000,384000
+    E-5,Elmwood,2026,,1610,7300,41,6,249000,342000
+    E-9,Elmwood,,,1970,8800,67,8,,288000
+    R-1,Riverside,2025,,1340,3900,15,5,371000,365000
+    R-2,Riverside,2025,,2460,7200,38,9,594000,601000
+    R-3,Riverside,2026,,1690,5600,9,6,468000,459000
+    R-4,Riverside,2026,,1820,5100,44,6,437000,445000
+    R-5,Riverside,2026,,2110,8300,27,8,542000,533000
+    R-6,Riverside,2025,,1480,4400,60,6,349000,356000
+    R-8,Riverside,,,2050,6000,30,7,,702000
+    """
+  report = """
+    Penalty: 0
+    Threshold: 3
+    By: neighbourhood
+    Assessed: assessed_value
+    Parcels: 6 fitted, 1 unsold, 13 excluded
+    Warning: 6 of the valued parcels can't be flagged, as there are too few sales to standardize their residuals
+
+    Coefficients
+    group      fitted  intercept  living_area  lot_size         age      rooms
+    Riverside       6  93857.196    190.97016  5.473841  -1364.1447  4767.8627
+
+    Flagged (1)
+    line  parcel  group      sale_price   assessed  predicted   residual  standardized
+      21  R-8     Riverside           -  702000.00  510639.76  191360.24         25.37
+
+    Fitted (6)
+    line  parcel  group      sale_price   assessed  predicted    residual  standardized
+      15  R-1     Riverside   371000.00  365000.00  381825.13   -16825.13             -
+      16  R-2     Riverside   594000.00  601000.00  886888.14  -285888.14             -
+      17  R-3     Riverside   468000.00  459000.00  459471.05     -471.05             -
+      18  R-4     Riverside   437000.00  445000.00  477784.80   -32784.80             -
+      19  R-5     Riverside   542000.00  533000.00  566350.22   -33350.22             -
+      20  R-6     Riverside   349000.00  356000.00  326339.94    29660.06             -
+
+    Unsold (1)
+    line  parcel  group      sale_price   assessed  predicted   residual  standardized
+      21  R-8     Riverside           -  702000.00  510639.76  191360.24         25.37
+
+    Excluded (13)
+    line  parcel  reason
+       2  C-1     neighbourhood has sales that don't determine a model
+       3  C-2     neighbourhood has sales that don't determine a model
+       4  C-3     neighbourhood has sales that don't determine a model
+       5  C-4     neighbourhood has sales that don't determine a model
+       6  C-5     neighbourhood has sales that don't determine a model
+       7  C-6     neighbourhood has sales that don't determine a model
+       8  C-7     neighbourhood has sales that don't determine a model
+       9  E-1     neighbourhood has too few sales
+      10  E-2     neighbourhood has too few sales
+      11  E-3     neighbourhood has too few sales
+      12  E-4     neighbourhood has too few sales
+      13  E-5     neighbourhood has too few sales
+      14  E-9     neighbourhood has too few sales
+    """
+  command = "- -p 0 -b neighbourhood -a assessed_value"
+  with_tool(() => {
+    expect run_command(command, input: input) == CommandResult { stdout: "{report}\n" }
+  })
+}

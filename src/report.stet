@@ -13,16 +13,18 @@ import ./valuation { Appraisal, Label }
 const coefficient_names: List<Text> = ["intercept"] + Feature.all.map(feature => "{feature.name}")
 
 pub fn write(review: Review) -> Text {
-  // The report ends with the review's three lists, each under its own title, and then any spans.
+  // The report ends with the review's lists, each under its own title, and then any spans.
   claim result.ends_with(
     "\nFlagged ({review.flagged.size})\n{appraisal_table(review.flagged, review.settings.criteria)}"
       + "\nFitted ({review.fitted.size})\n{appraisal_table(review.fitted, review.settings.criteria)}"
+      + unsold_section(review)
       + "\nExcluded ({review.excluded.size})\n{exclusion_table(review.excluded)}"
       + span_section(review.spans)
   )
 
-  // No parcel is fitted without an id unless the report warns of it, with their number.
+  // No parcel is valued without an id unless the report warns of it, with their number.
   spec without_id = review.fitted.count(it => it.parcel.label.id is none)
+    + review.unsold.count(it => it.parcel.label.id is none)
   claim if without_id > 0 {
     result.contains("Warning: no parcel_id for {without_id} of the {counted(review)} parcels, ")
   }
@@ -31,10 +33,21 @@ pub fn write(review: Review) -> Text {
     summary(review),
     "Coefficients\n{coefficient_table(review.models)}",
     "Flagged ({review.flagged.size})\n{appraisal_table(review.flagged, review.settings.criteria)}",
-    "Fitted ({review.fitted.size})\n{appraisal_table(review.fitted, review.settings.criteria)}",
+    "Fitted ({review.fitted.size})\n{appraisal_table(review.fitted, review.settings.criteria)}"
+      + unsold_section(review),
     "Excluded ({review.excluded.size})\n{exclusion_table(review.excluded)}",
   ]
   sections.join("\n") + span_section(review.spans)
+}
+
+fn unsold_section(review: Review) -> Text {
+  criteria = review.settings.criteria
+  if criteria.assessed is none { return "" }
+  "\nUnsold ({review.unsold.size})\n{appraisal_table(review.unsold, criteria)}"
+}
+
+fn count_valued(review: Review, is_counted: fn(Appraisal) -> Bool) -> Int {
+  review.fitted.count(is_counted) + review.unsold.count(is_counted)
 }
 
 fn option_line(title: Str, given: Str?) -> Text {
@@ -52,22 +65,24 @@ fn summary(review: Review) -> Text {
   text.add(option_line("Condition", criteria.condition?.typed))
   text.add(option_line("By", criteria.by))
   text.add(option_line("Assessed", criteria.assessed))
-  text.add("Parcels: {review.fitted.size} fitted, {review.excluded.size} excluded\n")
+  text.add("Parcels: {review.fitted.size} fitted, ")
+  if criteria.assessed is not none { text.add("{review.unsold.size} unsold, ") }
+  text.add("{review.excluded.size} excluded\n")
 
-  without_id = review.fitted.count(appraisal => appraisal.parcel.label.id is none)
+  without_id = count_valued(review, appraisal => appraisal.parcel.label.id is none)
   if without_id > 0 {
     text.add("Warning: no parcel_id for {without_id} of the {counted(review)} parcels, ")
     text.add("so one that's on two rows may be predicted from its own price\n")
   }
 
   // Without this, an empty flagged list would read as a clean bill of health.
-  unscored = review.fitted.count(appraisal => appraisal.estimate.standard_error is none)
+  unscored = count_valued(review, appraisal => appraisal.estimate.standard_error is none)
   if unscored > 0 {
     text.add("Warning: {unscored} of the {counted(review)} parcels can't be flagged, ")
     text.add("as there are too few sales to standardize their residuals\n")
   }
 
-  unassessed = review.fitted.count(appraisal => appraisal.parcel.judged is none)
+  unassessed = count_valued(review, appraisal => appraisal.parcel.judged is none)
   if unassessed > 0 and criteria.assessed is some(column) {
     text.add("Warning: no usable {printf.replace_control_chars(column)} ")
     text.add("for {unassessed} of the valued parcels\n")
@@ -124,7 +139,7 @@ fn number_cell(number: F64?) -> Text { number.map(it => it.to_fixed(2)) else "-"
 fn appraisal_cells(appraisal: Appraisal, criteria: Criteria) -> List<Text> {
   var cells = label_cells(appraisal.parcel.label)
   if criteria.by is not none { cells.push(appraisal.parcel.group else "-") }
-  cells.push(number_cell(appraisal.parcel.sale.price))
+  cells.push(number_cell(appraisal.parcel.price()))
   if criteria.assessed is not none { cells.push(number_cell(appraisal.parcel.judged)) }
   cells + [
     number_cell(appraisal.estimate.prediction),

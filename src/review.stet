@@ -16,6 +16,7 @@ pub data Review {
   models: Models,
   flagged: List<Appraisal>,
   fitted: List<Appraisal>,
+  unsold: List<Appraisal>,
   excluded: List<Excluded>,
   spans: List<Span>,
 }
@@ -27,7 +28,7 @@ data Outcome { models: Models, appraisals: List<Appraisal>, excluded: List<Exclu
 
 fn fit_whole(take screened: Screened, penalty: Penalty) -> Outcome {
   valued = valuation.appraise(screened.accepted, penalty) catch refusal {
-    fail Refused { refusal, usable: screened.accepted.size, excluded: screened.excluded }
+    fail Refused { refusal, usable: screened.sale_count(), excluded: screened.excluded }
   }
 
   Outcome {
@@ -42,25 +43,33 @@ fn fit_by_group(take screened: Screened, column: Str, penalty: Penalty) -> Outco
   var excluded = screened.excluded + grouped.excluded
   excluded.sort_by_int(it => it.label.line)
   if grouped.models.is_empty() {
-    fail Refused { refusal: :every_group_refused, usable: screened.accepted.size, excluded }
+    fail Refused { refusal: :every_group_refused, usable: screened.sale_count(), excluded }
   }
 
   Outcome { models: :by_group(grouped.models), appraisals: grouped.appraisals, excluded }
 }
 
+fn fit(take screened: Screened, settings: Settings) -> Outcome {
+  match settings.criteria.by {
+    none => fit_whole(screened, settings.penalty)
+    some(column) => fit_by_group(screened, column, settings.penalty)
+  }
+}
+
 pub fn review(file: SalesFile, settings: Settings) -> Review {
-  // Each row is either fitted or excluded, exactly once.
+  // Each row is fitted, unsold or excluded, exactly once.
   claim if succeeds {
     every line: Int {
       result.fitted.count(it => it.parcel.label.line == line)
+          + result.unsold.count(it => it.parcel.label.line == line)
           + result.excluded.count(it => it.label.line == line)
         == file.rows.count(row => row.line == line)
     }
   }
 
-  // A fitted parcel has its own row's line, id and numbers, and that row meets the condition.
+  // A valued parcel has its own row's line, id and numbers, and that row meets the condition.
   claim if succeeds {
-    every appraisal in result.fitted {
+    every appraisal in result.fitted + result.unsold {
       any row in file.rows {
         offers(file.header, row, settings.criteria, appraisal.parcel)
       }
@@ -101,26 +110,26 @@ pub fn review(file: SalesFile, settings: Settings) -> Review {
       result.settings.penalty,
     ) returns expected
       and identical(result.models, Models.whole(expected.model))
-      and identical(result.fitted, expected.appraisals)
+      and identical(result.fitted, expected.appraisals.filter(it => it.parcel.is_sold()))
+      and identical(result.unsold, expected.appraisals.filter(it => not it.parcel.is_sold()))
   }
 
-  // The flags are of the fitted parcels, at the threshold that was asked for.
+  // The flags are of the valued parcels, at the threshold that was asked for.
   claim if succeeds {
-    identical(result.flagged, outliers.flagged(result.fitted, settings.threshold))
+    fit(screening.screen(file, settings.criteria), settings) returns expected
+      and identical(result.flagged, outliers.flagged(expected.appraisals, settings.threshold))
+      and identical(result.fitted, expected.appraisals.filter(it => it.parcel.is_sold()))
+      and identical(result.unsold, expected.appraisals.filter(it => not it.parcel.is_sold()))
   }
 
   settings.criteria.check_columns(file.header)
-  screened = screening.screen(file, settings.criteria)
-  outcome = match settings.criteria.by {
-    none => fit_whole(screened, settings.penalty)
-    some(column) => fit_by_group(screened, column, settings.penalty)
-  }
-
+  outcome = fit(screening.screen(file, settings.criteria), settings)
   Review {
     settings,
     models: outcome.models,
     flagged: outliers.flagged(outcome.appraisals, settings.threshold),
-    fitted: outcome.appraisals,
+    unsold: outcome.appraisals.filter(it => not it.parcel.is_sold()),
+    fitted: outcome.appraisals.into_filtered(it => it.parcel.is_sold()),
     excluded: outcome.excluded,
     spans: file.spans,
   }

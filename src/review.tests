@@ -25,7 +25,7 @@ test "changing one price cell moves every prediction but that parcel's" (seed: u
   file.rows[row].cells["sale_price"] = Cell { text: "{price}" }
   after = reviewed(file.written().text, penalty, where_typed)
 
-  expect after.fitted[changed].parcel.sale.price == price
+  expect after.fitted[changed].parcel.price() == price
   expect after.fitted.size == before.fitted.size and after.excluded == before.excluded
   for index, appraisal in after.fitted {
     expect (appraisal.estimate == before.fitted[index].estimate) == (index == changed)
@@ -47,7 +47,7 @@ test "the prices on a parcel's other rows change nothing" {
 
 // What ridge regression minimizes, if each feature is scaled to a standard deviation of 1.
 fn objective(found: Review, intercept: F64, coefficient: fn(Feature) -> F64) -> F64 {
-  sales = found.fitted.map(it => it.parcel.sale)
+  sales = found.fitted.filter_map(it => it.parcel.sale())
   var total = 0.0
   for sale in sales {
     prediction = intercept + Feature.all.map(it => coefficient(it) * sale.features.get(it)).sum()

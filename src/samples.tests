@@ -13,7 +13,12 @@ pub fn sale(living_area: F64, lot_size: F64, age: F64, rooms: F64, price: F64) -
 
 // A parcel with no id or group, which is judged by its price.
 pub fn sold_parcel(line: Size, sold: Sale) -> Parcel {
-  Parcel { label: Label { line, id: none }, sale: sold, judged: sold.price }
+  Parcel {
+    label: Label { line, id: none },
+    features: sold.features,
+    standing: :sold(sold.price),
+    judged: sold.price,
+  }
 }
 
 // Sales whose prices follow the true model, with normal errors whose standard deviation is `noise`.

@@ -1,12 +1,11 @@
-// Decides which rows of a sales file enter the fit, and why the others don't.
+// Decides which rows of a sales file are valued, and why the others aren't.
 part screening_rules
 
 import ./criteria { Criteria }
 import ./exclusion { Fault, Reason, Reasons }
 import ./features { Features }
-import ./moments { Sale }
 import ./sales_file { Header, Row, SalesFile, id_column, price_column }
-import ./valuation { Label, Parcel }
+import ./valuation { Label, Parcel, Standing }
 
 // Within this range, no square or quotient in a fit can overflow.
 const smallest_number = 1e-15
@@ -15,6 +14,8 @@ const largest_number = 1e15
 pub data Excluded { label: Label, reasons: Reasons }
 
 pub data Screened { accepted: List<Parcel>, excluded: List<Excluded> }
+
+pub fn Screened.sale_count(self) -> Size { @accepted.count(parcel => parcel.is_sold()) }
 
 type Verdict = accept(Parcel) | exclude(Reasons)
 
@@ -58,6 +59,10 @@ fn read_assessed(header: Header, row: Row, column: Str) -> F64? {
   if number == 0 { none } else { number }
 }
 
+fn is_no_price(reason: Reason) -> Bool {
+  reason is :field(column, :missing | :zero) and column == price_column
+}
+
 fn label_of(header: Header, row: Row) -> Label {
   Label { line: row.line, id: header.cell(row, id_column) }
 }
@@ -69,7 +74,7 @@ fn judge(header: Header, row: Row, criteria: Criteria) -> Verdict {
     :exclude(_) => parcel_in(header, row, criteria) is none
   }
 
-  claim if result is :accept(_) { explains(header, row, criteria, []) }
+  claim if result is :accept(parcel) and parcel.is_sold() { explains(header, row, criteria, []) }
   claim if result is :exclude(reasons) { explains(header, row, criteria, reasons) }
 
   // The cells of a ragged row may be under the wrong names, as after an unquoted 250,000.
@@ -107,14 +112,20 @@ fn judge(header: Header, row: Row, criteria: Criteria) -> Verdict {
     }
   }
 
-  if not reasons.is_empty() { return :exclude(reasons) }
+  var standing = Standing.sold(price)
+  if criteria.assessed is not none and reasons is [only] and is_no_price(only) {
+    standing = :unsold
+  } else if not reasons.is_empty() {
+    return :exclude(reasons)
+  }
+
   judged = if criteria.assessed is some(column) {
     read_assessed(header, row, column)
   } else {
     price
   }
 
-  :accept(Parcel { label: label_of(header, row), group, sale: Sale { features, price }, judged })
+  :accept(Parcel { label: label_of(header, row), group, features, standing, judged })
 }
 
 // Why a usable row is left out, if its parcel is taken from the row on this line.
@@ -126,9 +137,20 @@ fn repeat_reason(criteria: Criteria, line: Size) -> Reason {
   }
 }
 
+// The position of each id's first row that could be fitted.
+fn first_sales(file: SalesFile, criteria: Criteria) -> Map<Text, Size> {
+  var found = Map<Text, Size>()
+  for index, row in file.rows {
+    :accept(parcel) = judge(file.header, row, criteria) else continue
+    if parcel.is_sold() and parcel.label.id is some(id) { _ = found.get_or_insert(id, index) }
+  }
+
+  found
+}
+
 pub fn screen(file: SalesFile, criteria: Criteria) -> Screened {
-  // Each parcel is accepted from its first usable row.
-  claim identical(result.accepted, first_usable(file.header, file.rows, criteria))
+  // Each parcel is accepted from its first sale that could be fitted, or else its first unsold row.
+  claim identical(result.accepted, chosen_before(file, criteria, file.rows.size))
 
   // Each row is either accepted or excluded, exactly once.
   claim every line: Int {
@@ -160,21 +182,26 @@ pub fn screen(file: SalesFile, criteria: Criteria) -> Screened {
     }
   }
 
-  var accepted = List<Parcel>(), excluded = List<Excluded>(), accepted_lines = Map<Text, Size>()
+  // A sale further down comes before an unsold row, so if there may be any, the sales go first.
+  var chosen = if criteria.assessed is none {
+    Map<Text, Size>()
+  } else {
+    first_sales(file, criteria)
+  }
+
+  var accepted = List<Parcel>(), excluded = List<Excluded>()
   for index, row in file.rows {
-    invariant identical(accepted, first_usable(file.header, file.rows[..index], criteria))
-    invariant every parcel in accepted {
-      if parcel.label.id is some(id) { accepted_lines.get(id) == parcel.label.line }
-    }
+    invariant identical(accepted, chosen_before(file, criteria, index))
 
-    invariant every id, _ in accepted_lines { accepted.any(parcel => parcel.label.id == some(id)) }
-
-    match judge(file.header, row, criteria) {
-      :accept(parcel) if parcel.label.id is some(id) and accepted_lines.get(id) is some(line) =>
-        excluded.push(Excluded { label: parcel.label, reasons: [repeat_reason(criteria, line)] })
+    match take judge(file.header, row, criteria) {
       :accept(parcel) => {
-        if parcel.label.id is some(id) { accepted_lines[id] = row.line }
-        accepted.push(parcel)
+        source = if parcel.label.id is some(id) { chosen.get_or_insert(id, index) } else { index }
+        if source == index {
+          accepted.push(parcel)
+        } else {
+          reason = repeat_reason(criteria, file.rows[source].line)
+          excluded.push(Excluded { label: parcel.label, reasons: [reason] })
+        }
       }
       :exclude(reasons) => excluded.push(Excluded { label: label_of(file.header, row), reasons })
     }

@@ -64,7 +64,7 @@ test "a row has to be sound and meet the condition" {
 
 test "a parcel with several rows is fitted from its first usable one" {
   rows = "A,1,1,1,1,\nA,1,1,50,1,1\nA,1,1,1,1,2\n A ,1,1,1,1,3\n,1,1,1,1,4\n,1,1,1,1,5"
-  expect screened(rows, "age < 10").accepted.map(it => it.sale.price) == [2.0, 4.0, 5.0]
+  expect screened(rows, "age < 10").accepted.filter_map(it => it.price()) == [2.0, 4.0, 5.0]
   expect reasons_for(rows, "age < 10")
     == "sale_price is missing; outside the condition on age; "
       + "parcel_id is already in the fit, from an earlier line"
@@ -118,4 +118,29 @@ test "an assessed value of zero isn't judged, even in a column that may hold zer
   rows = ["A,1,0,1,1,9,", "B,1,7,1,1,9,"]
   expect screened_roll(rows, Criteria { assessed: "lot_size" }).accepted.map(it => it.judged)
     == [none, some(7.0)]
+}
+
+test "a row is unsold only if a blank or zero price is its only fault" {
+  criteria = Criteria { assessed: "rooms", by: "town", condition: condition.parse("age < 5") }
+  rows = [
+    "A,1,1,1,1,,Elm", "B,1,1,1,1,-0.0,Elm", "C,1,1,1,1,-1,Elm", "D,1,1,1,0,0,Elm", "E,1,1,1,1,,",
+    "F,1,1,9,1,0,Elm", "G,1,1,1,1",
+  ]
+  expect screened_roll(rows, criteria).accepted.map(it => it.is_sold()) == [false, false]
+  expect exclusions(rows, criteria) == [
+    "4: sale_price is negative",
+    "5: rooms is zero; sale_price is zero",
+    "6: sale_price is missing; town is missing",
+    "7: sale_price is zero; outside the condition on age",
+    "8: sale_price is missing, as the row is short; town is missing, as the row is short",
+  ]
+}
+
+test "a parcel is taken from its first sale, or else from its first unsold row" {
+  rows = ["A,1,1,1,1,,", "B,1,1,1,1,0,", "A,1,1,1,1,5,", "B,1,1,1,1,,", "A,1,1,1,1,6,"]
+  expect exclusions(rows, Criteria { assessed: "town" }) == [
+    "2: parcel_id is taken from line 4",
+    "5: parcel_id is taken from line 3",
+    "6: parcel_id is taken from line 4",
+  ]
 }

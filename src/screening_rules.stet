@@ -37,6 +37,15 @@ spec fn judged_in(header: Header, row: Row, criteria: Criteria) -> F64? {
   value_in(header, row, criteria.assessed else "sale_price")
 }
 
+// Whether the row is sold or unsold, or none if its price rules out both.
+spec fn standing_in(header: Header, row: Row, criteria: Criteria) -> Standing? {
+  match fault_in(header, row, "sale_price") {
+    none => :sold(try number_in(header, row, "sale_price"))
+    some(:missing | :zero) if criteria.assessed is not none => :unsold
+    else => none
+  }
+}
+
 spec fn group_in(header: Header, row: Row, criteria: Criteria) -> Str? {
   header.cell(row, try criteria.by)
 }
@@ -48,11 +57,11 @@ pub spec fn offers(header: Header, row: Row, criteria: Criteria, parcel: Parcel)
     and parcel.group == group_in(header, row, criteria)
     and (criteria.by is none or parcel.group is not none)
     and identical(parcel.judged, judged_in(header, row, criteria))
-    and holds(header, row, "living_area", parcel.sale.features.living_area)
-    and holds(header, row, "lot_size", parcel.sale.features.lot_size)
-    and holds(header, row, "age", parcel.sale.features.age)
-    and holds(header, row, "rooms", parcel.sale.features.rooms)
-    and holds(header, row, "sale_price", parcel.sale.price)
+    and holds(header, row, "living_area", parcel.features.living_area)
+    and holds(header, row, "lot_size", parcel.features.lot_size)
+    and holds(header, row, "age", parcel.features.age)
+    and holds(header, row, "rooms", parcel.features.rooms)
+    and identical(standing_in(header, row, criteria), some(parcel.standing))
     and if criteria.condition is some(wanted) { wanted.answer(header, row) == some(true) }
 }
 
@@ -85,7 +94,7 @@ pub spec fn labels(header: Header, row: Row, label: Label) -> Bool {
   label.line == row.line and label.id == header.cell(row, "parcel_id")
 }
 
-// Whether the row's only fault, and the only reason given, is that its parcel is among these.
+// Whether the row is usable, and the only reason given is that its parcel is among these.
 spec fn repeats(
   header: Header,
   row: Row,
@@ -93,7 +102,7 @@ spec fn repeats(
   reasons: [Reason],
   accepted: [Parcel],
 ) -> Bool {
-  explains(header, row, criteria, [])
+  parcel_in(header, row, criteria) is not none
     and header.cell(row, "parcel_id") is some(id)
     and any parcel in accepted {
       parcel.label.id == some(id)
@@ -119,19 +128,40 @@ pub spec fn parcel_in(header: Header, row: Row, criteria: Criteria) -> Parcel? {
   parcel = Parcel {
     label: Label { line: row.line, id: header.cell(row, "parcel_id") },
     group: group_in(header, row, criteria),
-    sale: Sale { features, price: try number_in(header, row, "sale_price") },
+    features,
+    standing: try standing_in(header, row, criteria),
     judged: judged_in(header, row, criteria),
   }
 
   if offers(header, row, criteria, parcel) { parcel } else { none }
 }
 
-// The first usable row of each parcel, in the file's order.
-pub spec fn first_usable(header: Header, rows: [Row], criteria: Criteria) -> [Parcel] {
-  row = rows.last() else return []
-  earlier = first_usable(header, rows[..rows.size - 1], criteria)
-  id = header.cell(row, "parcel_id")
-  if id is not none and earlier.any(parcel => parcel.label.id == id) { return earlier }
-  parcel = parcel_in(header, row, criteria) else return earlier
-  earlier + [parcel]
+// Whether both rows are usable and have the same id, and the first is to be preferred.
+pub spec fn outranks(file: SalesFile, criteria: Criteria, first: Int, second: Int) -> Bool {
+  parcel_at(file, criteria, first) is some(a)
+    and parcel_at(file, criteria, second) is some(b)
+    and a.label.id is not none
+    and a.label.id == b.label.id
+    and if a.is_sold() == b.is_sold() { first < second } else { a.is_sold() }
+}
+
+pub spec fn parcel_at(file: SalesFile, criteria: Criteria, index: Int) -> Parcel? {
+  if 0 <= index < file.rows.size {
+    parcel_in(file.header, file.rows[index], criteria)
+  } else {
+    none
+  }
+}
+
+pub spec fn is_chosen(file: SalesFile, criteria: Criteria, index: Int) -> Bool {
+  parcel_at(file, criteria, index) is not none
+    and every other in 0..file.rows.size { not outranks(file, criteria, other, index) }
+}
+
+// The parcels that are valued from the rows before this position, in the file's order.
+pub spec fn chosen_before(file: SalesFile, criteria: Criteria, end: Int) -> [Parcel] {
+  if end <= 0 { return [] }
+  earlier = chosen_before(file, criteria, end - 1)
+  parcel = parcel_at(file, criteria, end - 1) else return earlier
+  if is_chosen(file, criteria, end - 1) { earlier + [parcel] } else { earlier }
 }

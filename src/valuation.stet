@@ -1,5 +1,5 @@
 // Fits the value model to a set of parcels, and appraises each one from the others.
-import ./features { Feature, feature_count }
+import ./features { Feature, Features, feature_count }
 import ./leave_one_out { Estimate }
 import ./moments { Moments, Sale, merged_forward }
 import ./ridge { Model, Penalty }
@@ -7,10 +7,14 @@ import ./ridge { Model, Penalty }
 // Where a parcel is in the sales file, and its id if the file has ids.
 pub data Label { line: Size, id: Text? }
 
+// Only a sold parcel is fitted.
+pub type Standing = sold(price: F64) | unsold
+
 pub data Parcel {
   label: Label,
   group: Text? = none,  // none if the file isn't split into groups
-  sale: Sale,
+  features: Features,
+  standing: Standing,
   judged: F64?,  // its assessed value if that's usable, or its price if none are being checked
 }
 
@@ -23,6 +27,22 @@ pub type Refusal =
   | undetermined(Feature)
   | undetermined_without(Label, Feature)
   | every_group_refused
+
+pub fn Parcel.is_sold(self) -> Bool { @standing is :sold(_) }
+
+pub fn Parcel.price(self) -> F64? {
+  match @standing {
+    :sold(price) => price
+    :unsold => none
+  }
+}
+
+// What the parcel adds to a fit.
+pub fn Parcel.sale(self) -> Sale? {
+  if @standing is :sold(price) { Sale { features: @features, price } } else { none }
+}
+
+pub spec fn sales_of(parcels: [Parcel]) -> [Sale] { parcels.filter_map(parcel => parcel.sale()) }
 
 // Positive if the parcel is valued at more than the other sales imply.
 pub fn Appraisal.residual(self) -> F64? {
@@ -44,48 +64,66 @@ fn parcels_needed(penalty: Penalty) -> Size {
 }
 
 pub fn appraise(parcels: [Parcel], penalty: Penalty) -> Valuation {
-  // A penalty of zero with fewer parcels than features is refused.
-  claim if penalty == 0 and parcels.size < 4 { fails Refusal.too_few_parcels(_) }
+  // A penalty of zero with fewer sales than features is refused.
+  claim if penalty == 0 and parcels.count(it => it.is_sold()) < 4 {
+    fails Refusal.too_few_parcels(_)
+  }
 
-  // The model is fitted to all of these parcels and no others, at this penalty.
+  // The model is fitted to all of these parcels' sales and no others, at this penalty.
   claim if succeeds {
-    ridge.fit(merged_forward(parcels.map(parcel => parcel.sale)), penalty) returns model
+    ridge.fit(merged_forward(sales_of(parcels)), penalty) returns model
       and identical(result.model, model)
   }
 
   // A set is refused only if it's too small, or if a fit's equations can't be solved.
   claim if fails {
-    sales = parcels.map(parcel => parcel.sale)
-    parcels.size < (if penalty == 0 { 6 } else { 2 })
+    sales = sales_of(parcels)
+    sales.size < (if penalty == 0 { 6 } else { 2 })
       or ridge.fit(merged_forward(sales), penalty) fails _
       or leave_one_out.estimates(sales, penalty) fails _
   }
 
-  // Each parcel is appraised once, and is given its own leave-one-out estimate.
+  // Each parcel is appraised once. A sold one is given its own leave-one-out estimate, and an
+  // unsold one the whole model's.
   claim if succeeds {
     result.appraisals.size == parcels.size
-      and leave_one_out.estimates(parcels.map(parcel => parcel.sale), penalty) returns estimates
-      and every i in 0..parcels.size {
-        identical(result.appraisals[i].parcel, parcels[i])
-          and identical(result.appraisals[i].estimate, estimates[i])
+      and leave_one_out.estimates(sales_of(parcels), penalty) returns estimates
+      and every i, parcel in parcels {
+        identical(result.appraisals[i].parcel, parcel)
+          and if parcel.is_sold() {
+            identical(
+              some(result.appraisals[i].estimate),
+              estimates.get(sales_of(parcels[..i]).size),
+            )
+          } else {
+            identical(result.appraisals[i].estimate, Estimate.of(result.model, parcel.features))
+          }
       }
   }
 
+  sales = parcels.filter_map(parcel => parcel.sale())
   needed = parcels_needed(penalty)
-  if parcels.size < needed { fail Refusal.too_few_parcels(needed) }
+  if sales.size < needed { fail Refusal.too_few_parcels(needed) }
 
-  sales = parcels.map(parcel => parcel.sale)
   model = ridge.fit(Moments.of(sales), penalty) catch singular {
     fail Refusal.undetermined(singular.feature)
   }
 
   estimates = leave_one_out.estimates(sales, penalty) catch indispensable {
-    fail Refusal.undetermined_without(parcels[indispensable.index].label, indispensable.feature)
+    sold = parcels.filter(parcel => parcel.is_sold())
+    fail Refusal.undetermined_without(sold[indispensable.index].label, indispensable.feature)
   }
 
-  appraisals = List.filled_by(parcels.size, index => {
-    Appraisal { parcel: parcels[index], estimate: estimates[index] }
-  })
+  var appraisals = List<Appraisal>(), sales_done = 0
+  appraisals.reserve(parcels.size)
+  for parcel in parcels {
+    if parcel.is_sold() {
+      appraisals.push(Appraisal { parcel, estimate: estimates[sales_done] })
+      sales_done += 1
+    } else {
+      appraisals.push(Appraisal { parcel, estimate: Estimate.of(model, parcel.features) })
+    }
+  }
 
   Valuation { model, appraisals }
 }

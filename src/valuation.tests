@@ -1,4 +1,4 @@
-import ./samples { market, sold_parcel }
+import ./samples { agrees, market, sold_parcel }
 
 fn numbered(sales: [Sale]) -> List<Parcel> {
   List.filled_by(sales.size, index => sold_parcel(index + 2, sales[index]))
@@ -21,9 +21,10 @@ test "any other penalty needs two" {
 
 test "a refusal names the feature, and the parcel that can't be left out" {
   var parcels = numbered(market(2, 10))
-  for edit parcel in parcels { parcel.sale.features.rooms = 5 }
+  for edit parcel in parcels { parcel.features.rooms = 5 }
   expect appraise(parcels, 0) fails :undetermined(:rooms)
-  parcels[3].sale.features.rooms = 6
+  parcels[3].features.rooms = 6
+  parcels[1].standing = each(parcels[1].standing, Standing.unsold)
   expect appraise(parcels, 0) fails :undetermined_without(Label { line: 5, .. }, :rooms)
 }
 
@@ -48,6 +49,17 @@ test "rounding doesn't make outliers of prices that fit exactly" (seed: u16) {
   expect scores(sales, each(0.0, 1.0)).all(score => score == 0)
 }
 
+test "an unsold parcel gets the estimate that it would have had if it had sold" (seed: u16) {
+  penalty = each(0.0, 0.5)
+  var parcels = numbered(market(seed, 9))
+  index = each(0, 4, 8)
+  if_sold = appraise(parcels, penalty).appraisals[index].estimate
+  parcels[index].standing = :unsold
+  estimate = appraise(parcels, penalty).appraisals[index].estimate
+  expect agrees(estimate.prediction, if_sold.prediction)
+  expect agrees(estimate.standard_error else F64.nan(), if_sold.standard_error else F64.nan())
+}
+
 table Extreme | value: F64 {
   smallest    | 1e-15
   next_up     | 1.0000000000000003e-15
@@ -61,7 +73,17 @@ test "extreme numbers are refused or give finite answers" (rows: List<[Extreme; 
     samples.sale(row[0].value, row[1].value, row[2].value, row[3].value, row[4].value)
   })
 
-  valuation = appraise(numbered(sales), each(0.0, 1e-300, 1e-8, 1.0, 1e300)) catch Refusal(_) {
+  // Each parcel comes again as an unsold one, with another lot.
+  unsold = numbered(sales).map(it => Parcel {
+    ..it,
+    standing: :unsold,
+    features: Features { ..it.features, lot_size: 1e15 },
+  })
+
+  valuation = appraise(
+    numbered(sales) + unsold,
+    each(0.0, 1e-300, 1e-8, 1.0, 1e300),
+  ) catch Refusal(_) {
     return
   }
 
