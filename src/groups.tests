@@ -40,7 +40,7 @@ test "a refused group's parcels say why" {
 
 test "a group's place and size go by its fitted parcels alone" {
   var parcels = roll(["Elm", "Oak", "Elm", "Oak", "Elm"])
-  parcels[0].standing = :unsold
+  parcels[0].standing = :unsold(none)
   expect appraise(parcels, "town", 1).models.map(it => "{it.group else "-"} {it.fitted}")
     == ["Oak 2", "Elm 2"]
 }

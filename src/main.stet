@@ -3,7 +3,7 @@ import cli
 import io
 import system
 import ./condition { BadCondition, Condition }
-import ./criteria { BadColumn, Criteria }
+import ./criteria { BadColumn, BadSales, Criteria }
 import ./messages
 import ./outliers { Threshold }
 import ./report
@@ -26,21 +26,25 @@ fn is_same_column(typed: Str?, other: Str?) -> Bool {
 // other sales imply. SALES is a CSV file, or - for standard input, with the columns living_area,
 // lot_size, age, rooms and sale_price, and optionally parcel_id.
 data Options {
-  sales: cli.FileOrDash,
+  file: cli.FileOrDash,
   penalty: Penalty,  // the ridge penalty, which is 0 for ordinary least squares
   threshold: Threshold = 3,  // flag standardized residuals of this size or more
   condition: Text?,  // fit only the parcels that meet this, as in 'neighbourhood = "Elmwood"'
   by: TypedColumn?,  // fit a separate model for each value in this column
   assessed: TypedColumn?,  // judge this column's values in place of the sale prices
-} where not is_same_column(by, assessed), "--by and --assessed name the same column"
+  sales: Text?,  // fit only the sales that meet this, and count the other parcels as unsold
+}
+  where not is_same_column(by, assessed), "--by and --assessed name the same column",
+    sales is none or assessed is not none, "--sales needs --assessed"
 
 Options is cli.Cli {
-  sales as "SALES",
+  file as "SALES",
   penalty as "-p --penalty NUMBER",
   threshold as "-t --threshold NUMBER",
   condition as "-w --where CONDITION",
   by as "-b --by COLUMN",
-  assessed as "-a --assessed COLUMN"
+  assessed as "-a --assessed COLUMN",
+  sales as "-s --sales CONDITION"
 }
 
 const exit_refused: u8 = 1
@@ -73,13 +77,16 @@ fn report_text(options: Options) -> Text {
     penalty: options.penalty,
     threshold: options.threshold,
     criteria: Criteria {
-      condition: options.condition.map(typed => parse_condition(typed, options.sales)),
+      condition: options.condition.map(typed => parse_condition(typed, options.file)),
+      sales: options.sales.map(typed => {
+        parse_condition(typed, options.file) catch problem { fail BadSales { problem } }
+      }),
       by: options.by.map(typed => column_name(typed)),
       assessed: options.assessed.map(typed => column_name(typed)),
     },
   }
 
-  report.write(review.review(read_sales(options.sales), settings))
+  report.write(review.review(read_sales(options.file), settings))
 }
 
 // Prints the lines on standard error, with any control characters escaped, and returns the code.
@@ -98,7 +105,8 @@ fn main() -> u8 {
       io.Error(problem) => stop(exit_bad_input, ["{problem}"])
       NotUtf8(_) => stop(exit_bad_input, ["the sales file isn't UTF-8 text"])
       Unusable(problem) => stop(exit_bad_input, [messages.unusable(problem)])
-      BadCondition(problem) => stop(exit_bad_input, [messages.bad_condition(problem)])
+      BadCondition(problem) => stop(exit_bad_input, [messages.bad_condition("--where", problem)])
+      BadSales(bad) => stop(exit_bad_input, [messages.bad_condition("--sales", bad.problem)])
       BadColumn(failure) => stop(exit_bad_input, [messages.bad_column(failure)])
       Refused(failure) => stop(exit_refused, messages.refused(failure))
     }

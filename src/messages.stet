@@ -18,13 +18,14 @@ pub fn unusable(problem: Unusable) -> Text {
   }
 }
 
-pub fn bad_condition(problem: BadCondition) -> Text {
+pub fn bad_condition(option: Str, problem: BadCondition) -> Text {
   match problem {
-    :syntax(message) => "--where: {message}"
-    :relation(name) => "--where: put backticks around a column's name that has a dot, after {name}"
-    :mixed_kinds(column) => "--where: {column} is compared with values of different kinds"
-    :unknown_column(name) => "--where: no column is named {name}. If it's a value, put it in quotes"
-    :quoted_column(name) => "--where: {name} is a column, so write its name without quotes"
+    :syntax(message) => "{option}: {message}"
+    :relation(name) => "{option}: put backticks around a column's name that has a dot, after {name}"
+    :mixed_kinds(column) => "{option}: {column} is compared with values of different kinds"
+    :unknown_column(name) =>
+      "{option}: no column is named {name}. If it's a value, put it in quotes"
+    :quoted_column(name) => "{option}: {name} is a column, so write its name without quotes"
   }
 }
 

@@ -63,6 +63,7 @@ fn summary(review: Review) -> Text {
   var text = "Penalty: {review.settings.penalty}\nThreshold: {review.settings.threshold}\n"
   criteria = review.settings.criteria
   text.add(option_line("Condition", criteria.condition?.typed))
+  text.add(option_line("Sales", criteria.sales?.typed))
   text.add(option_line("By", criteria.by))
   text.add(option_line("Assessed", criteria.assessed))
   text.add("Parcels: {review.fitted.size} fitted, ")

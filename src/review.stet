@@ -96,7 +96,8 @@ pub fn review(file: SalesFile, settings: Settings) -> Review {
   }
 
   // Without an option to get wrong, there's no other way to fail.
-  claim if fails and settings.criteria is Criteria { condition: none, by: none, assessed: none } {
+  claim if fails
+      and settings.criteria is Criteria { condition: none, by: none, assessed: none, .. } {
     fails Refused(_)
   }
 

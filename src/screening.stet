@@ -75,7 +75,9 @@ fn judge(header: Header, row: Row, criteria: Criteria) -> Verdict {
   }
 
   claim if result is :accept(parcel) and parcel.is_sold() { explains(header, row, criteria, []) }
-  claim if result is :exclude(reasons) { explains(header, row, criteria, reasons) }
+  claim if result is :exclude(reasons) {
+    explains(header, row, criteria, reasons) or is_untestable_sale(header, row, criteria, reasons)
+  }
 
   // The cells of a ragged row may be under the wrong names, as after an unquoted 250,000.
   if row.cells.size < header.names.size {
@@ -114,9 +116,12 @@ fn judge(header: Header, row: Row, criteria: Criteria) -> Verdict {
 
   var standing = Standing.sold(price)
   if criteria.assessed is not none and reasons is [only] and is_no_price(only) {
-    standing = :unsold
+    standing = :unsold(none)
   } else if not reasons.is_empty() {
     return :exclude(reasons)
+  } else if criteria.sales is some(wanted) {
+    is_fitted = wanted.answer(header, row) else return :exclude(wanted.objections(header, row))
+    if not is_fitted { standing = :unsold(price) }
   }
 
   judged = if criteria.assessed is some(column) {
@@ -178,6 +183,7 @@ pub fn screen(file: SalesFile, criteria: Criteria) -> Screened {
     any row in file.rows {
       labels(file.header, row, left_out.label)
         and (explains(file.header, row, criteria, left_out.reasons)
+          or is_untestable_sale(file.header, row, criteria, left_out.reasons)
           or repeats(file.header, row, criteria, left_out.reasons, result.accepted))
     }
   }

@@ -144,3 +144,23 @@ test "a parcel is taken from its first sale, or else from its first unsold row" 
     "6: parcel_id is taken from line 4",
   ]
 }
+
+test "the test of sales is asked only of otherwise usable ones" {
+  criteria = Criteria {
+    assessed: "rooms",
+    condition: condition.parse("age < 5"),
+    sales: condition.parse("town > 2024"),
+  }
+
+  rows = [
+    "A,1,1,1,1,5,2025", "B,1,1,1,1,6,2020", "C,1,1,1,1,7,", "D,1,1,1,1,,soon", "E,1,1,1,1,8,soon",
+    "F,1,1,1,,9,soon", "G,1,1,9,1,9,soon",
+  ]
+  expect screened_roll(rows, criteria).accepted.map(it => it.standing)
+    == [:sold(5), :unsold(6.0), :unsold(7.0), :unsold(none)]
+  expect exclusions(rows, criteria) == [
+    "6: town isn't a number; can't test the condition on town",
+    "7: rooms is missing",
+    "8: outside the condition on age",
+  ]
+}

@@ -37,11 +37,15 @@ spec fn judged_in(header: Header, row: Row, criteria: Criteria) -> F64? {
   value_in(header, row, criteria.assessed else "sale_price")
 }
 
-// Whether the row is sold or unsold, or none if its price rules out both.
+// Whether the row is sold or unsold, or none if its price or the test of its sale rules out both.
 spec fn standing_in(header: Header, row: Row, criteria: Criteria) -> Standing? {
   match fault_in(header, row, "sale_price") {
-    none => :sold(try number_in(header, row, "sale_price"))
-    some(:missing | :zero) if criteria.assessed is not none => :unsold
+    none => {
+      price = try number_in(header, row, "sale_price")
+      wanted = criteria.sales else return :sold(price)
+      if try wanted.answer(header, row) { :sold(price) } else { :unsold(price) }
+    }
+    some(:missing | :zero) if criteria.assessed is not none => :unsold(none)
     else => none
   }
 }
@@ -88,6 +92,22 @@ spec fn explains(header: Header, row: Row, criteria: Criteria, reasons: [Reason]
   (every reason in reasons { is_reason(header, row, criteria, reason) }) and every reason: Reason {
     if is_reason(header, row, criteria, reason) { reasons.has(reason) }
   }
+}
+
+// Whether the row is an otherwise usable sale that can't be tested, for just these reasons.
+spec fn is_untestable_sale(
+  header: Header,
+  row: Row,
+  criteria: Criteria,
+  reasons: [Reason],
+) -> Bool {
+  explains(header, row, criteria, [])
+    and criteria.sales is some(wanted)
+    and wanted.answer(header, row) is none
+    and (every reason in reasons { wanted.objects(header, row, reason) })
+    and every reason: Reason {
+      if wanted.objects(header, row, reason) { reasons.has(reason) }
+    }
 }
 
 pub spec fn labels(header: Header, row: Row, label: Label) -> Bool {

@@ -7,8 +7,8 @@ import ./ridge { Model, Penalty }
 // Where a parcel is in the sales file, and its id if the file has ids.
 pub data Label { line: Size, id: Text? }
 
-// Only a sold parcel is fitted.
-pub type Standing = sold(price: F64) | unsold
+// Only a sold parcel is fitted. An unsold one has a price if its sale was set aside.
+pub type Standing = sold(price: F64) | unsold(price: F64?)
 
 pub data Parcel {
   label: Label,
@@ -33,7 +33,7 @@ pub fn Parcel.is_sold(self) -> Bool { @standing is :sold(_) }
 pub fn Parcel.price(self) -> F64? {
   match @standing {
     :sold(price) => price
-    :unsold => none
+    :unsold(price) => price
   }
 }
 

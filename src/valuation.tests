@@ -24,7 +24,7 @@ test "a refusal names the feature, and the parcel that can't be left out" {
   for edit parcel in parcels { parcel.features.rooms = 5 }
   expect appraise(parcels, 0) fails :undetermined(:rooms)
   parcels[3].features.rooms = 6
-  parcels[1].standing = each(parcels[1].standing, Standing.unsold)
+  parcels[1].standing = each(parcels[1].standing, Standing.unsold(none))
   expect appraise(parcels, 0) fails :undetermined_without(Label { line: 5, .. }, :rooms)
 }
 
@@ -54,7 +54,7 @@ test "an unsold parcel gets the estimate that it would have had if it had sold" 
   var parcels = numbered(market(seed, 9))
   index = each(0, 4, 8)
   if_sold = appraise(parcels, penalty).appraisals[index].estimate
-  parcels[index].standing = :unsold
+  parcels[index].standing = :unsold(none)
   estimate = appraise(parcels, penalty).appraisals[index].estimate
   expect agrees(estimate.prediction, if_sold.prediction)
   expect agrees(estimate.standard_error else F64.nan(), if_sold.standard_error else F64.nan())
@@ -76,7 +76,7 @@ test "extreme numbers are refused or give finite answers" (rows: List<[Extreme; 
   // Each parcel comes again as an unsold one, with another lot.
   unsold = numbered(sales).map(it => Parcel {
     ..it,
-    standing: :unsold,
+    standing: :unsold(none),
     features: Features { ..it.features, lot_size: 1e15 },
   })
 
