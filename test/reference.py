@@ -5,6 +5,7 @@ import itertools
 import math
 import os
 import random
+import re
 import subprocess
 from fractions import Fraction
 
@@ -198,6 +199,128 @@ def check(rng, parcels, penalty):
     return [kind for kind, is_met in kinds.items() if is_met]
 
 
+def random_roll(rng):
+    """Returns parcels in towns of several shapes and sizes, sold or not, with some ids repeated."""
+    shapes = {town: rng.choice(["well spread"] * 6 + list(SHAPES)) for town in ["Elm", "elm", "Oak", "Ash", ""]}
+    parcels = []
+    for line in range(2, rng.choice([7, 30, 60])):
+        town = rng.choices(list(shapes), [8, 5, 3, 1, 1])[0]
+        parcel = random_parcel(rng, line, shapes[town]) | {"town": town}
+        parcel["value"] = rng.choice([rng.randint(200_000, 700_000)] * 12 + ["", "0", "-4", "exempt"])
+        parcel["deed"] = rng.choice([1] * 12 + [2, 2, "", "?"])
+        if rng.random() < 0.25:
+            parcel["sale_price"] = rng.choice(["", "0"])
+        if parcels and rng.random() < 0.1:  # An unsold twin, which ties if the other is unsold too.
+            parcel = rng.choice(parcels) | {"line": line, "sale_price": ""}
+        parcel["parcel_id"] = rng.choice([f"P{line}"] * 6 + [f"P{rng.randint(2, line + 5)}"] * 2 + [""])
+        parcels.append(parcel)
+    return parcels
+
+
+def screen_roll(parcels, by, assessed, sales):
+    """Returns the sales to fit, the unsold parcels, and each other line's reasons."""
+    faults = {"": "is missing", "?": "isn't a number", "-4": "is negative", "0": "is zero"}
+    sold, unsold, excluded = [], [], {}
+    for parcel in parcels:
+        reasons = [f"{name} {faults[parcel[name]]}" for name in FEATURES + ["sale_price"] if parcel[name] in faults]
+        reasons += ["town is missing"] * (by and not parcel["town"])
+        reasons += ["outside the condition on year"] * (parcel["year"] < 2021)
+        if assessed and reasons in (["sale_price is missing"], ["sale_price is zero"]):
+            unsold.append(parcel)
+        elif reasons:
+            excluded[parcel["line"]] = reasons
+        elif sales and parcel["deed"] == "?":
+            excluded[parcel["line"]] = ["deed isn't a number", "can't test the condition on deed"]
+        else:
+            (unsold if sales and parcel["deed"] != 1 else sold).append(parcel)
+
+    for parcel in sold + unsold:
+        first = next(other for other in sold + unsold if other["parcel_id"] == parcel["parcel_id"])
+        if parcel["parcel_id"] and first is not parcel:
+            excluded[parcel["line"]] = [f"parcel_id is taken from line {first['line']}"]
+    return *([p for p in rows if p["line"] not in excluded] for rows in (sold, unsold)), excluded
+
+
+def check_cells(row, expected):
+    """A text has to be shown as it is, and a number to two places."""
+    for shown, exact in zip(row, expected, strict=True):
+        assert shown == exact if isinstance(exact, str) else abs(float(shown) - exact) < 0.00501, (row, expected)
+
+
+def check_roll(rng, parcels, penalty, by, assessed, sales):
+    """Returns the kinds of case that this roll met."""
+    options = ["-b", "town"] * by + ["-a", "value"] * assessed + ["-s", "deed = 1"] * sales
+    result = run(rng, parcels, ["-p", penalty, "-t", str(THRESHOLD), "-w", "year >= 2021"] + options)
+    sold, unsold, excluded = screen_roll(parcels, by, assessed, sales)
+    models, estimates, refusal = [], {}, "no group can be fitted\n"
+    for town in dict.fromkeys(p["town"] for p in sold + unsold) if by else [None]:
+        its_sold, its_unsold = ([p for p in rows if not by or p["town"] == town] for rows in (sold, unsold))
+        try:
+            coefficients, found = appraise(its_sold, Fraction(penalty))
+        except Refused as reason:
+            if by:
+                fault = "too few sales" if "needs at least" in str(reason) else "sales that don't determine a model"
+                excluded |= {p["line"]: [f"town has {fault}"] for p in its_sold + its_unsold}
+            else:
+                refusal = reason
+            continue
+        models.append((town, len(its_sold), [coefficients.get(name, 0) for name in ["intercept"] + FEATURES]))
+        found += map(fit(its_sold, Fraction(penalty))[1], its_unsold)
+        estimates |= {p["line"]: estimate for p, estimate in zip(its_sold + its_unsold, found, strict=True)}
+
+    if not models:
+        assert (result.returncode, result.stdout) == (1, ""), result
+        assert result.stderr.startswith(f"hedonic: not fitted: {refusal}"), (result, refusal)
+        counts = collections.Counter(re.sub(r"line \d+", "another line", r) for rs in excluded.values() for r in rs)
+        assert sorted(result.stderr.splitlines()[1:]) == sorted(f"hedonic: {n} excluded: {r}" for r, n in counts.items())
+        return ["no group" if by else "refused"]
+
+    assert (result.returncode, result.stderr) == (0, ""), result
+    tables = tables_of(result.stdout)
+    assert list(tables)[1:] == ["Coefficients", "Flagged", "Fitted"] + ["Unsold"] * assessed + ["Excluded"]
+    assert tables["Excluded"][1:] == [label(p) + "; ".join(excluded[p["line"]]).split()
+                                      for p in parcels if p["line"] in excluded]
+    rows = tables["Coefficients"][1:] if by else [[row[1] for row in tables["Coefficients"]]]
+    for row, (town, count, coefficients) in zip(rows, models, strict=True):
+        assert row[:-5] == [town, str(count)] * by, row
+        assert all(math.isclose(float(a), b, rel_tol=1e-7) for a, b in zip(row[-5:], coefficients)), row
+
+    sold, unsold = ([p for p in rows if p["line"] in estimates] for rows in (sold, unsold))
+    assert len(tables["Fitted"][1:]) == len(sold)
+    flagged = []
+    for parcel, row in zip(sold + unsold, tables["Fitted"][1:] + tables.get("Unsold", [])[1:], strict=True):
+        prediction, standard_error = estimates[parcel["line"]]
+        price, value = ("-" if isinstance(parcel[name], str) else parcel[name] for name in ["sale_price", "value"])
+        judged = value if assessed else price
+        residual = "-" if judged == "-" else judged - prediction
+        score = "-" if judged == "-" or standard_error is None else residual / standard_error
+        check_cells(row, label(parcel) + [parcel["town"]] * by + [price] + [value] * assessed
+                    + [prediction, residual, score])
+        if score != "-" and abs(score) >= THRESHOLD:
+            flagged.append((-abs(score), parcel["line"], row))
+    assert tables["Flagged"][1:] == [row for _, _, row in sorted(flagged)]
+
+    these = f"of the {'valued' if assessed else 'fitted'} parcels"
+    warnings = [
+        (sum(not p["parcel_id"] for p in sold + unsold),
+         f"no parcel_id for # {these}, so one that's on two rows may be predicted from its own price"),
+        (sum(error is None for _, error in estimates.values()),
+         f"# {these} can't be flagged, as there are too few sales to standardize their residuals"),
+        (sum(assessed and isinstance(p["value"], str) for p in sold + unsold), f"no usable value for # {these}")]
+    assert result.stdout.split("\n\n")[0].splitlines()[3:] == (
+        ["Sales: deed = 1"] * sales + ["By: town"] * by + ["Assessed: value"] * assessed
+        + [f"Parcels: {len(sold)} fitted, " + f"{len(unsold)} unsold, " * assessed + f"{len(excluded)} excluded"]
+        + [f"Warning: {text.replace('#', str(count))}" for count, text in warnings if count]), result
+
+    reasons = [(line, reasons[0]) for line, reasons in excluded.items()]
+    kinds = {"too few": any("too few" in reason for _, reason in reasons),
+             "undetermined": any("determine" in reason for _, reason in reasons),
+             "taken from below": any("taken" in r and int(r.split()[-1]) > line for line, r in reasons),
+             "tie": len({score for score, _, _ in flagged}) < len(flagged),
+             "all warnings": all(count for count, _ in warnings)}
+    return [kind for kind, is_met in kinds.items() if is_met]
+
+
 PENALTIES = ["0", "0.001", "1", "25"]
 
 for seed, penalty in enumerate(PENALTIES * 3):
@@ -215,3 +338,14 @@ for seed, (shape, count, penalty) in enumerate(itertools.product(SHAPES, [*range
 assert set(met) == {"repeated id", "constant feature", "unscored", "flagged among six or fewer",
                     "refused: this", "refused: without", "refused: living_area", "refused: lot_size",
                     "refused: age", "refused: rooms"}, met
+
+# Each mix of --by, --assessed and --sales that's allowed, other than none.
+MIXES = [(True, False, False)] + [(by, True, sales) for by in (False, True) for sales in (False, True)]
+
+met = collections.Counter()
+for seed, (mix, penalty) in enumerate(itertools.product(MIXES, PENALTIES * 8)):
+    print("seed", seed, "roll", mix, "penalty", penalty)
+    rng = random.Random(seed)
+    met.update(check_roll(rng, random_roll(rng), penalty, *mix))
+
+assert set(met) == {"no group", "refused", "too few", "undetermined", "taken from below", "tie", "all warnings"}, met
