@@ -137,16 +137,18 @@ fn appraisal_headings(criteria: Criteria) -> List<Text> {
 
 fn number_cell(number: F64?) -> Text { number.map(it => it.to_fixed(2)) else "-" }
 
-fn appraisal_cells(appraisal: Appraisal, criteria: Criteria) -> List<Text> {
-  var cells = label_cells(appraisal.parcel.label)
+fn appraisal_cells(appraisal: Appraisal, criteria: Criteria, width: Size) -> List<Text> {
+  // The row is given just the room that it needs, as there may be a million of them.
+  var cells = List<Text>()
+  cells.reserve(width)
+  cells.append(label_cells(appraisal.parcel.label))
   if criteria.by is not none { cells.push(appraisal.parcel.group else "-") }
   cells.push(number_cell(appraisal.parcel.price()))
   if criteria.assessed is not none { cells.push(number_cell(appraisal.parcel.judged)) }
-  cells + [
-    number_cell(appraisal.estimate.prediction),
-    number_cell(appraisal.residual()),
-    number_cell(appraisal.standardized()),
-  ]
+  cells.push(number_cell(appraisal.estimate.prediction))
+  cells.push(number_cell(appraisal.residual()))
+  cells.push(number_cell(appraisal.standardized()))
+  cells
 }
 
 fn appraisal_rows(appraisals: [Appraisal], criteria: Criteria) -> List<List<Text>> {
@@ -158,7 +160,10 @@ fn appraisal_rows(appraisals: [Appraisal], criteria: Criteria) -> List<List<Text
 
   var rows = List<List<Text>>()
   rows.push(appraisal_headings(criteria))
-  for appraisal in appraisals { rows.push(appraisal_cells(appraisal, criteria)) }
+  for appraisal in appraisals {
+    rows.push(appraisal_cells(appraisal, criteria, rows[0].size))
+  }
+
   rows
 }
 
