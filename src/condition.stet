@@ -170,6 +170,7 @@ pub spec fn Condition.objects(self, header: Header, row: Row, reason: Reason) ->
 // Returns why the row doesn't pass, which is empty if it does.
 pub fn Condition.objections(self, header: Header, row: Row) -> List<Reason> {
   claim result.is_empty() == (@answer(header, row) == some(true))
+  claim result.is_empty() or result.any(reason => reason is not :field(_, _))
 
   // It gives every true reason, and no other.
   claim every reason in result { @objects(header, row, reason) }

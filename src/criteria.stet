@@ -22,6 +22,8 @@ fn check_column(header: Header, option: Str, column: Str) {
 }
 
 pub fn Criteria.check_columns(self, header: Header) {
+  claim if self is Criteria { condition: none, by: none, assessed: none, .. } { succeeds }
+
   if @condition is some(wanted) { wanted.check_columns(header) }
   if @sales is some(wanted) {
     wanted.check_columns(header) catch e {

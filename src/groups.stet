@@ -2,7 +2,7 @@
 import ./exclusion { Fault }
 import ./ridge { Model, Penalty }
 import ./screening { Excluded }
-import ./valuation { Appraisal, Parcel, Refusal }
+import ./valuation { Appraisal, Parcel, Refusal, is_among }
 
 // A group's model, with the number of parcels that it's fitted to and the first one's line.
 pub data GroupModel { group: Text?, fitted: Size, first_line: Size, model: Model }
@@ -10,27 +10,132 @@ pub data GroupModel { group: Text?, fitted: Size, first_line: Size, model: Model
 // `excluded` has the parcels of the groups whose fits were refused.
 pub data Grouped { models: List<GroupModel>, appraisals: List<Appraisal>, excluded: List<Excluded> }
 
-fn fault_of(refusal: Refusal) -> Fault {
-  if refusal is :too_few_parcels(_) { :too_few_sales } else { :undetermined }
+pub spec fn members_of(parcels: [Parcel], group: Text?) -> [Parcel] {
+  claim result.size <= parcels.size
+
+  parcels.filter(parcel => parcel.group == group)
+}
+
+// Whether these parcels can be appraised, and one of them then gets this appraisal.
+pub spec fn is_from(appraisal: Appraisal, parcels: [Parcel], penalty: Penalty) -> Bool {
+  valuation.appraise(parcels, penalty) returns _
+    and valuation.appraise(parcels, penalty) returns alone
+    and is_among(appraisal, alone.appraisals)
+}
+
+pub spec fn is_from_own_group(appraisal: Appraisal, parcels: [Parcel], penalty: Penalty) -> Bool {
+  is_from(appraisal, members_of(parcels, appraisal.parcel.group), penalty)
+}
+
+pub spec fn is_own_model(fit: GroupModel, parcels: [Parcel], penalty: Penalty) -> Bool {
+  members = members_of(parcels, fit.group)
+  valuation.appraise(members, penalty) returns alone
+    and identical(fit.model, alone.model)
+    and fit.fitted == members.count(parcel => parcel.is_sold())
+}
+
+pub spec fn is_refused(group: Text?, parcels: [Parcel], penalty: Penalty) -> Bool {
+  valuation.appraise(members_of(parcels, group), penalty) fails _
+}
+
+fn exclusions(members: [Parcel], column: Str, refusal: Refusal) -> List<Excluded> {
+  claim every line: Int {
+    result.count(it => it.label.line == line) == members.count(it => it.label.line == line)
+  }
+
+  fault: Fault = if refusal is :too_few_parcels(_) { :too_few_sales } else { :undetermined }
+  members.map(parcel => Excluded { label: parcel.label, reasons: [:field(column, fault)] })
+}
+
+fn group_model(group: Text?, members: [Parcel], model: Model) -> GroupModel {
+  first = members.first_where(parcel => parcel.is_sold()) else panic("a model needs sales")
+  fitted = members.count(parcel => parcel.is_sold())
+  GroupModel { group, fitted, first_line: first.label.line, model }
 }
 
 // The models and the appraisals come in the file's order. `column` is what holds the groups.
 pub fn appraise(parcels: [Parcel], column: Str, penalty: Penalty) -> Grouped {
-  var models = List<GroupModel>(), appraisals = List<Appraisal>(), excluded = List<Excluded>()
-  for group, members in parcels.group_by(parcel => parcel.group) {
-    valued = valuation.appraise(members, penalty) catch refusal {
-      for parcel in members {
-        excluded.push(Excluded {
-          label: parcel.label,
-          reasons: [:field(column, fault_of(refusal))],
-        })
-      }
+  // Each parcel is either appraised or excluded, exactly once.
+  claim every line: Int {
+    result.appraisals.count(it => it.parcel.label.line == line)
+        + result.excluded.count(it => it.label.line == line)
+      == parcels.count(it => it.label.line == line)
+  }
 
+  claim every appraisal in result.appraisals {
+    any parcel in parcels { identical(appraisal.parcel, parcel) }
+  }
+
+  // No other group has a part in an appraisal or a model.
+  claim every appraisal in result.appraisals { is_from_own_group(appraisal, parcels, penalty) }
+  claim every fit in result.models { is_own_model(fit, parcels, penalty) }
+
+  // A group goes without a model, or has a parcel excluded, only if its fit is refused.
+  claim every parcel in parcels {
+    is_refused(parcel.group, parcels, penalty) or result.models.any(it => it.group == parcel.group)
+  }
+
+  claim every left_out in result.excluded {
+    any parcel in parcels {
+      parcel.label == left_out.label and is_refused(parcel.group, parcels, penalty)
+    }
+  }
+
+  // A penalty of zero is never fitted to fewer sales than features.
+  claim if penalty == 0 {
+    every fit in result.models {
+      4 <= fit.fitted <= result.appraisals.count(it => it.parcel.is_sold())
+    }
+  }
+
+  claim valuation.are_in_file_order(result.appraisals)
+
+  var models = List<GroupModel>(), appraisals = List<Appraisal>(), excluded = List<Excluded>()
+  grouped = parcels.group_by(parcel => parcel.group)
+  for group, members in grouped {
+    invariant every line: Int {
+      appraisals.count(it => it.parcel.label.line == line)
+          + excluded.count(it => it.label.line == line)
+        == parcels.count(it => it.label.line == line and not _rest.has(it.group))
+    }
+
+    invariant every appraisal in appraisals { is_from_own_group(appraisal, parcels, penalty) }
+    invariant every appraisal in appraisals {
+      any parcel in parcels { identical(appraisal.parcel, parcel) }
+    }
+
+    invariant if penalty == 0 {
+      every fit in models {
+        4 <= fit.fitted <= appraisals.count(it => it.parcel.is_sold())
+      }
+    }
+
+    invariant every fit in models { is_own_model(fit, parcels, penalty) }
+    invariant every parcel in parcels {
+      _rest.has(parcel.group)
+        or is_refused(parcel.group, parcels, penalty)
+        or models.any(it => it.group == parcel.group)
+    }
+
+    invariant every left_out in excluded {
+      any parcel in parcels {
+        parcel.label == left_out.label and is_refused(parcel.group, parcels, penalty)
+      }
+    }
+
+    prove every line: Int {
+      parcels.count(it => it.label.line == line and (not _rest.has(it.group) or it.group == group))
+        == parcels.count(it => it.label.line == line and not _rest.has(it.group))
+          + members.count(it => it.label.line == line)
+    }
+
+    prove identical(members, members_of(parcels, group))
+    valued = valuation.appraise(members, penalty) catch refusal {
+      excluded.append(exclusions(members, column, refusal))
       continue
     }
 
-    lines = members.filter_map(parcel => if parcel.is_sold() { parcel.label.line } else { none })
-    models.push(GroupModel { group, fitted: lines.size, first_line: lines[0], model: valued.model })
+    models.push(group_model(group, members, valued.model))
     appraisals.append(valued.appraisals)
   }
 

@@ -1,5 +1,5 @@
 // Picks out the parcels whose prices are far from what the other sales imply.
-import ./valuation { Appraisal }
+import ./valuation { Appraisal, are_in_file_order }
 
 pub type Threshold = F64 where it >= 0 and it.is_finite(), "has to be zero or more"
 
@@ -9,8 +9,16 @@ fn severity(appraisal: Appraisal) -> F64 {
   score.abs()
 }
 
-spec fn reaches(appraisal: Appraisal, threshold: F64) -> Bool {
+pub spec fn reaches(appraisal: Appraisal, threshold: F64) -> Bool {
   appraisal.standardized() is some(score) and (score >= threshold or score <= -threshold)
+}
+
+pub spec fn are_ties_in_file_order(flags: [Appraisal]) -> Bool {
+  every i in 1..flags.size {
+    if flags[i - 1].standardized() is some(above) and flags[i].standardized() is some(below) {
+      above.abs() != below.abs() or flags[i - 1].parcel.label.line <= flags[i].parcel.label.line
+    }
+  }
 }
 
 // Returns the worst first. Ties keep their order.
@@ -35,6 +43,9 @@ pub fn flagged(appraisals: [Appraisal], threshold: Threshold) -> List<Appraisal>
       and result[i].standardized() is some(below)
       and above.abs() >= below.abs()
   }
+
+  // Ties keep the file's order.
+  claim if are_in_file_order(appraisals) { are_ties_in_file_order(result) }
 
   var outliers = appraisals.filter(appraisal => severity(appraisal) >= threshold)
   outliers.sort_with((a, b) => severity(a) > severity(b))

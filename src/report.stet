@@ -17,7 +17,11 @@ pub fn write(review: Review) -> Text {
   claim result.ends_with(
     "\nFlagged ({review.flagged.size})\n{appraisal_table(review.flagged, review.settings.criteria)}"
       + "\nFitted ({review.fitted.size})\n{appraisal_table(review.fitted, review.settings.criteria)}"
-      + unsold_section(review)
+      + (if review.settings.criteria.assessed is none {
+        ""
+      } else {
+        "\nUnsold ({review.unsold.size})\n{appraisal_table(review.unsold, review.settings.criteria)}"
+      })
       + "\nExcluded ({review.excluded.size})\n{exclusion_table(review.excluded)}"
       + span_section(review.spans)
   )

@@ -1,11 +1,11 @@
 // The whole job, from a sales file's rows to what the report shows.
 import ./criteria { Criteria }
-import ./groups { GroupModel }
-import ./outliers { Threshold }
+import ./groups { GroupModel, is_from_own_group, is_own_model, is_refused }
+import ./outliers { Threshold, are_ties_in_file_order, reaches }
 import ./ridge { Model, Penalty }
-import ./sales_file { SalesFile, Span }
+import ./sales_file { SalesFile, Span, are_in_file_order }
 import ./screening { Excluded, Screened, offers }
-import ./valuation { Appraisal, Refusal }
+import ./valuation { Appraisal, Parcel, Refusal, is_among }
 
 pub data Settings { penalty: Penalty, threshold: Threshold, criteria: Criteria }
 
@@ -26,7 +26,38 @@ pub data Refused { refusal: Refusal, usable: Size, excluded: List<Excluded> }
 
 data Outcome { models: Models, appraisals: List<Appraisal>, excluded: List<Excluded> }
 
+// Whether nothing is lost, repeated or made up between screening and the outcome.
+spec fn accounts_for(outcome: Outcome, screened: Screened) -> Bool {
+  (every line: Int {
+    outcome.appraisals.count(it => it.parcel.label.line == line)
+        + outcome.excluded.count(it => it.label.line == line)
+      == screened.accepted.count(it => it.label.line == line)
+        + screened.excluded.count(it => it.label.line == line)
+  })
+    and (every left_out in screened.excluded { outcome.excluded.has(left_out) })
+    and every appraisal in outcome.appraisals {
+      any parcel in screened.accepted { identical(appraisal.parcel, parcel) }
+    }
+}
+
+spec fn is_by_line(parcels: [Parcel]) -> Bool {
+  every later in 0..parcels.size {
+    every earlier in 0..later { parcels[earlier].label.line <= parcels[later].label.line }
+  }
+}
+
+// Whether the parcels can't be appraised at this penalty, or with groups, whether no group's can.
+spec fn is_unfittable(parcels: [Parcel], settings: Settings) -> Bool {
+  if settings.criteria.by is none { return valuation.appraise(parcels, settings.penalty) fails _ }
+  every parcel in parcels { is_refused(parcel.group, parcels, settings.penalty) }
+}
+
 fn fit_whole(take screened: Screened, penalty: Penalty) -> Outcome {
+  claim if succeeds { accounts_for(result, old screened) }
+  claim if succeeds and is_by_line(old screened.accepted) {
+    valuation.are_in_file_order(result.appraisals)
+  }
+
   valued = valuation.appraise(screened.accepted, penalty) catch refusal {
     fail Refused { refusal, usable: screened.sale_count(), excluded: screened.excluded }
   }
@@ -39,6 +70,8 @@ fn fit_whole(take screened: Screened, penalty: Penalty) -> Outcome {
 }
 
 fn fit_by_group(take screened: Screened, column: Str, penalty: Penalty) -> Outcome {
+  claim if succeeds { accounts_for(result, old screened) }
+
   grouped = groups.appraise(screened.accepted, column, penalty)
   var excluded = screened.excluded + grouped.excluded
   excluded.sort_by_int(it => it.label.line)
@@ -50,6 +83,36 @@ fn fit_by_group(take screened: Screened, column: Str, penalty: Penalty) -> Outco
 }
 
 fn fit(take screened: Screened, settings: Settings) -> Outcome {
+  claim if succeeds { accounts_for(result, old screened) }
+  claim if succeeds and settings.penalty == 0 {
+    result.appraisals.count(it => it.parcel.is_sold()) >= 4
+  }
+
+  claim if succeeds and is_by_line(old screened.accepted) {
+    valuation.are_in_file_order(result.appraisals)
+  }
+
+  claim if succeeds and settings.criteria.by is none {
+    valuation.appraise(old screened.accepted, settings.penalty) returns _
+      and valuation.appraise(old screened.accepted, settings.penalty) returns expected
+      and identical(result.models, Models.whole(expected.model))
+      and identical(result.appraisals, expected.appraisals)
+      and result.excluded == old screened.excluded
+  }
+
+  claim if succeeds and settings.criteria.by is not none {
+    result.models is :by_group(models)
+      and every model in models { is_own_model(model, old screened.accepted, settings.penalty) }
+  }
+
+  claim if succeeds and settings.criteria.by is not none {
+    every appraisal in result.appraisals {
+      is_from_own_group(appraisal, old screened.accepted, settings.penalty)
+    }
+  }
+
+  claim if fails { is_unfittable(old screened.accepted, settings) }
+
   match settings.criteria.by {
     none => fit_whole(screened, settings.penalty)
     some(column) => fit_by_group(screened, column, settings.penalty)
@@ -76,6 +139,15 @@ pub fn review(file: SalesFile, settings: Settings) -> Review {
     }
   }
 
+  // It's one that screening accepted.
+  claim if succeeds {
+    every appraisal in result.fitted + result.unsold {
+      any parcel in screening.screen(file, settings.criteria).accepted {
+        identical(appraisal.parcel, parcel)
+      }
+    }
+  }
+
   // The exclusions keep their reasons.
   claim if succeeds {
     every left_out in screening.screen(file, settings.criteria).excluded {
@@ -90,9 +162,17 @@ pub fn review(file: SalesFile, settings: Settings) -> Review {
   // A penalty of zero is never fitted to fewer parcels than features.
   claim if succeeds and settings.penalty == 0 { result.fitted.size >= 4 }
 
+  // The fitted parcels are the sold ones, and all are sold unless assessed values are checked.
+  claim if succeeds {
+    result.fitted.all(it => it.parcel.is_sold())
+      and not result.unsold.any(it => it.parcel.is_sold())
+  }
+
+  claim if succeeds and settings.criteria.assessed is none { result.unsold.is_empty() }
+
   // A fit is refused only if the accepted parcels can't be appraised at this penalty.
-  claim if fails Refused(_) and settings.criteria.by is none {
-    valuation.appraise(screening.screen(file, settings.criteria).accepted, settings.penalty) fails _
+  claim if fails Refused(_) {
+    is_unfittable(screening.screen(file, settings.criteria).accepted, settings)
   }
 
   // Without an option to get wrong, there's no other way to fail.
@@ -106,14 +186,43 @@ pub fn review(file: SalesFile, settings: Settings) -> Review {
 
   // The model and the appraisals are of the accepted parcels, at the penalty that's shown.
   claim if succeeds and settings.criteria.by is none {
-    valuation.appraise(
-      screening.screen(file, settings.criteria).accepted,
-      result.settings.penalty,
-    ) returns expected
+    accepted = screening.screen(file, settings.criteria).accepted
+    valuation.appraise(accepted, result.settings.penalty) returns _
+      and valuation.appraise(accepted, result.settings.penalty) returns expected
       and identical(result.models, Models.whole(expected.model))
       and identical(result.fitted, expected.appraisals.filter(it => it.parcel.is_sold()))
       and identical(result.unsold, expected.appraisals.filter(it => not it.parcel.is_sold()))
   }
+
+  // With groups, each model and appraisal is what its group's accepted parcels would give alone.
+  claim if succeeds and settings.criteria.by is not none {
+    accepted = screening.screen(file, settings.criteria).accepted
+    result.models is :by_group(models)
+      and every model in models { is_own_model(model, accepted, settings.penalty) }
+  }
+
+  claim if succeeds and settings.criteria.by is not none {
+    accepted = screening.screen(file, settings.criteria).accepted
+    every appraisal in result.fitted + result.unsold {
+      is_from_own_group(appraisal, accepted, settings.penalty)
+    }
+  }
+
+  // Each valued parcel that reaches the threshold is flagged once, and no other is.
+  claim if succeeds {
+    every line: Int {
+      result.flagged.count(it => it.parcel.label.line == line)
+        == result.fitted.count(
+          it => it.parcel.label.line == line and reaches(it, settings.threshold)
+        )
+          + result.unsold.count(
+            it => it.parcel.label.line == line and reaches(it, settings.threshold)
+          )
+    }
+  }
+
+  // Ties keep the file's order, whatever their groups and whether or not they sold.
+  claim if succeeds and are_in_file_order(file.rows) { are_ties_in_file_order(result.flagged) }
 
   // The flags are of the valued parcels, at the threshold that was asked for.
   claim if succeeds {
@@ -125,13 +234,34 @@ pub fn review(file: SalesFile, settings: Settings) -> Review {
 
   settings.criteria.check_columns(file.header)
   outcome = fit(screening.screen(file, settings.criteria), settings)
-  Review {
-    settings,
-    models: outcome.models,
-    flagged: outliers.flagged(outcome.appraisals, settings.threshold),
-    unsold: outcome.appraisals.filter(it => not it.parcel.is_sold()),
-    fitted: outcome.appraisals.into_filtered(it => it.parcel.is_sold()),
-    excluded: outcome.excluded,
-    spans: file.spans,
+  proof screening.chosen_rows(file, settings.criteria, file.rows.size)
+  prove if are_in_file_order(file.rows) { valuation.are_in_file_order(outcome.appraisals) }
+  spec valued = outcome.appraisals
+  prove if settings.criteria.assessed is none { valued.all(it => it.parcel.is_sold()) }
+  flagged = outliers.flagged(outcome.appraisals, settings.threshold)
+  unsold = outcome.appraisals.filter(it => not it.parcel.is_sold())
+  fitted = outcome.appraisals.into_filtered(it => it.parcel.is_sold())
+  prove identical(fitted, valued.filter(it => it.parcel.is_sold()))
+  proof split_keeps_outliers(valued, fitted, unsold, settings.threshold)
+  prove fitted.size == valued.count(it => it.parcel.is_sold())
+  prove every appraisal in fitted + unsold { is_among(appraisal, valued) }
+
+  excluded = outcome.excluded
+  Review { settings, models: outcome.models, flagged, fitted, unsold, excluded, spans: file.spans }
+}
+
+proof fn split_keeps_outliers(
+  valued: [Appraisal],
+  fitted: [Appraisal],
+  unsold: [Appraisal],
+  threshold: F64,
+) {
+  require identical(fitted, valued.filter(it => it.parcel.is_sold()))
+  require identical(unsold, valued.filter(it => not it.parcel.is_sold()))
+
+  claim every line: Int {
+    valued.count(it => it.parcel.label.line == line and reaches(it, threshold))
+      == fitted.count(it => it.parcel.label.line == line and reaches(it, threshold))
+        + unsold.count(it => it.parcel.label.line == line and reaches(it, threshold))
   }
 }

@@ -11,6 +11,13 @@ const byte_order_mark = "\u{feff}"
 // `line` is where the row starts, counted from 1. A row may have too few or too many cells.
 pub data Row { line: Size, cells: List<Text> }
 
+// `read` gives rows in the order of their lines, but that's only tested.
+pub spec fn are_in_file_order(rows: [Row]) -> Bool {
+  every later in 0..rows.size {
+    every earlier in 0..later { rows[earlier].line <= rows[later].line }
+  }
+}
+
 pub data Header { names: List<Text> } where names.size > 0
 
 // The lines that quotes join into one row, or into the header.

@@ -1,5 +1,5 @@
 // Decides which rows of a sales file are valued, and why the others aren't.
-part screening_rules
+part screening_rules, screening_lemmas
 
 import ./criteria { Criteria }
 import ./exclusion { Fault, Reason, Reasons }
@@ -16,6 +16,9 @@ pub data Excluded { label: Label, reasons: Reasons }
 pub data Screened { accepted: List<Parcel>, excluded: List<Excluded> }
 
 pub fn Screened.sale_count(self) -> Size { @accepted.count(parcel => parcel.is_sold()) }
+
+// A whole row's numbers, and all that's against it as a sale. A faulty number is NaN.
+data Reading { features: Features, price: F64, reasons: List<Reason> }
 
 type Verdict = accept(Parcel) | exclude(Reasons)
 
@@ -67,6 +70,50 @@ fn label_of(header: Header, row: Row) -> Label {
   Label { line: row.line, id: header.cell(row, id_column) }
 }
 
+fn read_row(header: Header, row: Row, criteria: Criteria) -> Reading {
+  require row.cells.size == header.names.size
+
+  claim explains(header, row, criteria, result.reasons)
+  claim if is_sound(header, row, criteria) { holds_features(header, row, result.features) }
+  claim if fault_in(header, row, "sale_price") is none {
+    holds(header, row, "sale_price", result.price)
+  }
+
+  claim result.reasons.is_empty()
+    == (is_sound(header, row, criteria) and fault_in(header, row, "sale_price") is none)
+  claim result.reasons.all(it => is_no_price(it))
+    == (is_sound(header, row, criteria)
+      and fault_in(header, row, "sale_price") is none | some(:missing | :zero))
+
+  var reasons = List<Reason>()
+  features = Features.of(feature => number_or_reason(header, row, feature.name, edit reasons))
+  price = number_or_reason(header, row, price_column, edit reasons)
+  prove every reason in reasons { is_faulty_number(header, row, reason) }
+  prove every reason: Reason {
+    if is_faulty_number(header, row, reason) { reasons.has(reason) }
+  }
+
+  if criteria.by is some(column) and header.cell(row, column) is none {
+    reasons.push_unique(:field(column, :missing))
+  }
+
+  if criteria.condition is some(wanted) {
+    spec faults = reasons
+    objections = wanted.objections(header, row)
+    for index, reason in objections {
+      invariant every known in reasons { faults.has(known) or objections.has(known) }
+      invariant every known in faults { reasons.has(known) }
+      invariant every known in objections[..index] { reasons.has(known) }
+      invariant reasons.size >= faults.size and (index == 0 or reasons.size > 0)
+
+      reasons.push_unique(reason)
+    }
+  }
+
+  proof reasons_settle_row(header, row, criteria, reasons)
+  Reading { features, price, reasons }
+}
+
 fn judge(header: Header, row: Row, criteria: Criteria) -> Verdict {
   claim if result is :accept(parcel) { offers(header, row, criteria, parcel) }
   claim match result {
@@ -88,37 +135,14 @@ fn judge(header: Header, row: Row, criteria: Criteria) -> Verdict {
     return :exclude([:field(header.names[header.names.size - 1], :overrun)])
   }
 
-  var reasons = List<Reason>()
-  features = Features.of(feature => number_or_reason(header, row, feature.name, edit reasons))
-  price = number_or_reason(header, row, price_column, edit reasons)
-  prove every reason in reasons { is_faulty_number(header, row, reason) }
-  prove every reason: Reason {
-    if is_faulty_number(header, row, reason) { reasons.has(reason) }
-  }
-
-  var group: Text? = none
-  if criteria.by is some(column) {
-    group = header.cell(row, column)
-    if group is none { reasons.push_unique(:field(column, :missing)) }
-  }
-
-  if criteria.condition is some(wanted) {
-    spec faults = reasons
-    objections = wanted.objections(header, row)
-    for index, reason in objections {
-      invariant every known in reasons { faults.has(known) or objections.has(known) }
-      invariant every known in objections[..index] { reasons.has(known) }
-      invariant reasons.size >= faults.size and (index == 0 or reasons.size > 0)
-
-      reasons.push_unique(reason)
-    }
-  }
-
+  Reading { features, price, reasons } = read_row(header, row, criteria)
   var standing = Standing.sold(price)
-  if criteria.assessed is not none and reasons is [only] and is_no_price(only) {
+  if not reasons.is_empty() {
+    if criteria.assessed is none or not reasons.all(it => is_no_price(it)) {
+      return :exclude(reasons)
+    }
+
     standing = :unsold(none)
-  } else if not reasons.is_empty() {
-    return :exclude(reasons)
   } else if criteria.sales is some(wanted) {
     is_fitted = wanted.answer(header, row) else return :exclude(wanted.objections(header, row))
     if not is_fitted { standing = :unsold(price) }
@@ -130,6 +154,7 @@ fn judge(header: Header, row: Row, criteria: Criteria) -> Verdict {
     price
   }
 
+  group: Text? = if criteria.by is some(column) { header.cell(row, column) } else { none }
   :accept(Parcel { label: label_of(header, row), group, features, standing, judged })
 }
 
@@ -144,8 +169,13 @@ fn repeat_reason(criteria: Criteria, line: Size) -> Reason {
 
 // The position of each id's first row that could be fitted.
 fn first_sales(file: SalesFile, criteria: Criteria) -> Map<Text, Size> {
+  claim are_chosen(file, criteria, result)
+    and has_sales_before(file, criteria, result, file.rows.size)
+
   var found = Map<Text, Size>()
   for index, row in file.rows {
+    invariant are_chosen(file, criteria, found) and has_sales_before(file, criteria, found, index)
+
     :accept(parcel) = judge(file.header, row, criteria) else continue
     if parcel.is_sold() and parcel.label.id is some(id) { _ = found.get_or_insert(id, index) }
   }
@@ -178,14 +208,11 @@ pub fn screen(file: SalesFile, criteria: Criteria) -> Screened {
     any row in file.rows { offers(file.header, row, criteria, parcel) }
   }
 
-  // An excluded row is given just its true reasons, unless it repeats a parcel that was accepted.
+  claim if criteria.assessed is none { result.accepted.all(parcel => parcel.is_sold()) }
+
+  // An excluded row is given just its true reasons, unless it repeats a parcel that's accepted.
   claim every left_out in result.excluded {
-    any row in file.rows {
-      labels(file.header, row, left_out.label)
-        and (explains(file.header, row, criteria, left_out.reasons)
-          or is_untestable_sale(file.header, row, criteria, left_out.reasons)
-          or repeats(file.header, row, criteria, left_out.reasons, result.accepted))
-    }
+    any index in 0..file.rows.size { is_left_out(file, criteria, index, left_out) }
   }
 
   // A sale further down comes before an unsold row, so if there may be any, the sales go first.
@@ -198,6 +225,22 @@ pub fn screen(file: SalesFile, criteria: Criteria) -> Screened {
   var accepted = List<Parcel>(), excluded = List<Excluded>()
   for index, row in file.rows {
     invariant identical(accepted, chosen_before(file, criteria, index))
+    invariant every line: Int {
+      accepted.count(it => it.label.line == line) + excluded.count(it => it.label.line == line)
+        == file.rows[..index].count(it => it.line == line)
+    }
+
+    invariant are_chosen(file, criteria, chosen)
+    invariant criteria.assessed is none or has_sales_before(file, criteria, chosen, file.rows.size)
+    invariant every earlier in 0..index {
+      if parcel_at(file, criteria, earlier) is some(parcel) and parcel.label.id is some(id) {
+        chosen.has(id)
+      }
+    }
+
+    invariant every left_out in excluded {
+      any earlier in 0..index { is_left_out(file, criteria, earlier, left_out) }
+    }
 
     match take judge(file.header, row, criteria) {
       :accept(parcel) => {
@@ -213,5 +256,6 @@ pub fn screen(file: SalesFile, criteria: Criteria) -> Screened {
     }
   }
 
+  proof chosen_rows(file, criteria, file.rows.size)
   Screened { accepted, excluded }
 }

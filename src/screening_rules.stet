@@ -54,19 +54,32 @@ spec fn group_in(header: Header, row: Row, criteria: Criteria) -> Str? {
   header.cell(row, try criteria.by)
 }
 
-// Whether the row is whole, holds all that this parcel does and meets the condition.
-pub spec fn offers(header: Header, row: Row, criteria: Criteria, parcel: Parcel) -> Bool {
+// Whether the row is whole, has its features and its group, and meets the condition.
+spec fn is_sound(header: Header, row: Row, criteria: Criteria) -> Bool {
   row.cells.size == header.names.size
+    and fault_in(header, row, "living_area") is none
+    and fault_in(header, row, "lot_size") is none
+    and fault_in(header, row, "age") is none
+    and fault_in(header, row, "rooms") is none
+    and (criteria.by is none or group_in(header, row, criteria) is not none)
+    and if criteria.condition is some(wanted) { wanted.answer(header, row) == some(true) }
+}
+
+spec fn holds_features(header: Header, row: Row, features: Features) -> Bool {
+  holds(header, row, "living_area", features.living_area)
+    and holds(header, row, "lot_size", features.lot_size)
+    and holds(header, row, "age", features.age)
+    and holds(header, row, "rooms", features.rooms)
+}
+
+// Whether the row is sound, and holds all that this parcel does.
+pub spec fn offers(header: Header, row: Row, criteria: Criteria, parcel: Parcel) -> Bool {
+  is_sound(header, row, criteria)
     and labels(header, row, parcel.label)
     and parcel.group == group_in(header, row, criteria)
-    and (criteria.by is none or parcel.group is not none)
-    and identical(parcel.judged, judged_in(header, row, criteria))
-    and holds(header, row, "living_area", parcel.features.living_area)
-    and holds(header, row, "lot_size", parcel.features.lot_size)
-    and holds(header, row, "age", parcel.features.age)
-    and holds(header, row, "rooms", parcel.features.rooms)
+    and holds_features(header, row, parcel.features)
     and identical(standing_in(header, row, criteria), some(parcel.standing))
-    and if criteria.condition is some(wanted) { wanted.answer(header, row) == some(true) }
+    and identical(parcel.judged, judged_in(header, row, criteria))
 }
 
 // Whether this is a true reason to exclude the row, whatever the other rows hold.
@@ -114,29 +127,11 @@ pub spec fn labels(header: Header, row: Row, label: Label) -> Bool {
   label.line == row.line and label.id == header.cell(row, "parcel_id")
 }
 
-// Whether the row is usable, and the only reason given is that its parcel is among these.
-spec fn repeats(
-  header: Header,
-  row: Row,
-  criteria: Criteria,
-  reasons: [Reason],
-  accepted: [Parcel],
-) -> Bool {
-  parcel_in(header, row, criteria) is not none
-    and header.cell(row, "parcel_id") is some(id)
-    and any parcel in accepted {
-      parcel.label.id == some(id)
-        and if criteria.by is none and criteria.assessed is none {
-          reasons == [Reason.field("parcel_id", :repeated)]
-        } else {
-          reasons == [Reason.taken(parcel.label.line)]
-        }
-    }
-}
-
 // The parcel that a row offers, if it's usable.
 pub spec fn parcel_in(header: Header, row: Row, criteria: Criteria) -> Parcel? {
   opaque
+
+  claim if result is some(parcel) { offers(header, row, criteria, parcel) }
 
   features = Features {
     living_area: try number_in(header, row, "living_area"),
@@ -184,4 +179,29 @@ pub spec fn chosen_before(file: SalesFile, criteria: Criteria, end: Int) -> [Par
   earlier = chosen_before(file, criteria, end - 1)
   parcel = parcel_at(file, criteria, end - 1) else return earlier
   if is_chosen(file, criteria, end - 1) { earlier + [parcel] } else { earlier }
+}
+
+// Whether the only reason given is that the parcel is valued from another row, which is preferred.
+spec fn repeats(file: SalesFile, criteria: Criteria, index: Int, reasons: [Reason]) -> Bool {
+  any source in 0..file.rows.size {
+    is_chosen(file, criteria, source)
+      and outranks(file, criteria, source, index)
+      and if criteria.by is none and criteria.assessed is none {
+        reasons == [Reason.field("parcel_id", :repeated)]
+      } else {
+        reasons == [Reason.taken(file.rows[source].line)]
+      }
+  }
+}
+
+// Whether this is the row at that position, with just the reasons that it should have.
+spec fn is_left_out(file: SalesFile, criteria: Criteria, index: Int, left_out: Excluded) -> Bool {
+  file.rows.get(index) is some(row)
+    and labels(file.header, row, left_out.label)
+    and if parcel_at(file, criteria, index) is none {
+      explains(file.header, row, criteria, left_out.reasons)
+        or is_untestable_sale(file.header, row, criteria, left_out.reasons)
+    } else {
+      repeats(file, criteria, index, left_out.reasons)
+    }
 }

@@ -44,6 +44,18 @@ pub fn Parcel.sale(self) -> Sale? {
 
 pub spec fn sales_of(parcels: [Parcel]) -> [Sale] { parcels.filter_map(parcel => parcel.sale()) }
 
+pub spec fn is_among(appraisal: Appraisal, appraisals: [Appraisal]) -> Bool {
+  any same in appraisals { identical(same, appraisal) }
+}
+
+pub spec fn are_in_file_order(appraisals: [Appraisal]) -> Bool {
+  every later in 0..appraisals.size {
+    every earlier in 0..later {
+      appraisals[earlier].parcel.label.line <= appraisals[later].parcel.label.line
+    }
+  }
+}
+
 // Positive if the parcel is valued at more than the other sales imply.
 pub fn Appraisal.residual(self) -> F64? {
   judged = try @parcel.judged
@@ -69,6 +81,8 @@ pub fn appraise(parcels: [Parcel], penalty: Penalty) -> Valuation {
     fails Refusal.too_few_parcels(_)
   }
 
+  claim if sales_of(parcels).size < 2 { fails Refusal.too_few_parcels(_) }
+
   // The model is fitted to all of these parcels' sales and no others, at this penalty.
   claim if succeeds {
     ridge.fit(merged_forward(sales_of(parcels)), penalty) returns model
@@ -83,10 +97,23 @@ pub fn appraise(parcels: [Parcel], penalty: Penalty) -> Valuation {
       or leave_one_out.estimates(sales, penalty) fails _
   }
 
-  // Each parcel is appraised once. A sold one is given its own leave-one-out estimate, and an
-  // unsold one the whole model's.
+  // Each parcel is appraised once, in order.
+  claim if succeeds { identical(result.appraisals.map(it => it.parcel), parcels) }
+  claim if succeeds {
+    every line: Int {
+      result.appraisals.count(it => it.parcel.label.line == line)
+        == parcels.count(it => it.label.line == line)
+    }
+  }
+
+  claim if succeeds {
+    result.appraisals.count(it => it.parcel.is_sold()) == parcels.count(it => it.is_sold())
+  }
+
+  // A sold parcel is given its own leave-one-out estimate, and an unsold one the whole model's.
   claim if succeeds {
     result.appraisals.size == parcels.size
+      and leave_one_out.estimates(sales_of(parcels), penalty) returns _
       and leave_one_out.estimates(sales_of(parcels), penalty) returns estimates
       and every i, parcel in parcels {
         identical(result.appraisals[i].parcel, parcel)
@@ -116,7 +143,9 @@ pub fn appraise(parcels: [Parcel], penalty: Penalty) -> Valuation {
 
   var appraisals = List<Appraisal>(), sales_done = 0
   appraisals.reserve(parcels.size)
-  for parcel in parcels {
+  for index, parcel in parcels {
+    invariant appraisals.size == index and sales_done == sales_of(parcels[..index]).size
+
     if parcel.is_sold() {
       appraisals.push(Appraisal { parcel, estimate: estimates[sales_done] })
       sales_done += 1
