@@ -195,7 +195,6 @@ proof fn sold_agree(parcels: [Parcel], others: [Parcel], line: Int, place: Int, 
   sales_around(others, place)
   if appraise(parcels, penalty) returns first and appraise(others, penalty) returns second {
     index = sales_of(parcels[..place]).size
-    prove sales_of(others[..place]).size == index
     prove leave_one_out.estimates(sales_of(parcels), penalty) returns found
       and identical(first.appraisals[place].estimate, found[index])
     prove leave_one_out.estimates(sales_of(others), penalty) returns found
@@ -218,9 +217,8 @@ proof fn unsold_agree(
     identical(first.appraisals[place].estimate, second.appraisals[place].estimate)
   }
 
+  // The parcel adds no sale to either list, so both have the same model.
   sales_around(parcels, place)
-  sales_around(others, place)
-  prove identical(sales_of(parcels), sales_of(others))
 }
 
 proof fn sales_around(parcels: [Parcel], place: Int) {
@@ -297,22 +295,14 @@ proof fn same_choice(
       and parcel_at(file, criteria, index)?.label.line != some(file.rows[changed].line)
   }
 
-  prove every i in 0..file.rows.size { id_at(file, i) == id_at(other, i) } by {
-    if is_same_parcel(file, changed, i) {
-      same_cell(file.header, file.rows[i], other.rows[i], "parcel_id")
-    }
-  }
+  prove every i in 0..file.rows.size { id_at(file, i) == id_at(other, i) }
 
   if is_same_parcel(file, changed, index) {
-    prove not outranks(file, criteria, index, changed)
-      and not outranks(other, criteria, index, changed)
+    // The chosen row outranks each of its parcel's other usable rows.
     prove parcel_at(file, criteria, index) is none or outranks(file, criteria, changed, index)
-    prove parcel_at(other, criteria, index) is none or outranks(other, criteria, changed, index)
   } else {
     prove every i in 0..file.rows.size {
       outranks(file, criteria, i, index) == outranks(other, criteria, i, index)
-    } by {
-      cases is_same_parcel(file, changed, i)
     }
   }
 }

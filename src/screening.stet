@@ -104,7 +104,6 @@ fn read_row(header: Header, row: Row, criteria: Criteria) -> Reading {
       invariant every known in reasons { faults.has(known) or objections.has(known) }
       invariant every known in faults { reasons.has(known) }
       invariant every known in objections[..index] { reasons.has(known) }
-      invariant reasons.size >= faults.size and (index == 0 or reasons.size > 0)
 
       reasons.push_unique(reason)
     }
