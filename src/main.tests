@@ -1074,3 +1074,37 @@ test "--sales can't name a column that the file has twice" with scenarios {
       == stopped(2, "--sales: the sales file has more than one column named town")
   })
 }
+
+// Some notes have line breaks and look like a part of a report.
+test "each row of a drawn roll is printed once, whatever its group is called" (seed: u32)
+    with scenarios {
+  written = draw_file(seed).written()
+  with_tool(() => {
+    result = run_command("- -p 1 -b note -a year -s 'age < 7000'", input: written.text)
+    if result.exit_code != 0 {
+      expect result.exit_code == 1 and result.stdout == ""
+      expect result.stderr.starts_with("hedonic: not fitted: no group can be fitted\n")
+      return
+    }
+
+    var shown = List<Int>()
+    for title in ["Fitted", "Unsold", "Excluded"] {
+      lines = listed(result.stdout, title).filter_map(words => words[0].to_int())
+      expect lines.is_sorted()
+      shown.append(lines)
+    }
+
+    expect shown.sorted() == written.lines
+  })
+}
+
+test "unsold parcels that are alike tie in the file's order, across groups" with scenarios {
+  sales = elmwood_roll.lines()[1..].join("\n")
+  twin = ",,,1970,8800,67,8,,188000"
+  input = "{roll_names}\nA,Elmwood{twin}\nB,Oak{twin}\n{sales}\nC,Elmwood{twin}\n"
+    + sales.replace("Elmwood", "Oak").replace("E-", "O-")
+  with_tool(() => {
+    printed = run_command("- -p 0.1 -b neighbourhood -a assessed_value", input: input).stdout
+    expect listed(printed, "Flagged").map(words => words[1]) == ["E-5", "O-5", "A", "B", "C"]
+  })
+}

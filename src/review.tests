@@ -1,5 +1,5 @@
 import ./condition
-import ./drawn_sales { Cell, draw_file }
+import ./drawn_sales { Cell, DrawnFile, draw_file }
 import ./features { Feature }
 
 fn reviewed(text: Str, penalty: Penalty, where_typed: Str? = none) -> Review {
@@ -43,6 +43,38 @@ test "the prices on a parcel's other rows change nothing" {
     """
   expect reviewed(rows.replace("PRICE", each("1e15", "")), 1).fitted
     == reviewed(rows.replace("PRICE", "100"), 1).fitted
+}
+
+// The years make the groups, and the notes hold the assessed values.
+fn reviewed_roll(file: DrawnFile) -> Review {
+  criteria = Criteria { by: "year", assessed: "note", sales: condition.parse("age < 7000") }
+  review(sales_file.read(file.written().text), Settings { penalty: 1, threshold: 3, criteria })
+}
+
+test "a prediction ignores assessed values, other groups, unsold parcels and its own prices" (
+  seed: u32,
+  choice: u8,
+) {
+  var file = draw_file(seed)
+  for edit row in file.rows { row.cells["note"] = Cell { text: "4000" } }
+  before = reviewed_roll(file) catch Refused(_) { return }
+  valued = before.fitted + before.unsold
+  watched = valued[Int(choice) % valued.size]
+  peers = before.fitted
+    .filter(it => it.parcel.group == watched.parcel.group and it != watched)
+    .map(it => Int(it.parcel.label.line))
+
+  lines = file.written().lines
+  for index, edit row in file.rows {
+    row.cells["note"] = Cell { text: if index % 2 == 0 { "exempt" } else { "{index}e9" } }
+    if row.cells["sale_price"].fault is none and not peers.has(lines[index]) {
+      row.cells["sale_price"] = Cell { text: "1e15" }
+    }
+  }
+
+  after = reviewed_roll(file)
+  same = (after.fitted + after.unsold).filter(it => it.parcel.label == watched.parcel.label)
+  expect same.map(it => it.estimate) == [watched.estimate]
 }
 
 // What ridge regression minimizes, if each feature is scaled to a standard deviation of 1.
