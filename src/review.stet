@@ -52,6 +52,13 @@ spec fn is_unfittable(parcels: [Parcel], settings: Settings) -> Bool {
   every parcel in parcels { is_refused(parcel.group, parcels, settings.penalty) }
 }
 
+// Whether screening excluded the row, or else its group's fit is refused.
+spec fn has_cause(left_out: Excluded, screened: Screened, penalty: Penalty) -> Bool {
+  screened.excluded.has(left_out) or any parcel in screened.accepted {
+    parcel.label == left_out.label and is_refused(parcel.group, screened.accepted, penalty)
+  }
+}
+
 fn fit_whole(take screened: Screened, penalty: Penalty) -> Outcome {
   claim if succeeds { accounts_for(result, old screened) }
   claim if succeeds and is_by_line(old screened.accepted) {
@@ -71,6 +78,9 @@ fn fit_whole(take screened: Screened, penalty: Penalty) -> Outcome {
 
 fn fit_by_group(take screened: Screened, column: Str, penalty: Penalty) -> Outcome {
   claim if succeeds { accounts_for(result, old screened) }
+  claim if succeeds {
+    every left_out in result.excluded { has_cause(left_out, old screened, penalty) }
+  }
 
   grouped = groups.appraise(screened.accepted, column, penalty)
   var excluded = screened.excluded + grouped.excluded
@@ -109,6 +119,10 @@ fn fit(take screened: Screened, settings: Settings) -> Outcome {
     every appraisal in result.appraisals {
       is_from_own_group(appraisal, old screened.accepted, settings.penalty)
     }
+  }
+
+  claim if succeeds {
+    every left_out in result.excluded { has_cause(left_out, old screened, settings.penalty) }
   }
 
   claim if fails { is_unfittable(old screened.accepted, settings) }
@@ -157,6 +171,12 @@ pub fn review(file: SalesFile, settings: Settings) -> Review {
 
   claim if succeeds and settings.criteria.by is none {
     result.excluded == screening.screen(file, settings.criteria).excluded
+  }
+
+  // The only others are those of groups that can't be fitted.
+  claim if succeeds {
+    screened = screening.screen(file, settings.criteria)
+    every left_out in result.excluded { has_cause(left_out, screened, settings.penalty) }
   }
 
   // A penalty of zero is never fitted to fewer parcels than features.
