@@ -17,6 +17,10 @@ expect_exit() {
 expect_exit 0 "$PROGRAM" "$examples/sales.csv" --penalty 0.1 > out
 diff "$examples/report.txt" out
 
+expect_exit 0 "$PROGRAM" "$examples/roll.csv" --penalty 0.1 --by neighbourhood \
+  --assessed assessed_value --sales 'sale_year >= 2025' > out
+diff "$examples/roll_report.txt" out
+
 head -n 4 "$examples/sales.csv" > three.csv
 expect_exit 1 "$PROGRAM" three.csv --penalty 0 > out
 test ! -s out
