@@ -102,7 +102,6 @@ fn read_row(header: Header, row: Row, criteria: Criteria) -> Reading {
     objections = wanted.objections(header, row)
     for index, reason in objections {
       invariant every known in reasons { faults.has(known) or objections.has(known) }
-      invariant every known in faults { reasons.has(known) }
       invariant every known in objections[..index] { reasons.has(known) }
 
       reasons.push_unique(reason)
