@@ -1,22 +1,27 @@
 # Notes
 
 ## Open questions
-- Should `--assessed` refuse a feature's column, such as `lot_size`? The ticket lists what to refuse,
-  and that isn't among it, so it's accepted. The column is then still a feature, and so is the one
-  case in which what's called an assessed value enters a prediction.
+- Does `--trim` screen a group once, or each of its models once? A group's median depends on every
+  price in it. So with one screen, a parcel's own price could decide which of its neighbours are
+  wild, and move its own prediction, against rule 1. Each leave-one-out model therefore screens its
+  own sales, by their own median. The two readings differ only if a sale is near a bound, or if a
+  group is tiny. Such a sale can be listed under Wild and still help to predict another, or the reverse.
 
 ## Rules that must always hold
 1. A parcel's prediction comes only from other parcels' fitted sales in its own group: never from
-   its own price, on any row with its id, nor from an assessed value.
+   its own price, on any row with its id, nor from an assessed value. With `--trim`, its own price
+   has no say in which of those sales are left out.
 2. Every row in the file appears exactly once: as fitted, as unsold, or as excluded with the missing
    or invalid field named.
 3. The flagged list has exactly the valued parcels that reach the threshold, sorted by the size of
    the standardized residual, largest first, with ties in the file's order.
 4. A penalty of zero with fewer sales than features is refused, not fitted, in any group.
-5. A group's coefficients are the ridge solution for its fitted parcels, at the penalty that's shown.
+5. A group's coefficients are the ridge solution for its fitted parcels that aren't wild, at the
+   penalty that's shown.
 6. No parcel is valued unless it meets `--where`, and no sale is fitted unless it meets `--sales`.
 7. No report comes from a file with a later header that differs from its first.
 8. A report warns of missing ids exactly when a valued parcel has none, and the count is right.
+9. Wild has exactly the sales that the screen left out of the models shown, each once.
 
 ## Other rules
 - A parcel's "assessment" is its `--assessed` cell, or without that option its sale price. Its
@@ -35,7 +40,16 @@
   sold, but for rounding, and unsold parcels that are alike tie exactly.
 - An assessed value has to be a valid price, so zero isn't usable. A parcel with no usable one and
   too few sales to standardize by is counted in both warnings.
-- `--by` and `--assessed` are read as column names, and an empty one names no column.
+- `--by` and `--assessed` are read as column names, and an empty one names no column. `--assessed`
+  can't name a feature.
+- With `--trim`, a sale is wild for a model if its price per unit of living area is more than the
+  factor times the median of that model's sales, or less than the median over the factor. A rate
+  that's on a bound is kept, even if rounding puts it just outside.
+- A wild sale's parcel counts as fitted everywhere, including a group's `fitted` cell. Its row is
+  chosen before the screen, so a parcel's wild sale isn't replaced by its next one.
+- Wild sales don't count towards the six or two that a fit needs. A fit is also refused for too few
+  sales if, with one parcel left out, the screen keeps fewer than five of the rest, or with a
+  penalty, none. A refused group has no sales under Wild.
 - A parcel outside the condition is listed as excluded, with the condition's columns named.
 - Living area, rooms and price have to be above zero. Lot size and age may be zero. A number other
   than zero is out of range below 1e-15 or above 1e15, which keeps a fit from overflowing.
@@ -66,7 +80,8 @@
   Rows whose `parcel_id` is taken are counted together there, whichever lines took them.
 - Each leave-one-out model is a full refit, which scales the features by the other parcels alone.
 - A parcel has no standardized residual if the others leave less than one degree of freedom, which
-  only happens with five other sales or fewer. It can't be flagged, and the report warns so.
+  only happens with five other sales or fewer, not counting wild ones. It can't be flagged, and the
+  report warns so.
 - The spread of the errors counts as at least a millionth of the mean price, so that rounding
   doesn't make outliers of prices that fit exactly.
 - Flags are chosen and sorted before rounding for display, and ties keep the file's order.
