@@ -4,6 +4,7 @@ import io
 import system
 import ./condition { BadCondition, Condition }
 import ./criteria { BadColumn, BadSales, Criteria }
+import ./features { Feature }
 import ./messages
 import ./outliers { Threshold }
 import ./report
@@ -12,6 +13,10 @@ import ./ridge { Penalty }
 import ./sales_file { SalesFile, Unusable, column_name, price_column }
 
 type TypedColumn = Text where is_other_column(it), "has to name a column other than sale_price"
+
+// A feature enters the predictions, which an assessed value mustn't.
+type AssessedColumn = TypedColumn
+  where Feature.from_name(column_name(it)) is none, "can't name living_area, lot_size, age or rooms"
 
 fn is_other_column(typed: Str) -> Bool {
   name = column_name(typed)
@@ -31,7 +36,7 @@ data Options {
   threshold: Threshold = 3,  // flag standardized residuals of this size or more
   condition: Text?,  // fit only the parcels that meet this, as in 'neighbourhood = "Elmwood"'
   by: TypedColumn?,  // fit a separate model for each value in this column
-  assessed: TypedColumn?,  // judge this column's values in place of the sale prices
+  assessed: AssessedColumn?,  // judge this column's values in place of the sale prices
   sales: Text?,  // fit only the sales that meet this, and count the other parcels as unsold
 }
   where not is_same_column(by, assessed), "--by and --assessed name the same column",

@@ -732,6 +732,15 @@ test "an option has to name just one column, and not the price" with scenarios {
   })
 }
 
+test "--assessed can't name a feature, though --by can" with scenarios {
+  name = each("living_area", "Lot Size", " AGE ", "rooms")
+  with_tool(() => {
+    expect run_command("- -p 1 --assessed '{name}'", input: eight_sales)
+      == stopped(2, "--assessed: can't name living_area, lot_size, age or rooms (see --help)")
+    expect run_command("- -p 1 --by rooms", input: eight_sales).exit_code == 0
+  })
+}
+
 test "--by and --assessed can't name the same column" with scenarios {
   with_tool(() => {
     expect run_command("- -p 1 -b assessed_value -a 'Assessed Value'", input: elmwood_roll)
@@ -1070,8 +1079,10 @@ test "a mistake in --sales is reported as one in --where is, under its own name"
 
 test "--sales can't name a column that the file has twice" with scenarios {
   with_tool(() => {
-    expect run_command("- -p 1 -a age -s 'town = 1'", input: with_column("town,Town", "1,1"))
-      == stopped(2, "--sales: the sales file has more than one column named town")
+    expect run_command(
+      "- -p 1 -a value -s 'town = 1'",
+      input: with_column("value,town,Town", "1,1,1"),
+    ) == stopped(2, "--sales: the sales file has more than one column named town")
   })
 }
 
