@@ -1,6 +1,7 @@
 // Fits a separate model for each group of parcels, such as a neighbourhood.
 import ./exclusion { Fault }
-import ./ridge { Model, Penalty }
+import ./method { Method }
+import ./ridge { Model }
 import ./screening { Excluded }
 import ./valuation { Appraisal, Parcel, Refusal, is_among }
 
@@ -17,25 +18,25 @@ pub spec fn members_of(parcels: [Parcel], group: Text?) -> [Parcel] {
 }
 
 // Whether these parcels can be appraised, and one of them then gets this appraisal.
-pub spec fn is_from(appraisal: Appraisal, parcels: [Parcel], penalty: Penalty) -> Bool {
-  valuation.appraise(parcels, penalty) returns _
-    and valuation.appraise(parcels, penalty) returns alone
+pub spec fn is_from(appraisal: Appraisal, parcels: [Parcel], method: Method) -> Bool {
+  valuation.appraise(parcels, method) returns _
+    and valuation.appraise(parcels, method) returns alone
     and is_among(appraisal, alone.appraisals)
 }
 
-pub spec fn is_from_own_group(appraisal: Appraisal, parcels: [Parcel], penalty: Penalty) -> Bool {
-  is_from(appraisal, members_of(parcels, appraisal.parcel.group), penalty)
+pub spec fn is_from_own_group(appraisal: Appraisal, parcels: [Parcel], method: Method) -> Bool {
+  is_from(appraisal, members_of(parcels, appraisal.parcel.group), method)
 }
 
-pub spec fn is_own_model(fit: GroupModel, parcels: [Parcel], penalty: Penalty) -> Bool {
+pub spec fn is_own_model(fit: GroupModel, parcels: [Parcel], method: Method) -> Bool {
   members = members_of(parcels, fit.group)
-  valuation.appraise(members, penalty) returns alone
+  valuation.appraise(members, method) returns alone
     and identical(fit.model, alone.model)
     and fit.fitted == members.count(parcel => parcel.is_sold())
 }
 
-pub spec fn is_refused(group: Text?, parcels: [Parcel], penalty: Penalty) -> Bool {
-  valuation.appraise(members_of(parcels, group), penalty) fails _
+pub spec fn is_refused(group: Text?, parcels: [Parcel], method: Method) -> Bool {
+  valuation.appraise(members_of(parcels, group), method) fails _
 }
 
 fn exclusions(members: [Parcel], column: Str, refusal: Refusal) -> List<Excluded> {
@@ -54,7 +55,7 @@ fn group_model(group: Text?, members: [Parcel], model: Model) -> GroupModel {
 }
 
 // The models and the appraisals come in the file's order. `column` is what holds the groups.
-pub fn appraise(parcels: [Parcel], column: Str, penalty: Penalty) -> Grouped {
+pub fn appraise(parcels: [Parcel], column: Str, method: Method) -> Grouped {
   // Each parcel is either appraised or excluded, exactly once.
   claim every line: Int {
     result.appraisals.count(it => it.parcel.label.line == line)
@@ -67,22 +68,22 @@ pub fn appraise(parcels: [Parcel], column: Str, penalty: Penalty) -> Grouped {
   }
 
   // No other group has a part in an appraisal or a model.
-  claim every appraisal in result.appraisals { is_from_own_group(appraisal, parcels, penalty) }
-  claim every fit in result.models { is_own_model(fit, parcels, penalty) }
+  claim every appraisal in result.appraisals { is_from_own_group(appraisal, parcels, method) }
+  claim every fit in result.models { is_own_model(fit, parcels, method) }
 
   // A group goes without a model, or has a parcel excluded, only if its fit is refused.
   claim every parcel in parcels {
-    is_refused(parcel.group, parcels, penalty) or result.models.any(it => it.group == parcel.group)
+    is_refused(parcel.group, parcels, method) or result.models.any(it => it.group == parcel.group)
   }
 
   claim every left_out in result.excluded {
     any parcel in parcels {
-      parcel.label == left_out.label and is_refused(parcel.group, parcels, penalty)
+      parcel.label == left_out.label and is_refused(parcel.group, parcels, method)
     }
   }
 
   // A penalty of zero is never fitted to fewer sales than features.
-  claim if penalty == 0 {
+  claim if method.penalty == 0 {
     every fit in result.models {
       4 <= fit.fitted <= result.appraisals.count(it => it.parcel.is_sold())
     }
@@ -99,27 +100,27 @@ pub fn appraise(parcels: [Parcel], column: Str, penalty: Penalty) -> Grouped {
         == parcels.count(it => it.label.line == line and not _rest.has(it.group))
     }
 
-    invariant every appraisal in appraisals { is_from_own_group(appraisal, parcels, penalty) }
+    invariant every appraisal in appraisals { is_from_own_group(appraisal, parcels, method) }
     invariant every appraisal in appraisals {
       any parcel in parcels { identical(appraisal.parcel, parcel) }
     }
 
-    invariant if penalty == 0 {
+    invariant if method.penalty == 0 {
       every fit in models {
         4 <= fit.fitted <= appraisals.count(it => it.parcel.is_sold())
       }
     }
 
-    invariant every fit in models { is_own_model(fit, parcels, penalty) }
+    invariant every fit in models { is_own_model(fit, parcels, method) }
     invariant every parcel in parcels {
       _rest.has(parcel.group)
-        or is_refused(parcel.group, parcels, penalty)
+        or is_refused(parcel.group, parcels, method)
         or models.any(it => it.group == parcel.group)
     }
 
     invariant every left_out in excluded {
       any parcel in parcels {
-        parcel.label == left_out.label and is_refused(parcel.group, parcels, penalty)
+        parcel.label == left_out.label and is_refused(parcel.group, parcels, method)
       }
     }
 
@@ -130,7 +131,7 @@ pub fn appraise(parcels: [Parcel], column: Str, penalty: Penalty) -> Grouped {
     }
 
     prove identical(members, members_of(parcels, group))
-    valued = valuation.appraise(members, penalty) catch refusal {
+    valued = valuation.appraise(members, method) catch refusal {
       excluded.append(exclusions(members, column, refusal))
       continue
     }

@@ -13,12 +13,12 @@ type Town = elm | oak | ash
 test "each group is appraised or refused as it would be alone" (towns: List<Town>) {
   penalty = each(0.0, 1.0)
   parcels = roll(towns.map(town => "{town.name}"))
-  grouped = appraise(parcels, "town", penalty)
+  grouped = appraise(parcels, "town", Method { penalty })
   expect grouped.appraisals.map(it => it.parcel.label.line).is_sorted()
   expect grouped.appraisals.size + grouped.excluded.size == parcels.size
   for town in Town.all {
     members = parcels.filter(it => it.group == town.name)
-    alone = valuation.appraise(members, penalty) catch _ {
+    alone = valuation.appraise(members, Method { penalty }) catch _ {
       expect members.all(parcel => grouped.excluded.any(it => it.label == parcel.label))
       continue
     }
@@ -33,7 +33,8 @@ test "a refused group's parcels say why" {
   var parcels = roll(List.filled(7, "Condos") + ["Hilltop"])
   for edit parcel in parcels { parcel.features.lot_size = 0 }
   parcels[0].features.lot_size = each(0.0, 5000.0)
-  expect appraise(parcels, "town", 0).excluded.flat_map(it => it.reasons.map(why => why.describe()))
+  expect appraise(parcels, "town", Method { penalty: 0 }).excluded
+      .flat_map(it => it.reasons.map(why => why.describe()))
     == List<Text>.filled(7, "town has sales that don't determine a model")
       + ["town has too few sales"]
 }
@@ -41,6 +42,7 @@ test "a refused group's parcels say why" {
 test "a group's place and size go by its fitted parcels alone" {
   var parcels = roll(["Elm", "Oak", "Elm", "Oak", "Elm"])
   parcels[0].standing = :unsold(none)
-  expect appraise(parcels, "town", 1).models.map(it => "{it.group else "-"} {it.fitted}")
+  expect appraise(parcels, "town", Method { penalty: 1 }).models
+      .map(it => "{it.group else "-"} {it.fitted}")
     == ["Oak 2", "Elm 2"]
 }

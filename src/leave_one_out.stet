@@ -5,8 +5,9 @@
 // Here each model is fitted to the sales before the parcel and the sales after it, and never sees
 // that price. The time is still linear, because moments can be merged.
 import ./features { Feature, Features }
+import ./method { Method }
 import ./moments { Moments, Sale, merged_forward }
-import ./ridge { Model, Penalty }
+import ./ridge { Model }
 
 pub data Estimate { prediction: F64, standard_error: F64? }
 
@@ -20,8 +21,11 @@ pub data Indispensable { index: Size, feature: Feature }
 
 type Outcome = estimated(Estimate) | undetermined(Feature)
 
-fn estimate_from(others: Moments, features: Features, penalty: Penalty) -> Outcome {
-  model = ridge.fit(others, penalty) catch singular { return :undetermined(singular.feature) }
+fn estimate_from(others: Moments, features: Features, method: Method) -> Outcome {
+  model = ridge.fit(others, method.penalty) catch singular {
+    return :undetermined(singular.feature)
+  }
+
   :estimated(Estimate.of(model, features))
 }
 
@@ -50,13 +54,13 @@ fn tail_moments(sales: [Sale]) -> List<Moments> {
 }
 
 // Returns an estimate for each sale, in order.
-pub fn estimates(sales: [Sale], penalty: Penalty) -> List<Estimate> {
+pub fn estimates(sales: [Sale], method: Method) -> List<Estimate> {
   require sales.size >= 2
 
   claim if succeeds { result.size == sales.size }
   claim if succeeds {
     every i in 0..sales.size {
-      estimate_from(moments_without(sales, i), sales[i].features, penalty) is :estimated(estimate)
+      estimate_from(moments_without(sales, i), sales[i].features, method) is :estimated(estimate)
         and identical(result[i], estimate)
     }
   }
@@ -66,7 +70,7 @@ pub fn estimates(sales: [Sale], penalty: Penalty) -> List<Estimate> {
   for index, sale in sales {
     invariant identical(head, merged_forward(sales[..index])) and found.size == index
 
-    match estimate_from(head.merged(tails[index + 1]), sale.features, penalty) {
+    match estimate_from(head.merged(tails[index + 1]), sale.features, method) {
       :estimated(estimate) => found.push(estimate)
       :undetermined(feature) => fail Indispensable { index, feature }
     }
@@ -78,12 +82,12 @@ pub fn estimates(sales: [Sale], penalty: Penalty) -> List<Estimate> {
 }
 
 // Whatever a parcel's own price is changed to, its estimate stays the same, bit for bit.
-pub proof fn own_price_is_ignored(sales: [Sale], repriced: [Sale], index: Size, penalty: Penalty) {
+pub proof fn own_price_is_ignored(sales: [Sale], repriced: [Sale], index: Size, method: Method) {
   require sales.size >= 2, repriced.size == sales.size, index < sales.size
   require identical(repriced[index].features, sales[index].features)
   require every i in 0..sales.size { i == index or identical(repriced[i], sales[i]) }
 
-  claim if estimates(sales, penalty) returns first and estimates(repriced, penalty) returns second {
+  claim if estimates(sales, method) returns first and estimates(repriced, method) returns second {
     identical(first[index], second[index])
   }
 

@@ -6,6 +6,7 @@ import ./condition { BadCondition, Condition }
 import ./criteria { BadColumn, BadSales, Criteria }
 import ./features { Feature }
 import ./messages
+import ./method { Method }
 import ./outliers { Threshold }
 import ./report
 import ./review { Refused, Settings }
@@ -79,7 +80,7 @@ fn parse_condition(typed: Str, sales: cli.FileOrDash) -> Condition {
 
 fn report_text(options: Options) -> Text {
   settings = Settings {
-    penalty: options.penalty,
+    method: Method { penalty: options.penalty },
     threshold: options.threshold,
     criteria: Criteria {
       condition: options.condition.map(typed => parse_condition(typed, options.file)),

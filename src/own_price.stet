@@ -2,8 +2,8 @@
 import ./criteria { Criteria }
 import ./groups { is_from, members_of }
 import ./leave_one_out
+import ./method { Method }
 import ./review { Settings, review }
-import ./ridge { Penalty }
 import ./sales_file { Header, Row, SalesFile }
 import ./screening { chosen_before, chosen_rows, is_chosen, outranks, parcel_at, screen }
 import ./valuation { Appraisal, Parcel, appraise, sales_of }
@@ -69,7 +69,7 @@ pub proof fn price_cell_is_ignored(
   }
 
   criteria = settings.criteria
-  penalty = settings.penalty
+  method = settings.method
   place = chosen_before(file, criteria, changed).size
   one_parcel_changes(file, other, changed, criteria)
   if review(file, settings) returns first
@@ -85,19 +85,19 @@ pub proof fn price_cell_is_ignored(
         prove has_line(parcels, line) and has_line(others, line)
         prove is_one_change(parcels, others, line, place)
         if criteria.by is none {
-          prove is_from(before, parcels, penalty)
-          prove is_from(after, others, penalty)
-          appraisals_agree(parcels, others, line, place, penalty, before, after)
+          prove is_from(before, parcels, method)
+          prove is_from(after, others, method)
+          appraisals_agree(parcels, others, line, place, method, before, after)
         } else {
           group = parcels[place].group
           prove before.parcel.group == group and after.parcel.group == group
           members = members_of(parcels, group)
           other_members = members_of(others, group)
-          prove is_from(before, members, penalty)
-          prove is_from(after, other_members, penalty)
+          prove is_from(before, members, method)
+          prove is_from(after, other_members, method)
           one_member_changes(parcels, others, line, place)
           place_in_group = members_of(parcels[..place], group).size
-          appraisals_agree(members, other_members, line, place_in_group, penalty, before, after)
+          appraisals_agree(members, other_members, line, place_in_group, method, before, after)
         }
       }
     }
@@ -165,55 +165,49 @@ proof fn appraisals_agree(
   others: [Parcel],
   line: Int,
   place: Int,
-  penalty: Penalty,
+  method: Method,
   before: Appraisal,
   after: Appraisal,
 ) {
   require parcels.size <= 1 << 48, is_one_change(parcels, others, line, place)
-  require is_from(before, parcels, penalty), is_from(after, others, penalty)
+  require is_from(before, parcels, method), is_from(after, others, method)
 
   claim agree_if_alike(before, after, line)
 
-  if appraise(parcels, penalty) returns _ and appraise(others, penalty) returns _ {
+  if appraise(parcels, method) returns _ and appraise(others, method) returns _ {
     if parcels[place].is_sold() and others[place].is_sold() {
-      sold_agree(parcels, others, line, place, penalty)
+      sold_agree(parcels, others, line, place, method)
     } else if not parcels[place].is_sold() and not others[place].is_sold() {
-      unsold_agree(parcels, others, line, place, penalty)
+      unsold_agree(parcels, others, line, place, method)
     }
   }
 }
 
-proof fn sold_agree(parcels: [Parcel], others: [Parcel], line: Int, place: Int, penalty: Penalty) {
+proof fn sold_agree(parcels: [Parcel], others: [Parcel], line: Int, place: Int, method: Method) {
   require parcels.size <= 1 << 48, is_one_change(parcels, others, line, place)
   require parcels[place].is_sold(), others[place].is_sold()
 
-  claim if appraise(parcels, penalty) returns first and appraise(others, penalty) returns second {
+  claim if appraise(parcels, method) returns first and appraise(others, method) returns second {
     identical(first.appraisals[place].estimate, second.appraisals[place].estimate)
   }
 
   sales_around(parcels, place)
   sales_around(others, place)
-  if appraise(parcels, penalty) returns first and appraise(others, penalty) returns second {
+  if appraise(parcels, method) returns first and appraise(others, method) returns second {
     index = sales_of(parcels[..place]).size
-    prove leave_one_out.estimates(sales_of(parcels), penalty) returns found
+    prove leave_one_out.estimates(sales_of(parcels), method) returns found
       and identical(first.appraisals[place].estimate, found[index])
-    prove leave_one_out.estimates(sales_of(others), penalty) returns found
+    prove leave_one_out.estimates(sales_of(others), method) returns found
       and identical(second.appraisals[place].estimate, found[index])
-    leave_one_out.own_price_is_ignored(sales_of(parcels), sales_of(others), index, penalty)
+    leave_one_out.own_price_is_ignored(sales_of(parcels), sales_of(others), index, method)
   }
 }
 
-proof fn unsold_agree(
-  parcels: [Parcel],
-  others: [Parcel],
-  line: Int,
-  place: Int,
-  penalty: Penalty,
-) {
+proof fn unsold_agree(parcels: [Parcel], others: [Parcel], line: Int, place: Int, method: Method) {
   require parcels.size <= 1 << 48, is_one_change(parcels, others, line, place)
   require not parcels[place].is_sold(), not others[place].is_sold()
 
-  claim if appraise(parcels, penalty) returns first and appraise(others, penalty) returns second {
+  claim if appraise(parcels, method) returns first and appraise(others, method) returns second {
     identical(first.appraisals[place].estimate, second.appraisals[place].estimate)
   }
 

@@ -64,7 +64,8 @@ fn counted(review: Review) -> Text {
 }
 
 fn summary(review: Review) -> Text {
-  var text = "Penalty: {review.settings.penalty}\nThreshold: {review.settings.threshold}\n"
+  method = review.settings.method
+  var text = "Penalty: {method.penalty}\nThreshold: {review.settings.threshold}\n"
   criteria = review.settings.criteria
   text.add(option_line("Condition", criteria.condition?.typed))
   text.add(option_line("Sales", criteria.sales?.typed))

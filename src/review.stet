@@ -1,13 +1,14 @@
 // The whole job, from a sales file's rows to what the report shows.
 import ./criteria { Criteria }
 import ./groups { GroupModel, is_from_own_group, is_own_model, is_refused }
+import ./method { Method }
 import ./outliers { Threshold, are_ties_in_file_order, reaches }
-import ./ridge { Model, Penalty }
+import ./ridge { Model }
 import ./sales_file { SalesFile, Span, are_in_file_order }
 import ./screening { Excluded, Screened, offers }
 import ./valuation { Appraisal, Parcel, Refusal, is_among }
 
-pub data Settings { penalty: Penalty, threshold: Threshold, criteria: Criteria }
+pub data Settings { method: Method, threshold: Threshold, criteria: Criteria }
 
 pub type Models = whole(Model) | by_group(List<GroupModel>)
 
@@ -48,24 +49,24 @@ spec fn is_by_line(parcels: [Parcel]) -> Bool {
 
 // Whether the parcels can't be appraised at this penalty, or with groups, whether no group's can.
 spec fn is_unfittable(parcels: [Parcel], settings: Settings) -> Bool {
-  if settings.criteria.by is none { return valuation.appraise(parcels, settings.penalty) fails _ }
-  every parcel in parcels { is_refused(parcel.group, parcels, settings.penalty) }
+  if settings.criteria.by is none { return valuation.appraise(parcels, settings.method) fails _ }
+  every parcel in parcels { is_refused(parcel.group, parcels, settings.method) }
 }
 
 // Whether screening excluded the row, or else its group's fit is refused.
-spec fn has_cause(left_out: Excluded, screened: Screened, penalty: Penalty) -> Bool {
+spec fn has_cause(left_out: Excluded, screened: Screened, method: Method) -> Bool {
   screened.excluded.has(left_out) or any parcel in screened.accepted {
-    parcel.label == left_out.label and is_refused(parcel.group, screened.accepted, penalty)
+    parcel.label == left_out.label and is_refused(parcel.group, screened.accepted, method)
   }
 }
 
-fn fit_whole(take screened: Screened, penalty: Penalty) -> Outcome {
+fn fit_whole(take screened: Screened, method: Method) -> Outcome {
   claim if succeeds { accounts_for(result, old screened) }
   claim if succeeds and is_by_line(old screened.accepted) {
     valuation.are_in_file_order(result.appraisals)
   }
 
-  valued = valuation.appraise(screened.accepted, penalty) catch refusal {
+  valued = valuation.appraise(screened.accepted, method) catch refusal {
     fail Refused { refusal, usable: screened.sale_count(), excluded: screened.excluded }
   }
 
@@ -76,13 +77,13 @@ fn fit_whole(take screened: Screened, penalty: Penalty) -> Outcome {
   }
 }
 
-fn fit_by_group(take screened: Screened, column: Str, penalty: Penalty) -> Outcome {
+fn fit_by_group(take screened: Screened, column: Str, method: Method) -> Outcome {
   claim if succeeds { accounts_for(result, old screened) }
   claim if succeeds {
-    every left_out in result.excluded { has_cause(left_out, old screened, penalty) }
+    every left_out in result.excluded { has_cause(left_out, old screened, method) }
   }
 
-  grouped = groups.appraise(screened.accepted, column, penalty)
+  grouped = groups.appraise(screened.accepted, column, method)
   var excluded = screened.excluded + grouped.excluded
   excluded.sort_by_int(it => it.label.line)
   if grouped.models.is_empty() {
@@ -94,7 +95,7 @@ fn fit_by_group(take screened: Screened, column: Str, penalty: Penalty) -> Outco
 
 fn fit(take screened: Screened, settings: Settings) -> Outcome {
   claim if succeeds { accounts_for(result, old screened) }
-  claim if succeeds and settings.penalty == 0 {
+  claim if succeeds and settings.method.penalty == 0 {
     result.appraisals.count(it => it.parcel.is_sold()) >= 4
   }
 
@@ -103,8 +104,8 @@ fn fit(take screened: Screened, settings: Settings) -> Outcome {
   }
 
   claim if succeeds and settings.criteria.by is none {
-    valuation.appraise(old screened.accepted, settings.penalty) returns _
-      and valuation.appraise(old screened.accepted, settings.penalty) returns expected
+    valuation.appraise(old screened.accepted, settings.method) returns _
+      and valuation.appraise(old screened.accepted, settings.method) returns expected
       and identical(result.models, Models.whole(expected.model))
       and identical(result.appraisals, expected.appraisals)
       and result.excluded == old screened.excluded
@@ -112,24 +113,24 @@ fn fit(take screened: Screened, settings: Settings) -> Outcome {
 
   claim if succeeds and settings.criteria.by is not none {
     result.models is :by_group(models)
-      and every model in models { is_own_model(model, old screened.accepted, settings.penalty) }
+      and every model in models { is_own_model(model, old screened.accepted, settings.method) }
   }
 
   claim if succeeds and settings.criteria.by is not none {
     every appraisal in result.appraisals {
-      is_from_own_group(appraisal, old screened.accepted, settings.penalty)
+      is_from_own_group(appraisal, old screened.accepted, settings.method)
     }
   }
 
   claim if succeeds {
-    every left_out in result.excluded { has_cause(left_out, old screened, settings.penalty) }
+    every left_out in result.excluded { has_cause(left_out, old screened, settings.method) }
   }
 
   claim if fails { is_unfittable(old screened.accepted, settings) }
 
   match settings.criteria.by {
-    none => fit_whole(screened, settings.penalty)
-    some(column) => fit_by_group(screened, column, settings.penalty)
+    none => fit_whole(screened, settings.method)
+    some(column) => fit_by_group(screened, column, settings.method)
   }
 }
 
@@ -176,11 +177,11 @@ pub fn review(file: SalesFile, settings: Settings) -> Review {
   // The only others are those of groups that can't be fitted.
   claim if succeeds {
     screened = screening.screen(file, settings.criteria)
-    every left_out in result.excluded { has_cause(left_out, screened, settings.penalty) }
+    every left_out in result.excluded { has_cause(left_out, screened, settings.method) }
   }
 
   // A penalty of zero is never fitted to fewer parcels than features.
-  claim if succeeds and settings.penalty == 0 { result.fitted.size >= 4 }
+  claim if succeeds and settings.method.penalty == 0 { result.fitted.size >= 4 }
 
   // The fitted parcels are the sold ones, and all are sold unless assessed values are checked.
   claim if succeeds {
@@ -207,8 +208,8 @@ pub fn review(file: SalesFile, settings: Settings) -> Review {
   // The model and the appraisals are of the accepted parcels, at the penalty that's shown.
   claim if succeeds and settings.criteria.by is none {
     accepted = screening.screen(file, settings.criteria).accepted
-    valuation.appraise(accepted, result.settings.penalty) returns _
-      and valuation.appraise(accepted, result.settings.penalty) returns expected
+    valuation.appraise(accepted, result.settings.method) returns _
+      and valuation.appraise(accepted, result.settings.method) returns expected
       and identical(result.models, Models.whole(expected.model))
       and identical(result.fitted, expected.appraisals.filter(it => it.parcel.is_sold()))
       and identical(result.unsold, expected.appraisals.filter(it => not it.parcel.is_sold()))
@@ -218,13 +219,13 @@ pub fn review(file: SalesFile, settings: Settings) -> Review {
   claim if succeeds and settings.criteria.by is not none {
     accepted = screening.screen(file, settings.criteria).accepted
     result.models is :by_group(models)
-      and every model in models { is_own_model(model, accepted, settings.penalty) }
+      and every model in models { is_own_model(model, accepted, settings.method) }
   }
 
   claim if succeeds and settings.criteria.by is not none {
     accepted = screening.screen(file, settings.criteria).accepted
     every appraisal in result.fitted + result.unsold {
-      is_from_own_group(appraisal, accepted, settings.penalty)
+      is_from_own_group(appraisal, accepted, settings.method)
     }
   }
 

@@ -2,10 +2,10 @@ import ./condition
 import ./drawn_sales { Cell, DrawnFile, draw_file }
 import ./features { Feature }
 
-fn reviewed(text: Str, penalty: Penalty, where_typed: Str? = none) -> Review {
+fn reviewed(text: Str, penalty: ridge.Penalty, where_typed: Str? = none) -> Review {
   wanted = where_typed.map(typed => condition.parse(typed))
   review(sales_file.read(text), Settings {
-    penalty,
+    method: Method { penalty },
     threshold: 3,
     criteria: Criteria { condition: wanted },
   })
@@ -48,7 +48,11 @@ test "the prices on a parcel's other rows change nothing" {
 // The years make the groups, and the notes hold the assessed values.
 fn reviewed_roll(file: DrawnFile) -> Review {
   criteria = Criteria { by: "year", assessed: "note", sales: condition.parse("age < 7000") }
-  review(sales_file.read(file.written().text), Settings { penalty: 1, threshold: 3, criteria })
+  review(sales_file.read(file.written().text), Settings {
+    method: Method { penalty: 1 },
+    threshold: 3,
+    criteria,
+  })
 }
 
 test "a prediction ignores assessed values, other groups, unsold parcels and its own prices" (
@@ -90,7 +94,7 @@ fn objective(found: Review, intercept: F64, coefficient: fn(Feature) -> F64) -> 
     values = sales.map(it => it.features.get(feature))
     mean = values.sum() / F64(values.size)
     variance = values.map(value => (value - mean).powi(2)).sum() / F64(values.size)
-    total += found.settings.penalty * variance * coefficient(feature).powi(2)
+    total += found.settings.method.penalty * variance * coefficient(feature).powi(2)
   }
 
   total

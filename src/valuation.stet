@@ -1,8 +1,9 @@
 // Fits the value model to a set of parcels, and appraises each one from the others.
-import ./features { Feature, Features, feature_count }
+import ./features { Feature, Features }
 import ./leave_one_out { Estimate }
+import ./method { Method }
 import ./moments { Moments, Sale, merged_forward }
-import ./ridge { Model, Penalty }
+import ./ridge { Model }
 
 // Where a parcel is in the sales file, and its id if the file has ids.
 pub data Label { line: Size, id: Text? }
@@ -69,15 +70,9 @@ pub fn Appraisal.standardized(self) -> F64? {
   residual / standard_error
 }
 
-// One parcel is left out of each fit. With no penalty, the rest have to determine the intercept
-// and every coefficient.
-fn parcels_needed(penalty: Penalty) -> Size {
-  if penalty == 0 { feature_count + 2 } else { 2 }
-}
-
-pub fn appraise(parcels: [Parcel], penalty: Penalty) -> Valuation {
+pub fn appraise(parcels: [Parcel], method: Method) -> Valuation {
   // A penalty of zero with fewer sales than features is refused.
-  claim if penalty == 0 and parcels.count(it => it.is_sold()) < 4 {
+  claim if method.penalty == 0 and parcels.count(it => it.is_sold()) < 4 {
     fails Refusal.too_few_parcels(_)
   }
 
@@ -85,16 +80,16 @@ pub fn appraise(parcels: [Parcel], penalty: Penalty) -> Valuation {
 
   // The model is fitted to all of these parcels' sales and no others, at this penalty.
   claim if succeeds {
-    ridge.fit(merged_forward(sales_of(parcels)), penalty) returns model
+    ridge.fit(merged_forward(sales_of(parcels)), method.penalty) returns model
       and identical(result.model, model)
   }
 
   // A set is refused only if it's too small, or if a fit's equations can't be solved.
   claim if fails {
     sales = sales_of(parcels)
-    sales.size < (if penalty == 0 { 6 } else { 2 })
-      or ridge.fit(merged_forward(sales), penalty) fails _
-      or leave_one_out.estimates(sales, penalty) fails _
+    sales.size < (if method.penalty == 0 { 6 } else { 2 })
+      or ridge.fit(merged_forward(sales), method.penalty) fails _
+      or leave_one_out.estimates(sales, method) fails _
   }
 
   // Each parcel is appraised once, in order.
@@ -113,8 +108,8 @@ pub fn appraise(parcels: [Parcel], penalty: Penalty) -> Valuation {
   // A sold parcel is given its own leave-one-out estimate, and an unsold one the whole model's.
   claim if succeeds {
     result.appraisals.size == parcels.size
-      and leave_one_out.estimates(sales_of(parcels), penalty) returns _
-      and leave_one_out.estimates(sales_of(parcels), penalty) returns estimates
+      and leave_one_out.estimates(sales_of(parcels), method) returns _
+      and leave_one_out.estimates(sales_of(parcels), method) returns estimates
       and every i, parcel in parcels {
         identical(result.appraisals[i].parcel, parcel)
           and if parcel.is_sold() {
@@ -129,14 +124,14 @@ pub fn appraise(parcels: [Parcel], penalty: Penalty) -> Valuation {
   }
 
   sales = parcels.filter_map(parcel => parcel.sale())
-  needed = parcels_needed(penalty)
+  needed = method.fewest_sales() + 1  // One is left out of each fit.
   if sales.size < needed { fail Refusal.too_few_parcels(needed) }
 
-  model = ridge.fit(Moments.of(sales), penalty) catch singular {
+  model = ridge.fit(Moments.of(sales), method.penalty) catch singular {
     fail Refusal.undetermined(singular.feature)
   }
 
-  estimates = leave_one_out.estimates(sales, penalty) catch indispensable {
+  estimates = leave_one_out.estimates(sales, method) catch indispensable {
     sold = parcels.filter(parcel => parcel.is_sold())
     fail Refusal.undetermined_without(sold[indispensable.index].label, indispensable.feature)
   }

@@ -4,28 +4,31 @@ fn numbered(sales: [Sale]) -> List<Parcel> {
   List.filled_by(sales.size, index => sold_parcel(index + 2, sales[index]))
 }
 
-fn scores(sales: [Sale], penalty: Penalty) -> List<F64> {
-  appraise(numbered(sales), penalty).appraisals.map(it => it.standardized() else F64.nan())
+fn scores(sales: [Sale], penalty: ridge.Penalty) -> List<F64> {
+  appraise(numbered(sales), Method { penalty }).appraisals
+    .map(it => it.standardized() else F64.nan())
 }
 
 test "a penalty of zero needs six parcels" {
-  expect appraise(numbered(market(1, each(0..6))), each(0.0, -0.0)) fails :too_few_parcels(6)
-  expect appraise(numbered(market(1, 6)), 0).appraisals.size == 6
+  method = Method { penalty: each(0.0, -0.0) }
+  expect appraise(numbered(market(1, each(0..6))), method) fails :too_few_parcels(6)
+  expect appraise(numbered(market(1, 6)), method).appraisals.size == 6
 }
 
 test "any other penalty needs two" {
-  expect appraise(numbered(market(1, each(0, 1))), 1) fails :too_few_parcels(2)
+  expect appraise(numbered(market(1, each(0, 1))), Method { penalty: 1 }) fails :too_few_parcels(2)
   count = each(2..7)
-  expect appraise(numbered(market(1, count)), 1).appraisals.size == count
+  expect appraise(numbered(market(1, count)), Method { penalty: 1 }).appraisals.size == count
 }
 
 test "a refusal names the feature, and the parcel that can't be left out" {
   var parcels = numbered(market(2, 10))
   for edit parcel in parcels { parcel.features.rooms = 5 }
-  expect appraise(parcels, 0) fails :undetermined(:rooms)
+  method = Method { penalty: 0 }
+  expect appraise(parcels, method) fails :undetermined(:rooms)
   parcels[3].features.rooms = 6
   parcels[1].standing = each(parcels[1].standing, Standing.unsold(none))
-  expect appraise(parcels, 0) fails :undetermined_without(Label { line: 5, .. }, :rooms)
+  expect appraise(parcels, method) fails :undetermined_without(Label { line: 5, .. }, :rooms)
 }
 
 test "in an ordinary market, standardized residuals have a variance of about 1" {
@@ -53,9 +56,9 @@ test "an unsold parcel gets the estimate that it would have had if it had sold" 
   penalty = each(0.0, 0.5)
   var parcels = numbered(market(seed, 9))
   index = each(0, 4, 8)
-  if_sold = appraise(parcels, penalty).appraisals[index].estimate
+  if_sold = appraise(parcels, Method { penalty }).appraisals[index].estimate
   parcels[index].standing = :unsold(none)
-  estimate = appraise(parcels, penalty).appraisals[index].estimate
+  estimate = appraise(parcels, Method { penalty }).appraisals[index].estimate
   expect agrees(estimate.prediction, if_sold.prediction)
   expect agrees(estimate.standard_error else F64.nan(), if_sold.standard_error else F64.nan())
 }
@@ -80,12 +83,8 @@ test "extreme numbers are refused or give finite answers" (rows: List<[Extreme; 
     features: Features { ..it.features, lot_size: 1e15 },
   })
 
-  valuation = appraise(
-    numbered(sales) + unsold,
-    each(0.0, 1e-300, 1e-8, 1.0, 1e300),
-  ) catch Refusal(_) {
-    return
-  }
+  method = Method { penalty: each(0.0, 1e-300, 1e-8, 1.0, 1e300) }
+  valuation = appraise(numbered(sales) + unsold, method) catch Refusal(_) { return }
 
   expect valuation.model.intercept().is_finite()
   for appraisal in valuation.appraisals {
