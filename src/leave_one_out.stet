@@ -4,10 +4,14 @@
 // parcel's own price back out as far as rounding allows, so a wild price leaks into its prediction.
 // Here each model is fitted to the sales before the parcel and the sales after it, and never sees
 // that price. The time is still linear, because moments can be merged.
+//
+// A price could also leak through the median, by making another sale wild. So each model trims its
+// sales by their own median. Leaving one out gives at most three medians, and each takes one pass.
 import ./features { Feature, Features }
 import ./method { Method }
 import ./moments { Moments, Sale, merged_forward }
 import ./ridge { Model }
+import ./trim { Band, Ranking, band_of, is_kept, kept_of }
 
 pub data Estimate { prediction: F64, standard_error: F64? }
 
@@ -16,14 +20,18 @@ pub fn Estimate.of(model: Model, features: Features) -> Estimate {
   Estimate { prediction: model.predict(features), standard_error: model.standard_error(features) }
 }
 
-// Without the sale at this index, the others don't determine this feature's coefficient.
-pub data Indispensable { index: Size, feature: Feature }
+// Why a parcel's other sales give no model.
+pub type Lack = too_few_kept | undetermined(Feature)
 
-type Outcome = estimated(Estimate) | undetermined(Feature)
+// Without the sale at this index, the others give no model.
+pub data Indispensable { index: Size, lack: Lack }
+
+type Outcome = estimated(Estimate) | lacking(Lack)
 
 fn estimate_from(others: Moments, features: Features, method: Method) -> Outcome {
+  if others.count < F64(method.fewest_sales()) { return :lacking(:too_few_kept) }
   model = ridge.fit(others, method.penalty) catch singular {
-    return :undetermined(singular.feature)
+    return :lacking(:undetermined(singular.feature))
   }
 
   :estimated(Estimate.of(model, features))
@@ -34,23 +42,60 @@ spec fn merged_backward(sales: [Sale]) -> Moments {
   Moments.of_sale(first).merged(merged_backward(sales[1..]))
 }
 
-spec fn moments_without(sales: [Sale], index: Int) -> Moments {
+// A parcel's outcome, from its own features and those of the other sales that the band keeps.
+spec fn outcome_within(sales: [Sale], index: Int, band: Band?, method: Method) -> Outcome {
   require 0 <= index < sales.size
 
-  merged_forward(sales[..index]).merged(merged_backward(sales[index + 1..]))
+  before = merged_forward(kept_of(sales[..index], band))
+  after = merged_backward(kept_of(sales[index + 1..], band))
+  estimate_from(before.merged(after), sales[index].features, method)
 }
 
-// Item i sums up the sales from i on, and the last item is of no sales.
-fn tail_moments(sales: [Sale]) -> List<Moments> {
+// The band is around the other sales' median.
+spec fn outcome_of(sales: [Sale], index: Int, method: Method) -> Outcome {
+  require 0 <= index < sales.size
+
+  outcome_within(sales, index, band_of(sales[..index] + sales[index + 1..], method.trim), method)
+}
+
+// Item i sums up the sales from i on that the band keeps, and the last item is of no sales.
+fn tail_moments(sales: [Sale], band: Band?) -> List<Moments> {
   claim result.size == sales.size + 1
-  claim every i in 0..=sales.size { identical(result[i], merged_backward(sales[i..])) }
+  claim every i in 0..=sales.size {
+    identical(result[i], merged_backward(kept_of(sales[i..], band)))
+  }
 
   var tails = List.filled(sales.size + 1, Moments.empty())
   for index in reverse 0..sales.size {
-    tails[index] = Moments.of_sale(sales[index]).merged(tails[index + 1])
+    tails[index] = if is_kept(sales[index], band) {
+      Moments.of_sale(sales[index]).merged(tails[index + 1])
+    } else {
+      tails[index + 1]
+    }
   }
 
   tails
+}
+
+// Fills in the outcome of each parcel whose other sales have this band.
+fn fill_outcomes(
+  sales: [Sale],
+  ranking: Ranking,
+  band: Band?,
+  method: Method,
+  edit outcomes: [Outcome?],
+) {
+  require outcomes.size == sales.size
+
+  tails = tail_moments(sales, band)
+  var head = Moments.empty()
+  for index, sale in sales {
+    if ranking.band_without(sale) == band {
+      outcomes[index] = estimate_from(head.merged(tails[index + 1]), sale.features, method)
+    }
+
+    if is_kept(sale, band) { head = head.merged(Moments.of_sale(sale)) }
+  }
 }
 
 // Returns an estimate for each sale, in order.
@@ -60,22 +105,21 @@ pub fn estimates(sales: [Sale], method: Method) -> List<Estimate> {
   claim if succeeds { result.size == sales.size }
   claim if succeeds {
     every i in 0..sales.size {
-      estimate_from(moments_without(sales, i), sales[i].features, method) is :estimated(estimate)
-        and identical(result[i], estimate)
+      outcome_of(sales, i, method) is :estimated(estimate) and identical(result[i], estimate)
     }
   }
 
-  tails = tail_moments(sales)
-  var head = Moments.empty(), found = List<Estimate>()
+  ranking = Ranking.of(sales, method.trim)
+  var outcomes = List<Outcome?>.filled(sales.size, none), found = List<Estimate>()
   for index, sale in sales {
-    invariant identical(head, merged_forward(sales[..index])) and found.size == index
-
-    match estimate_from(head.merged(tails[index + 1]), sale.features, method) {
-      :estimated(estimate) => found.push(estimate)
-      :undetermined(feature) => fail Indispensable { index, feature }
+    if outcomes[index] is none {
+      fill_outcomes(sales, ranking, ranking.band_without(sale), method, edit outcomes)
     }
 
-    head = head.merged(Moments.of_sale(sale))
+    match outcomes[index] else panic("a parcel has its own band") {
+      :estimated(estimate) => found.push(estimate)
+      :lacking(lack) => fail Indispensable { index, lack }
+    }
   }
 
   found

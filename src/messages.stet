@@ -52,6 +52,8 @@ fn explain(refusal: Refusal, usable: Size) -> Text {
   advice = "is constant or follows from the other features, so use a larger penalty"
   match refusal {
     :too_few_parcels(needed) => "this penalty needs at least {needed} parcels, but has {usable}"
+    :too_few_without(label) =>
+      "without the parcel on line {label.line}, too many of the others are wild"
     :undetermined(feature) => "{feature.name} {advice}"
     :undetermined_without(label, feature) =>
       "without the parcel on line {label.line}, {feature.name} {advice}"

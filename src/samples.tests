@@ -21,6 +21,9 @@ pub fn sold_parcel(line: Size, sold: Sale) -> Parcel {
   }
 }
 
+// Sales that are alike but for their prices per unit of living area.
+pub fn at_rates(rates: [F64]) -> List<Sale> { rates.map(it => sale(1000, 1, 1, 1, 1000 * it)) }
+
 // Sales whose prices follow the true model, with normal errors whose standard deviation is `noise`.
 pub fn market(seed: Int, count: Int, noise: F64 = 15_000) -> List<Sale> {
   var rng = random.new(seed), sales = List<Sale>()

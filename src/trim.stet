@@ -27,6 +27,21 @@ pub fn is_kept(sale: Sale, band: Band?) -> Bool {
   limits.median() / reach <= rate(sale) <= limits.median() * reach
 }
 
+pub spec fn kept_of(sales: [Sale], band: Band?) -> [Sale] { sales.filter(it => is_kept(it, band)) }
+
+spec fn rates_of(sales: [Sale]) -> [RateBits] { sales.map(sale => rate(sale).bits()) }
+
+// The band around these sales' own median.
+pub spec fn band_of(sales: [Sale], factor: Factor?) -> Band? {
+  if sales.size == 0 { return none }
+  rates = rates_of(sales).sorted()
+  Band {
+    factor: try factor,
+    lower_middle: rates[(sales.size - 1) / 2],
+    upper_middle: rates[sales.size / 2],
+  }
+}
+
 // Gives the band of a set of sales, or of that set without any one of them.
 pub type Ranking { factor: Factor?, sorted_rates: List<RateBits> }
 

@@ -1,6 +1,4 @@
-import ./samples { sale }
-
-fn at_rates(rates: [F64]) -> List<Sale> { rates.map(it => sale(1000, 1, 1, 1, 1000 * it)) }
+import ./samples { at_rates, sale }
 
 fn median_of(sales: [Sale]) -> F64? { Ranking.of(sales, 2).band().map(band => band.median()) }
 

@@ -25,6 +25,7 @@ pub data Valuation { model: Model, appraisals: List<Appraisal> }
 
 pub type Refusal =
   | too_few_parcels(needed: Size)
+  | too_few_without(Label)
   | undetermined(Feature)
   | undetermined_without(Label, Feature)
   | every_group_refused
@@ -133,7 +134,11 @@ pub fn appraise(parcels: [Parcel], method: Method) -> Valuation {
 
   estimates = leave_one_out.estimates(sales, method) catch indispensable {
     sold = parcels.filter(parcel => parcel.is_sold())
-    fail Refusal.undetermined_without(sold[indispensable.index].label, indispensable.feature)
+    label = sold[indispensable.index].label
+    match indispensable.lack {
+      :too_few_kept => fail Refusal.too_few_without(label)
+      :undetermined(feature) => fail Refusal.undetermined_without(label, feature)
+    }
   }
 
   var appraisals = List<Appraisal>(), sales_done = 0
