@@ -44,7 +44,7 @@ fn exclusions(members: [Parcel], column: Str, refusal: Refusal) -> List<Excluded
     result.count(it => it.label.line == line) == members.count(it => it.label.line == line)
   }
 
-  is_too_few = refusal is :too_few_parcels(_) | :too_few_without(_)
+  is_too_few = refusal is :too_few_parcels(_, _) | :too_few_without(_)
   fault: Fault = if is_too_few { :too_few_sales } else { :undetermined }
   members.map(parcel => Excluded { label: parcel.label, reasons: [:field(column, fault)] })
 }

@@ -1,4 +1,4 @@
-import ./samples { market, sold_parcel }
+import ./samples { at_rates, market, sold_parcel }
 
 // A parcel in each of these groups, on lines from 2.
 fn roll(names: [Text]) -> List<Parcel> {
@@ -11,14 +11,14 @@ fn roll(names: [Text]) -> List<Parcel> {
 type Town = elm | oak | ash
 
 test "each group is appraised or refused as it would be alone" (towns: List<Town>) {
-  penalty = each(0.0, 1.0)
+  method = Method { penalty: each(0.0, 1.0), trim: each(none, 1.2) }
   parcels = roll(towns.map(town => "{town.name}"))
-  grouped = appraise(parcels, "town", Method { penalty })
+  grouped = appraise(parcels, "town", method)
   expect grouped.appraisals.map(it => it.parcel.label.line).is_sorted()
   expect grouped.appraisals.size + grouped.excluded.size == parcels.size
   for town in Town.all {
     members = parcels.filter(it => it.group == town.name)
-    alone = valuation.appraise(members, Method { penalty }) catch _ {
+    alone = valuation.appraise(members, method) catch _ {
       expect members.all(parcel => grouped.excluded.any(it => it.label == parcel.label))
       continue
     }
@@ -37,6 +37,13 @@ test "a refused group's parcels say why" {
       .flat_map(it => it.reasons.map(why => why.describe()))
     == List<Text>.filled(7, "town has sales that don't determine a model")
       + ["town has too few sales"]
+}
+
+test "a group has too few sales if leaving one out makes the others wild" {
+  parcels = at_rates([100, 100, 1]).map(it => sold_parcel(2, it))
+  expect appraise(parcels, "town", Method { penalty: 1, trim: 1.5 }).excluded
+      .map(it => it.reasons[0])
+    == List.filled(3, exclusion.Reason.field("town", :too_few_sales))
 }
 
 test "a group's place and size go by its fitted parcels alone" {

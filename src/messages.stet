@@ -51,7 +51,10 @@ fn kind_of(reason: Reason) -> Text {
 fn explain(refusal: Refusal, usable: Size) -> Text {
   advice = "is constant or follows from the other features, so use a larger penalty"
   match refusal {
-    :too_few_parcels(needed) => "this penalty needs at least {needed} parcels, but has {usable}"
+    :too_few_parcels(
+      needed, wild,
+    ) => "this penalty needs at least {needed} parcels, but has {usable - wild}"
+      + if wild == 0 { "" } else { ", not counting {wild.with_noun("wild sale", "wild sales")}" }
     :too_few_without(label) =>
       "without the parcel on line {label.line}, too many of the others are wild"
     :undetermined(feature) => "{feature.name} {advice}"

@@ -4,6 +4,7 @@ import ./leave_one_out { Estimate }
 import ./method { Method }
 import ./moments { Moments, Sale, merged_forward }
 import ./ridge { Model }
+import ./trim { Band, Ranking, band_of, is_kept, kept_of }
 
 // Where a parcel is in the sales file, and its id if the file has ids.
 pub data Label { line: Size, id: Text? }
@@ -19,12 +20,16 @@ pub data Parcel {
   judged: F64?,  // its assessed value if that's usable, or its price if none are being checked
 }
 
-pub data Appraisal { parcel: Parcel, estimate: Estimate }
+pub data Appraisal {
+  parcel: Parcel,
+  estimate: Estimate,
+  wild_median: F64? = none,  // its group's median rate, if its sale is left out of the whole model
+}
 
 pub data Valuation { model: Model, appraisals: List<Appraisal> }
 
 pub type Refusal =
-  | too_few_parcels(needed: Size)
+  | too_few_parcels(needed: Size, wild: Size)
   | too_few_without(Label)
   | undetermined(Feature)
   | undetermined_without(Label, Feature)
@@ -46,6 +51,11 @@ pub fn Parcel.sale(self) -> Sale? {
 
 pub spec fn sales_of(parcels: [Parcel]) -> [Sale] { parcels.filter_map(parcel => parcel.sale()) }
 
+// The sales that the whole model is fitted to.
+pub spec fn modelled(parcels: [Parcel], method: Method) -> [Sale] {
+  kept_of(sales_of(parcels), band_of(sales_of(parcels), method.trim))
+}
+
 pub spec fn is_among(appraisal: Appraisal, appraisals: [Appraisal]) -> Bool {
   any same in appraisals { identical(same, appraisal) }
 }
@@ -57,6 +67,8 @@ pub spec fn are_in_file_order(appraisals: [Appraisal]) -> Bool {
     }
   }
 }
+
+pub fn Appraisal.is_wild(self) -> Bool { @wild_median is not none }
 
 // Positive if the parcel is valued at more than the other sales imply.
 pub fn Appraisal.residual(self) -> F64? {
@@ -71,26 +83,31 @@ pub fn Appraisal.standardized(self) -> F64? {
   residual / standard_error
 }
 
+fn median_if_wild(sale: Sale, band: Band?) -> F64? {
+  if is_kept(sale, band) { none } else { band.map(it => it.median()) }
+}
+
 pub fn appraise(parcels: [Parcel], method: Method) -> Valuation {
   // A penalty of zero with fewer sales than features is refused.
   claim if method.penalty == 0 and parcels.count(it => it.is_sold()) < 4 {
-    fails Refusal.too_few_parcels(_)
+    fails Refusal.too_few_parcels(_, _)
   }
 
-  claim if sales_of(parcels).size < 2 { fails Refusal.too_few_parcels(_) }
+  claim if sales_of(parcels).size < 2 { fails Refusal.too_few_parcels(_, _) }
 
-  // The model is fitted to all of these parcels' sales and no others, at this penalty.
+  // The model is fitted to all of these parcels' sales that aren't wild and no others, at this
+  // penalty.
   claim if succeeds {
-    ridge.fit(merged_forward(sales_of(parcels)), method.penalty) returns model
+    ridge.fit(merged_forward(modelled(parcels, method)), method.penalty) returns model
       and identical(result.model, model)
   }
 
   // A set is refused only if it's too small, or if a fit's equations can't be solved.
   claim if fails {
-    sales = sales_of(parcels)
-    sales.size < (if method.penalty == 0 { 6 } else { 2 })
-      or ridge.fit(merged_forward(sales), method.penalty) fails _
-      or leave_one_out.estimates(sales, method) fails _
+    kept = modelled(parcels, method)
+    kept.size < (if method.penalty == 0 { 6 } else { 2 })
+      or ridge.fit(merged_forward(kept), method.penalty) fails _
+      or leave_one_out.estimates(sales_of(parcels), method) fails _
   }
 
   // Each parcel is appraised once, in order.
@@ -125,10 +142,13 @@ pub fn appraise(parcels: [Parcel], method: Method) -> Valuation {
   }
 
   sales = parcels.filter_map(parcel => parcel.sale())
+  band = Ranking.of(sales, method.trim).band()
+  moments = Moments.of(sales.filter(sale => is_kept(sale, band)))
+  wild = sales.count(sale => not is_kept(sale, band))
   needed = method.fewest_sales() + 1  // One is left out of each fit.
-  if sales.size < needed { fail Refusal.too_few_parcels(needed) }
+  if sales.size - wild < needed { fail Refusal.too_few_parcels(needed, wild) }
 
-  model = ridge.fit(Moments.of(sales), method.penalty) catch singular {
+  model = ridge.fit(moments, method.penalty) catch singular {
     fail Refusal.undetermined(singular.feature)
   }
 
@@ -146,8 +166,9 @@ pub fn appraise(parcels: [Parcel], method: Method) -> Valuation {
   for index, parcel in parcels {
     invariant appraisals.size == index and sales_done == sales_of(parcels[..index]).size
 
-    if parcel.is_sold() {
-      appraisals.push(Appraisal { parcel, estimate: estimates[sales_done] })
+    if parcel.sale() is some(sale) {
+      wild_median = median_if_wild(sale, band)
+      appraisals.push(Appraisal { parcel, estimate: estimates[sales_done], wild_median })
       sales_done += 1
     } else {
       appraisals.push(Appraisal { parcel, estimate: Estimate.of(model, parcel.features) })

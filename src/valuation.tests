@@ -1,4 +1,4 @@
-import ./samples { agrees, market, sold_parcel }
+import ./samples { agrees, at_rates, market, sold_parcel }
 
 fn numbered(sales: [Sale]) -> List<Parcel> {
   List.filled_by(sales.size, index => sold_parcel(index + 2, sales[index]))
@@ -11,14 +11,40 @@ fn scores(sales: [Sale], penalty: ridge.Penalty) -> List<F64> {
 
 test "a penalty of zero needs six parcels" {
   method = Method { penalty: each(0.0, -0.0) }
-  expect appraise(numbered(market(1, each(0..6))), method) fails :too_few_parcels(6)
+  expect appraise(numbered(market(1, each(0..6))), method) fails :too_few_parcels(6, 0)
   expect appraise(numbered(market(1, 6)), method).appraisals.size == 6
 }
 
 test "any other penalty needs two" {
-  expect appraise(numbered(market(1, each(0, 1))), Method { penalty: 1 }) fails :too_few_parcels(2)
+  method = Method { penalty: 1 }
+  expect appraise(numbered(market(1, each(0, 1))), method) fails :too_few_parcels(2, 0)
   count = each(2..7)
-  expect appraise(numbered(market(1, count)), Method { penalty: 1 }).appraisals.size == count
+  expect appraise(numbered(market(1, count)), method).appraisals.size == count
+}
+
+test "wild sales don't count towards those that a penalty needs" {
+  var sales = market(1, 7)
+  sales[2].price = 1
+  method = Method { penalty: 0, trim: 3 }
+  expect appraise(numbered(sales[..6]), method) fails :too_few_parcels(6, 1)
+  expect appraise(numbered(sales), method).appraisals.size == 7
+  expect appraise(numbered(at_rates([1, 100])), Method {
+    penalty: 1,
+    trim: 1.5,
+  }) fails :too_few_parcels(2, 2)
+}
+
+test "the model is that of the sales that aren't marked as wild" (seed: u16) {
+  var parcels = numbered(market(seed, 30))
+  parcels[3].standing = :sold(1)
+  parcels[4].standing = :unsold(1)
+  valued = appraise(parcels, Method { penalty: 0.5, trim: each(1.15, 3.0) })
+  expect valued.appraisals[3].is_wild() and not valued.appraisals[4].is_wild()
+
+  tame = valued.appraisals.filter(it => not it.is_wild()).map(it => it.parcel)
+  untrimmed = appraise(tame, Method { penalty: 0.5 })
+  expect valued.model.coefficients == untrimmed.model.coefficients
+  expect valued.appraisals[4] == untrimmed.appraisals.first_where(it => not it.parcel.is_sold())
 }
 
 test "a refusal names the feature, and the parcel that can't be left out" {
@@ -53,12 +79,12 @@ test "rounding doesn't make outliers of prices that fit exactly" (seed: u16) {
 }
 
 test "an unsold parcel gets the estimate that it would have had if it had sold" (seed: u16) {
-  penalty = each(0.0, 0.5)
-  var parcels = numbered(market(seed, 9))
+  method = Method { penalty: each(0.0, 0.5), trim: each(none, 1.15) }
+  var parcels = numbered(market(seed, if method.trim is none { 9 } else { 30 }))
   index = each(0, 4, 8)
-  if_sold = appraise(parcels, Method { penalty }).appraisals[index].estimate
+  if_sold = appraise(parcels, method).appraisals[index].estimate
   parcels[index].standing = :unsold(none)
-  estimate = appraise(parcels, Method { penalty }).appraisals[index].estimate
+  estimate = appraise(parcels, method).appraisals[index].estimate
   expect agrees(estimate.prediction, if_sold.prediction)
   expect agrees(estimate.standard_error else F64.nan(), if_sold.standard_error else F64.nan())
 }
@@ -83,7 +109,7 @@ test "extreme numbers are refused or give finite answers" (rows: List<[Extreme; 
     features: Features { ..it.features, lot_size: 1e15 },
   })
 
-  method = Method { penalty: each(0.0, 1e-300, 1e-8, 1.0, 1e300) }
+  method = Method { penalty: each(0.0, 1e-300, 1e-8, 1.0, 1e300), trim: each(none, 2.0) }
   valuation = appraise(numbered(sales) + unsold, method) catch Refusal(_) { return }
 
   expect valuation.model.intercept().is_finite()
