@@ -6,6 +6,10 @@
   wild, and move its own prediction, against rule 1. Each leave-one-out model therefore screens its
   own sales, by their own median. The two readings differ only if a sale is near a bound, or if a
   group is tiny. Such a sale can be listed under Wild and still help to predict another, or the reverse.
+- Should `--trim` change how a repeated row is worded? The ticket's third case lists one as
+  `parcel_id is already in the fit`, where the program has always added `, from an earlier line`.
+  Reports without `--trim` mustn't change, so only a report with it has the shorter words. If that
+  case has a slip, remove `reason_text` from src/report.stet.
 
 ## Rules that must always hold
 1. A parcel's prediction comes only from other parcels' fitted sales in its own group: never from

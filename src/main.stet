@@ -12,6 +12,7 @@ import ./report
 import ./review { Refused, Settings }
 import ./ridge { Penalty }
 import ./sales_file { SalesFile, Unusable, column_name, price_column }
+import ./trim { Factor }
 
 type TypedColumn = Text where is_other_column(it), "has to name a column other than sale_price"
 
@@ -35,6 +36,7 @@ data Options {
   file: cli.FileOrDash,
   penalty: Penalty,  // the ridge penalty, which is 0 for ordinary least squares
   threshold: Threshold = 3,  // flag standardized residuals of this size or more
+  trim: Factor?,  // leave out sales whose price per area is over this factor from the median
   condition: Text?,  // fit only the parcels that meet this, as in 'neighbourhood = "Elmwood"'
   by: TypedColumn?,  // fit a separate model for each value in this column
   assessed: AssessedColumn?,  // judge this column's values in place of the sale prices
@@ -47,6 +49,7 @@ Options is cli.Cli {
   file as "SALES",
   penalty as "-p --penalty NUMBER",
   threshold as "-t --threshold NUMBER",
+  trim as "--trim FACTOR",
   condition as "-w --where CONDITION",
   by as "-b --by COLUMN",
   assessed as "-a --assessed COLUMN",
@@ -80,7 +83,7 @@ fn parse_condition(typed: Str, sales: cli.FileOrDash) -> Condition {
 
 fn report_text(options: Options) -> Text {
   settings = Settings {
-    method: Method { penalty: options.penalty },
+    method: Method { penalty: options.penalty, trim: options.trim },
     threshold: options.threshold,
     criteria: Criteria {
       condition: options.condition.map(typed => parse_condition(typed, options.file)),

@@ -2,13 +2,16 @@
 import printf
 import unicode
 import ./criteria { Criteria }
+import ./exclusion { Reason }
 import ./features { Feature }
 import ./groups { GroupModel }
+import ./method { Method }
 import ./review { Models, Review }
 import ./ridge { Model }
 import ./sales_file { Span }
 import ./screening { Excluded }
-import ./valuation { Appraisal, Label }
+import ./trim
+import ./valuation { Appraisal, Label, Parcel }
 
 const coefficient_names: List<Text> = ["intercept"] + Feature.all.map(feature => "{feature.name}")
 
@@ -16,13 +19,18 @@ pub fn write(review: Review) -> Text {
   // The report ends with the review's lists, each under its own title, and then any spans.
   claim result.ends_with(
     "\nFlagged ({review.flagged.size})\n{appraisal_table(review.flagged, review.settings.criteria)}"
+      + (if review.settings.method.trim is none {
+        ""
+      } else {
+        "\nWild ({review.wild.size})\n{wild_table(review.wild, review.settings.criteria)}"
+      })
       + "\nFitted ({review.fitted.size})\n{appraisal_table(review.fitted, review.settings.criteria)}"
       + (if review.settings.criteria.assessed is none {
         ""
       } else {
         "\nUnsold ({review.unsold.size})\n{appraisal_table(review.unsold, review.settings.criteria)}"
       })
-      + "\nExcluded ({review.excluded.size})\n{exclusion_table(review.excluded)}"
+      + "\nExcluded ({review.excluded.size})\n{exclusion_table(review.excluded, review.settings.method)}"
       + span_section(review.spans)
   )
 
@@ -36,12 +44,18 @@ pub fn write(review: Review) -> Text {
   sections: List<Text> = [
     summary(review),
     "Coefficients\n{coefficient_table(review.models)}",
-    "Flagged ({review.flagged.size})\n{appraisal_table(review.flagged, review.settings.criteria)}",
+    "Flagged ({review.flagged.size})\n{appraisal_table(review.flagged, review.settings.criteria)}"
+      + wild_section(review),
     "Fitted ({review.fitted.size})\n{appraisal_table(review.fitted, review.settings.criteria)}"
       + unsold_section(review),
-    "Excluded ({review.excluded.size})\n{exclusion_table(review.excluded)}",
+    "Excluded ({review.excluded.size})\n{exclusion_table(review.excluded, review.settings.method)}",
   ]
   sections.join("\n") + span_section(review.spans)
+}
+
+fn wild_section(review: Review) -> Text {
+  if review.settings.method.trim is none { return "" }
+  "\nWild ({review.wild.size})\n{wild_table(review.wild, review.settings.criteria)}"
 }
 
 fn unsold_section(review: Review) -> Text {
@@ -66,6 +80,7 @@ fn counted(review: Review) -> Text {
 fn summary(review: Review) -> Text {
   method = review.settings.method
   var text = "Penalty: {method.penalty}\nThreshold: {review.settings.threshold}\n"
+  if method.trim is some(factor) { text.add("Trim: {factor}\n") }
   criteria = review.settings.criteria
   text.add(option_line("Condition", criteria.condition?.typed))
   text.add(option_line("Sales", criteria.sales?.typed))
@@ -132,23 +147,32 @@ spec fn starts_with_label(cells: [Text], label: Label) -> Bool {
   cells.size >= 2 and cells[0] == "{label.line}" and if label.id is some(id) { cells[1] == id }
 }
 
-fn appraisal_headings(criteria: Criteria) -> List<Text> {
+fn sale_headings(criteria: Criteria) -> List<Text> {
   var headings: List<Text> = ["line", "parcel"]
   if criteria.by is not none { headings.push("group") }
-  headings.push("sale_price")
+  headings + ["sale_price"]
+}
+
+fn appraisal_headings(criteria: Criteria) -> List<Text> {
+  var headings = sale_headings(criteria)
   if criteria.assessed is not none { headings.push("assessed") }
   headings + ["predicted", "residual", "standardized"]
 }
 
 fn number_cell(number: F64?) -> Text { number.map(it => it.to_fixed(2)) else "-" }
 
-fn appraisal_cells(appraisal: Appraisal, criteria: Criteria, width: Size) -> List<Text> {
+fn sale_cells(parcel: Parcel, criteria: Criteria, width: Size) -> List<Text> {
   // The row is given just the room that it needs, as there may be a million of them.
   var cells = List<Text>()
   cells.reserve(width)
-  cells.append(label_cells(appraisal.parcel.label))
-  if criteria.by is not none { cells.push(appraisal.parcel.group else "-") }
-  cells.push(number_cell(appraisal.parcel.price()))
+  cells.append(label_cells(parcel.label))
+  if criteria.by is not none { cells.push(parcel.group else "-") }
+  cells.push(number_cell(parcel.price()))
+  cells
+}
+
+fn appraisal_cells(appraisal: Appraisal, criteria: Criteria, width: Size) -> List<Text> {
+  var cells = sale_cells(appraisal.parcel, criteria, width)
   if criteria.assessed is not none { cells.push(number_cell(appraisal.parcel.judged)) }
   cells.push(number_cell(appraisal.estimate.prediction))
   cells.push(number_cell(appraisal.residual()))
@@ -172,14 +196,49 @@ fn appraisal_rows(appraisals: [Appraisal], criteria: Criteria) -> List<List<Text
   rows
 }
 
-fn appraisal_table(appraisals: [Appraisal], criteria: Criteria) -> Text {
-  if appraisals.is_empty() { return "" }
-  alignments = appraisal_headings(criteria)
-    .map(heading => if heading is "parcel" | "group" { unicode.Align.left } else { :right })
-  unicode.format_table(appraisal_rows(appraisals, criteria), alignments)
+fn alignments(headings: [Text]) -> List<unicode.Align> {
+  headings.map(heading => if heading is "parcel" | "group" { unicode.Align.left } else { :right })
 }
 
-fn exclusion_rows(excluded: [Excluded]) -> List<List<Text>> {
+fn appraisal_table(appraisals: [Appraisal], criteria: Criteria) -> Text {
+  if appraisals.is_empty() { return "" }
+  rows = appraisal_rows(appraisals, criteria)
+  unicode.format_table(rows, alignments(rows[0]))
+}
+
+fn wild_rows(wild: [Appraisal], criteria: Criteria) -> List<List<Text>> {
+  // Below the headings, each parcel has one row, in order.
+  claim result.size == wild.size + 1
+  claim every i, appraisal in wild { starts_with_label(result[i + 1], appraisal.parcel.label) }
+
+  var rows = List<List<Text>>()
+  rows.push(sale_headings(criteria) + ["rate", "median"])
+  for appraisal in wild {
+    var cells = sale_cells(appraisal.parcel, criteria, rows[0].size)
+    cells.push(number_cell(appraisal.parcel.sale().map(sale => trim.rate(sale))))
+    cells.push(number_cell(appraisal.wild_median))
+    rows.push(cells)
+  }
+
+  rows
+}
+
+fn wild_table(wild: [Appraisal], criteria: Criteria) -> Text {
+  if wild.is_empty() { return "" }
+  rows = wild_rows(wild, criteria)
+  unicode.format_table(rows, alignments(rows[0]))
+}
+
+// A trimmed report words a repeat more briefly. NOTES.md asks whether that's meant.
+fn reason_text(reason: Reason, method: Method) -> Text {
+  if method.trim is not none and reason is :field(column, :repeated) {
+    "{column} is already in the fit"
+  } else {
+    reason.describe()
+  }
+}
+
+fn exclusion_rows(excluded: [Excluded], method: Method) -> List<List<Text>> {
   // Below the headings, each parcel has one row, in order.
   claim result.size == excluded.size + 1
   claim every i, parcel in excluded { starts_with_label(result[i + 1], parcel.label) }
@@ -187,16 +246,16 @@ fn exclusion_rows(excluded: [Excluded]) -> List<List<Text>> {
   var rows = List<List<Text>>()
   rows.push(["line", "parcel", "reason"])
   for parcel in excluded {
-    reasons = parcel.reasons.map(reason => reason.describe()).join("; ")
+    reasons = parcel.reasons.map(reason => reason_text(reason, method)).join("; ")
     rows.push(label_cells(parcel.label) + [reasons])
   }
 
   rows
 }
 
-fn exclusion_table(excluded: [Excluded]) -> Text {
+fn exclusion_table(excluded: [Excluded], method: Method) -> Text {
   if excluded.is_empty() { return "" }
-  unicode.format_table(exclusion_rows(excluded), [:right, :left, :left])
+  unicode.format_table(exclusion_rows(excluded, method), [:right, :left, :left])
 }
 
 fn span_section(spans: [Span]) -> Text {

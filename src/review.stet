@@ -16,6 +16,7 @@ pub data Review {
   settings: Settings,
   models: Models,
   flagged: List<Appraisal>,
+  wild: List<Appraisal>,
   fitted: List<Appraisal>,
   unsold: List<Appraisal>,
   excluded: List<Excluded>,
@@ -268,7 +269,17 @@ pub fn review(file: SalesFile, settings: Settings) -> Review {
   prove every appraisal in fitted + unsold { is_among(appraisal, valued) }
 
   excluded = outcome.excluded
-  Review { settings, models: outcome.models, flagged, fitted, unsold, excluded, spans: file.spans }
+  wild = fitted.filter(it => it.is_wild())
+  Review {
+    settings,
+    models: outcome.models,
+    flagged,
+    wild,
+    fitted,
+    unsold,
+    excluded,
+    spans: file.spans,
+  }
 }
 
 proof fn split_keeps_outliers(
