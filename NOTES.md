@@ -51,6 +51,8 @@
   that's on a bound is kept, even if rounding puts it just outside.
 - A wild sale's parcel counts as fitted everywhere, including a group's `fitted` cell. Its row is
   chosen before the screen, so a parcel's wild sale isn't replaced by its next one.
+- A wild sale's parcel is predicted as any fitted one is, so it ties with a parcel that's alike only
+  up to rounding, and the two may be flagged in either order.
 - Wild sales don't count towards the six or two that a fit needs. A fit is also refused for too few
   sales if, with one parcel left out, the screen keeps fewer than five of the rest, or with a
   penalty, none. A refused group has no sales under Wild.

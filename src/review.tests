@@ -1,6 +1,8 @@
 import ./condition
 import ./drawn_sales { Cell, DrawnFile, draw_file }
 import ./features { Feature }
+import ./samples { market }
+import ./trim
 
 fn reviewed(text: Str, penalty: ridge.Penalty, where_typed: Str? = none) -> Review {
   wanted = where_typed.map(typed => condition.parse(typed))
@@ -32,6 +34,28 @@ test "changing one price cell moves every prediction but that parcel's" (seed: u
   }
 }
 
+test "with trimming too, a price cell doesn't move its own prediction" (seed: u16, choice: u8) {
+  sales = market(seed, each(30, 31))
+  changed = Int(choice) % sales.size
+  settings = Settings {
+    method: Method { penalty: 1, trim: 1.15 },
+    threshold: 3,
+    criteria: Criteria {},
+  }
+
+  estimates = [sales[changed].price, 1, 1e15].map(price => {
+    var text = "living_area,lot_size,age,rooms,sale_price\n"
+    for index, sale in sales {
+      for feature in Feature.all { text.add("{sale.features.get(feature)},") }
+      text.add("{if index == changed { price } else { sale.price }}\n")
+    }
+
+    review(sales_file.read(text), settings).fitted[changed].estimate
+  })
+
+  expect estimates.all(it => it == estimates[0])
+}
+
 test "the prices on a parcel's other rows change nothing" {
   rows = """
     parcel_id,living_area,lot_size,age,rooms,sale_price
@@ -46,12 +70,20 @@ test "the prices on a parcel's other rows change nothing" {
 }
 
 // The years make the groups, and the notes hold the assessed values.
-fn reviewed_roll(file: DrawnFile) -> Review {
+fn reviewed_roll(file: DrawnFile, factor: trim.Factor?) -> Review {
   criteria = Criteria { by: "year", assessed: "note", sales: condition.parse("age < 7000") }
   review(sales_file.read(file.written().text), Settings {
-    method: Method { penalty: 1 },
+    method: Method { penalty: 1, trim: factor },
     threshold: 3,
     criteria,
+  })
+}
+
+// A fitted parcel's new price can leave a small group with too few sales that aren't wild.
+fn has_too_few_sales(watched: Appraisal, excluded: [Excluded]) -> Bool {
+  watched.parcel.is_sold() and excluded.has(Excluded {
+    label: watched.parcel.label,
+    reasons: [:field("year", :too_few_sales)],
   })
 }
 
@@ -61,7 +93,8 @@ test "a prediction ignores assessed values, other groups, unsold parcels and its
 ) {
   var file = draw_file(seed)
   for edit row in file.rows { row.cells["note"] = Cell { text: "4000" } }
-  before = reviewed_roll(file) catch Refused(_) { return }
+  factor: trim.Factor? = each(none, 3.0)
+  before = reviewed_roll(file, factor) catch Refused(_) { return }
   valued = before.fitted + before.unsold
   watched = valued[Int(choice) % valued.size]
   peers = before.fitted
@@ -76,7 +109,13 @@ test "a prediction ignores assessed values, other groups, unsold parcels and its
     }
   }
 
-  after = reviewed_roll(file)
+  after = reviewed_roll(file, factor) catch Refused(failure) {
+    expect factor is not none and has_too_few_sales(watched, failure.excluded)
+    return
+  }
+
+  if factor is not none and has_too_few_sales(watched, after.excluded) { return }
+
   same = (after.fitted + after.unsold).filter(it => it.parcel.label == watched.parcel.label)
   expect same.map(it => it.estimate) == [watched.estimate]
 }

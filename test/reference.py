@@ -6,6 +6,7 @@ import math
 import os
 import random
 import re
+import statistics
 import subprocess
 from fractions import Fraction
 
@@ -68,16 +69,34 @@ def fit(parcels, penalty):
     return dict(zip(names, coefficients)), estimate
 
 
-def appraise(parcels, penalty):
+def rate(parcel):
+    return Fraction(parcel["sale_price"], parcel["living_area"])
+
+
+def tame(parcels, trim):
+    """Returns the sales that the screen keeps, if these are a model's."""
+    if not trim or not parcels:
+        return parcels
+    median, factor = statistics.median(map(rate, parcels)), Fraction(trim)
+    return [p for p in parcels if not (rate(p) > factor * median or rate(p) < median / factor)]
+
+
+def appraise(parcels, penalty, trim=None):
     """Returns the coefficients, and each parcel's estimate from the others."""
     needed = 6 if penalty == 0 else 2
-    if len(parcels) < needed:
-        raise Refused(f"this penalty needs at least {needed} parcels, but has {len(parcels)}\n")
-    coefficients, _ = fit(parcels, penalty)
+    kept = tame(parcels, trim)
+    if len(kept) < needed:
+        wild = len(parcels) - len(kept)
+        note = f", not counting {wild} wild sale{'s' * (wild > 1)}" * (wild > 0)
+        raise Refused(f"this penalty needs at least {needed} parcels, but has {len(kept)}{note}\n")
+    coefficients, _ = fit(kept, penalty)
     estimates = []
     for parcel in parcels:
         try:
-            _, estimate = fit([other for other in parcels if other is not parcel], penalty)
+            others = tame([other for other in parcels if other is not parcel], trim)
+            if len(others) < needed - 1:
+                raise Refused("too many of the others are wild\n")
+            _, estimate = fit(others, penalty)
         except Refused as refusal:
             raise Refused(f"without the parcel on line {parcel['line']}, {refusal}") from None
         estimates.append(estimate(parcel))
@@ -217,6 +236,20 @@ def random_roll(rng):
     return parcels
 
 
+def with_wild_sales(rng, parcels, trim):
+    """Gives some sales wild prices, and in some rolls puts most at one rate or on its bounds."""
+    factor = Fraction(trim)
+    rates = rng.choice([[], [], [300] * 4 + [300 * factor, 300 / factor]])
+    for parcel in parcels:
+        if not isinstance(parcel["sale_price"], str) and not isinstance(parcel["living_area"], str):
+            if rng.random() < 0.12:
+                parcel["sale_price"] = rng.choice([1, 10 * parcel["sale_price"]])
+            elif rates:
+                parcel["living_area"] *= factor.numerator * factor.denominator
+                parcel["sale_price"] = int(parcel["living_area"] * rng.choice(rates))
+    return parcels
+
+
 def screen_roll(parcels, by, assessed, sales):
     """Returns the sales to fit, the unsold parcels, and each other line's reasons."""
     faults = {"": "is missing", "?": "isn't a number", "-4": "is negative", "0": "is zero"}
@@ -237,7 +270,8 @@ def screen_roll(parcels, by, assessed, sales):
     for parcel in sold + unsold:
         first = next(other for other in sold + unsold if other["parcel_id"] == parcel["parcel_id"])
         if parcel["parcel_id"] and first is not parcel:
-            excluded[parcel["line"]] = [f"parcel_id is taken from line {first['line']}"]
+            fault = f"is taken from line {first['line']}" if by or assessed else "is already in the fit"
+            excluded[parcel["line"]] = [f"parcel_id {fault}"]
     return *([p for p in rows if p["line"] not in excluded] for rows in (sold, unsold)), excluded
 
 
@@ -247,37 +281,53 @@ def check_cells(row, expected):
         assert shown == exact if isinstance(exact, str) else abs(float(shown) - exact) < 0.00501, (row, expected)
 
 
-def check_roll(rng, parcels, penalty, by, assessed, sales):
+def check_roll(rng, parcels, penalty, by, assessed, sales, trim=None):
     """Returns the kinds of case that this roll met."""
     options = ["-b", "town"] * by + ["-a", "value"] * assessed + ["-s", "deed = 1"] * sales
+    options += ["--trim", trim] * bool(trim)
     result = run(rng, parcels, ["-p", penalty, "-t", str(THRESHOLD), "-w", "year >= 2021"] + options)
     sold, unsold, excluded = screen_roll(parcels, by, assessed, sales)
     models, estimates, refusal = [], {}, "no group can be fitted\n"
+    medians, met = {}, set()
     for town in dict.fromkeys(p["town"] for p in sold + unsold) if by else [None]:
         its_sold, its_unsold = ([p for p in rows if not by or p["town"] == town] for rows in (sold, unsold))
         try:
-            coefficients, found = appraise(its_sold, Fraction(penalty))
+            coefficients, found = appraise(its_sold, Fraction(penalty), trim)
         except Refused as reason:
+            met |= {kind for kind in ["not counting", "others are wild"] if kind in str(reason)}
             if by:
-                fault = "too few sales" if "needs at least" in str(reason) else "sales that don't determine a model"
+                is_few = "needs at least" in str(reason) or "wild" in str(reason)
+                fault = "too few sales" if is_few else "sales that don't determine a model"
                 excluded |= {p["line"]: [f"town has {fault}"] for p in its_sold + its_unsold}
             else:
                 refusal = reason
             continue
         models.append((town, len(its_sold), [coefficients.get(name, 0) for name in ["intercept"] + FEATURES]))
-        found += map(fit(its_sold, Fraction(penalty))[1], its_unsold)
+        kept = tame(its_sold, trim)
+        found += map(fit(kept, Fraction(penalty))[1], its_unsold)
+        median = statistics.median(map(rate, its_sold))
+        medians |= {p["line"]: median for p in its_sold if p not in kept}
+        if any(tame([o for o in its_sold if o is not p], trim) != [o for o in kept if o is not p] for p in its_sold):
+            met.add("screens differ")
+        if trim and any(Fraction(trim) in (rate(p) / median, median / rate(p)) for p in its_sold):
+            met.add("on a bound")
         estimates |= {p["line"]: estimate for p, estimate in zip(its_sold + its_unsold, found, strict=True)}
 
     if not models:
         assert (result.returncode, result.stdout) == (1, ""), result
         assert result.stderr.startswith(f"hedonic: not fitted: {refusal}"), (result, refusal)
-        counts = collections.Counter(re.sub(r"line \d+", "another line", r) for rs in excluded.values() for r in rs)
+        counts = collections.Counter(re.sub(r"line \d+", "another line", r).replace("fit", "fit, from an earlier line")
+                                     for rs in excluded.values() for r in rs)
         assert sorted(result.stderr.splitlines()[1:]) == sorted(f"hedonic: {n} excluded: {r}" for r, n in counts.items())
-        return ["no group" if by else "refused"]
+        return ["no group" if by else "refused", *met]
 
     assert (result.returncode, result.stderr) == (0, ""), result
     tables = tables_of(result.stdout)
-    assert list(tables)[1:] == ["Coefficients", "Flagged", "Fitted"] + ["Unsold"] * assessed + ["Excluded"]
+    assert list(tables)[1:] == (["Coefficients", "Flagged"] + ["Wild"] * bool(trim) + ["Fitted"]
+                                + ["Unsold"] * assessed + ["Excluded"])
+    for parcel, row in zip([p for p in sold if p["line"] in medians], tables.get("Wild", [])[1:], strict=True):
+        check_cells(row, label(parcel) + [parcel["town"]] * by
+                    + [parcel["sale_price"], rate(parcel), medians[parcel["line"]]])
     assert tables["Excluded"][1:] == [label(p) + "; ".join(excluded[p["line"]]).split()
                                       for p in parcels if p["line"] in excluded]
     rows = tables["Coefficients"][1:] if by else [[row[1] for row in tables["Coefficients"]]]
@@ -298,7 +348,10 @@ def check_roll(rng, parcels, penalty, by, assessed, sales):
                     + [prediction, residual, score])
         if score != "-" and abs(score) >= THRESHOLD:
             flagged.append((-abs(score), parcel["line"], row))
-    assert tables["Flagged"][1:] == [row for _, _, row in sorted(flagged)]
+    # A wild sale's estimate is summed around its own row, so rounding may put it on either side of a twin.
+    shown = [next(flag for flag in flagged if flag[2] == row) for row in tables["Flagged"][1:]]
+    assert sorted(shown) == sorted(flagged) and shown == sorted(shown, key=lambda flag: flag[0])
+    assert [f for f in shown if f[1] not in medians] == [f for f in sorted(flagged) if f[1] not in medians]
 
     these = f"of the {'valued' if assessed else 'fitted'} parcels"
     warnings = [
@@ -307,7 +360,8 @@ def check_roll(rng, parcels, penalty, by, assessed, sales):
         (sum(error is None for _, error in estimates.values()),
          f"# {these} can't be flagged, as there are too few sales to standardize their residuals"),
         (sum(assessed and isinstance(p["value"], str) for p in sold + unsold), f"no usable value for # {these}")]
-    assert result.stdout.split("\n\n")[0].splitlines()[3:] == (
+    assert result.stdout.split("\n\n")[0].splitlines()[2:] == (
+        [f"Trim: {trim}"] * bool(trim) + ["Condition: year >= 2021"] +
         ["Sales: deed = 1"] * sales + ["By: town"] * by + ["Assessed: value"] * assessed
         + [f"Parcels: {len(sold)} fitted, " + f"{len(unsold)} unsold, " * assessed + f"{len(excluded)} excluded"]
         + [f"Warning: {text.replace('#', str(count))}" for count, text in warnings if count]), result
@@ -318,7 +372,7 @@ def check_roll(rng, parcels, penalty, by, assessed, sales):
              "taken from below": any("taken" in r and int(r.split()[-1]) > line for line, r in reasons),
              "tie": len({score for score, _, _ in flagged}) < len(flagged),
              "all warnings": all(count for count, _ in warnings)}
-    return [kind for kind, is_met in kinds.items() if is_met]
+    return [kind for kind, is_met in kinds.items() if is_met] + list(met)
 
 
 PENALTIES = ["0", "0.001", "1", "25"]
@@ -349,3 +403,12 @@ for seed, (mix, penalty) in enumerate(itertools.product(MIXES, PENALTIES * 8)):
     met.update(check_roll(rng, random_roll(rng), penalty, *mix))
 
 assert set(met) == {"no group", "refused", "too few", "undetermined", "taken from below", "tie", "all warnings"}, met
+
+met = collections.Counter()
+for seed, (mix, penalty, trim) in enumerate(
+        itertools.product([(False, False, False)] + MIXES, PENALTIES * 2, ["1.15", "1.5", "2.3"])):
+    print("seed", seed, "roll", mix, "penalty", penalty, "trim", trim)
+    rng = random.Random(seed)
+    met.update(check_roll(rng, with_wild_sales(rng, random_roll(rng), trim), penalty, *mix, trim))
+
+assert set(met) >= {"not counting", "others are wild", "screens differ", "on a bound", "too few"}, met
