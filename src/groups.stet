@@ -44,6 +44,10 @@ fn exclusions(members: [Parcel], column: Str, refusal: Refusal) -> List<Excluded
     result.count(it => it.label.line == line) == members.count(it => it.label.line == line)
   }
 
+  claim every left_out in result {
+    any parcel in members { parcel.label == left_out.label }
+  }
+
   is_too_few = refusal is :too_few_parcels(_, _) | :too_few_without(_)
   fault: Fault = if is_too_few { :too_few_sales } else { :undetermined }
   members.map(parcel => Excluded { label: parcel.label, reasons: [:field(column, fault)] })
@@ -132,13 +136,26 @@ pub fn appraise(parcels: [Parcel], column: Str, method: Method) -> Grouped {
     }
 
     prove identical(members, members_of(parcels, group))
+    spec (appraised_before, excluded_before) = (appraisals, excluded)
     valued = valuation.appraise(members, method) catch refusal {
+      prove is_refused(group, parcels, method)
       excluded.append(exclusions(members, column, refusal))
+      prove every line: Int {
+        excluded.count(it => it.label.line == line)
+          == excluded_before.count(it => it.label.line == line)
+            + members.count(it => it.label.line == line)
+      }
+
       continue
     }
 
     models.push(group_model(group, members, valued.model))
     appraisals.append(valued.appraisals)
+    prove every line: Int {
+      appraisals.count(it => it.parcel.label.line == line)
+        == appraised_before.count(it => it.parcel.label.line == line)
+          + members.count(it => it.label.line == line)
+    }
   }
 
   models.sort_by_int(it => it.first_line)

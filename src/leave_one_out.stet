@@ -11,7 +11,7 @@ import ./features { Feature, Features }
 import ./method { Method }
 import ./moments { Moments, Sale, merged_forward }
 import ./ridge { Model }
-import ./trim { Band, Ranking, band_of, is_kept, kept_of }
+import ./trim { Band, Ranking, band_is_the_others, band_of, is_kept, kept_of }
 
 pub data Estimate { prediction: F64, standard_error: F64? }
 
@@ -87,9 +87,26 @@ fn fill_outcomes(
 ) {
   require outcomes.size == sales.size
 
+  claim every i, sale in sales {
+    if ranking.band_without(sale) == band {
+      identical(outcomes[i], some(outcome_within(sales, i, band, method)))
+    } else {
+      identical(outcomes[i], (old outcomes)[i])
+    }
+  }
+
   tails = tail_moments(sales, band)
   var head = Moments.empty()
   for index, sale in sales {
+    invariant identical(head, merged_forward(kept_of(sales[..index], band)))
+    invariant every i, other in sales {
+      if i < index and ranking.band_without(other) == band {
+        identical(outcomes[i], some(outcome_within(sales, i, band, method)))
+      } else {
+        identical(outcomes[i], (old outcomes)[i])
+      }
+    }
+
     if ranking.band_without(sale) == band {
       outcomes[index] = estimate_from(head.merged(tails[index + 1]), sale.features, method)
     }
@@ -109,9 +126,28 @@ pub fn estimates(sales: [Sale], method: Method) -> List<Estimate> {
     }
   }
 
+  claim if fails {
+    any i in 0..sales.size { outcome_of(sales, i, method) is :lacking(_) }
+  }
+
   ranking = Ranking.of(sales, method.trim)
+  prove every i, sale in sales {
+    identical(ranking.band_without(sale), band_of(sales[..i] + sales[i + 1..], method.trim))
+  } by {
+    band_is_the_others(ranking, sales, method.trim, i)
+  }
+
   var outcomes = List<Outcome?>.filled(sales.size, none), found = List<Estimate>()
   for index, sale in sales {
+    invariant outcomes.size == sales.size and found.size == index
+    invariant every i, outcome in outcomes {
+      if outcome is some(known) { identical(known, outcome_of(sales, i, method)) }
+    }
+
+    invariant every i in 0..index {
+      outcome_of(sales, i, method) is :estimated(estimate) and identical(found[i], estimate)
+    }
+
     if outcomes[index] is none {
       fill_outcomes(sales, ranking, ranking.band_without(sale), method, edit outcomes)
     }

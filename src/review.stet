@@ -1,12 +1,12 @@
 // The whole job, from a sales file's rows to what the report shows.
 import ./criteria { Criteria }
-import ./groups { GroupModel, is_from_own_group, is_own_model, is_refused }
+import ./groups { GroupModel, is_from, is_from_own_group, is_own_model, is_refused, members_of }
 import ./method { Method }
 import ./outliers { Threshold, are_ties_in_file_order, reaches }
 import ./ridge { Model }
 import ./sales_file { SalesFile, Span, are_in_file_order }
 import ./screening { Excluded, Screened, offers }
-import ./valuation { Appraisal, Parcel, Refusal, is_among }
+import ./valuation { Appraisal, Parcel, Refusal, is_among, is_marked_by }
 
 pub data Settings { method: Method, threshold: Threshold, criteria: Criteria }
 
@@ -61,6 +61,22 @@ spec fn has_cause(left_out: Excluded, screened: Screened, method: Method) -> Boo
   }
 }
 
+// Whether the parcel's model is among these, and it's marked as wild just if that model leaves it
+// out.
+spec fn is_marked_by_model(
+  appraisal: Appraisal,
+  models: Models,
+  accepted: [Parcel],
+  method: Method,
+) -> Bool {
+  group = appraisal.parcel.group
+  match models {
+    :whole(_) => is_marked_by(appraisal, accepted, method)
+    :by_group(each_group) => each_group.any(it => it.group == group)
+      and is_marked_by(appraisal, members_of(accepted, group), method)
+  }
+}
+
 fn fit_whole(take screened: Screened, method: Method) -> Outcome {
   claim if succeeds { accounts_for(result, old screened) }
   claim if succeeds and is_by_line(old screened.accepted) {
@@ -84,7 +100,19 @@ fn fit_by_group(take screened: Screened, column: Str, method: Method) -> Outcome
     every left_out in result.excluded { has_cause(left_out, old screened, method) }
   }
 
+  claim if succeeds {
+    every appraisal in result.appraisals {
+      is_marked_by_model(appraisal, result.models, old screened.accepted, method)
+    }
+  }
+
   grouped = groups.appraise(screened.accepted, column, method)
+  prove every appraisal in grouped.appraisals {
+    is_marked_by(appraisal, members_of(screened.accepted, appraisal.parcel.group), method)
+  } by {
+    is_marked_as_alone(appraisal, members_of(screened.accepted, appraisal.parcel.group), method)
+  }
+
   var excluded = screened.excluded + grouped.excluded
   excluded.sort_by_int(it => it.label.line)
   if grouped.models.is_empty() {
@@ -121,6 +149,16 @@ fn fit(take screened: Screened, settings: Settings) -> Outcome {
     every appraisal in result.appraisals {
       is_from_own_group(appraisal, old screened.accepted, settings.method)
     }
+  }
+
+  claim if succeeds {
+    every appraisal in result.appraisals {
+      is_marked_by_model(appraisal, result.models, old screened.accepted, settings.method)
+    }
+  }
+
+  claim if succeeds and settings.method.trim is none {
+    not result.appraisals.any(it => it.is_wild())
   }
 
   claim if succeeds {
@@ -230,6 +268,21 @@ pub fn review(file: SalesFile, settings: Settings) -> Review {
     }
   }
 
+  // Wild has the fitted parcels that are marked as wild, each once and in order.
+  claim if succeeds {
+    identical(result.wild, result.fitted.filter(it => it.is_wild()))
+  }
+
+  claim if succeeds and settings.method.trim is none { result.wild.is_empty() }
+
+  // Those are the ones that the screen leaves out of their own model, and that model is shown.
+  claim if succeeds {
+    accepted = screening.screen(file, settings.criteria).accepted
+    every appraisal in result.fitted {
+      is_marked_by_model(appraisal, result.models, accepted, settings.method)
+    }
+  }
+
   // Each valued parcel that reaches the threshold is flagged once, and no other is.
   claim if succeeds {
     every line: Int {
@@ -280,6 +333,12 @@ pub fn review(file: SalesFile, settings: Settings) -> Review {
     excluded,
     spans: file.spans,
   }
+}
+
+proof fn is_marked_as_alone(appraisal: Appraisal, members: [Parcel], method: Method) {
+  require members.size <= 1 << 48, is_from(appraisal, members, method)
+
+  claim is_marked_by(appraisal, members, method)
 }
 
 proof fn split_keeps_outliers(

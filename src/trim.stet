@@ -45,7 +45,14 @@ pub spec fn band_of(sales: [Sale], factor: Factor?) -> Band? {
 // Gives the band of a set of sales, or of that set without any one of them.
 pub type Ranking { factor: Factor?, sorted_rates: List<RateBits> }
 
+pub spec fn Ranking.is_of(self, sales: [Sale], factor: Factor?) -> Bool {
+  identical(@factor, factor) and if factor is not none { @sorted_rates == rates_of(sales).sorted() }
+}
+
 pub fn Ranking.of(sales: [Sale], factor: Factor?) -> Ranking {
+  claim result.is_of(sales, factor)
+  claim identical(result.band(), band_of(sales, factor))
+
   if factor is none { return Ranking { factor, sorted_rates: [] } }
   var sorted_rates = sales.map(sale => rate(sale).bits())
   sorted_rates.sort()
@@ -69,4 +76,34 @@ fn Ranking.band_among(self, count: Int, rate_at: fn(Int) -> RateBits) -> Band? {
   factor = try @factor
   if count < 1 { return none }
   Band { factor, lower_middle: rate_at((count - 1) / 2), upper_middle: rate_at(count / 2) }
+}
+
+// The band without a sale is the one that the other sales would have alone.
+pub proof fn band_is_the_others(ranking: Ranking, sales: [Sale], factor: Factor?, index: Int) {
+  require ranking.is_of(sales, factor), 0 <= index < sales.size
+
+  spec others = sales[..index] + sales[index + 1..]
+  claim identical(ranking.band_without(sales[index]), band_of(others, factor))
+
+  rates = rates_of(sales)
+  prove rates_of(others) == rates.without(index)
+  sorted_without(rates, index)
+}
+
+proof fn sorted_without(rates: [RateBits], index: Int) {
+  require 0 <= index < rates.size
+
+  spec all_sorted = rates.sorted()
+  claim every place in 0..rates.size - 1 {
+    rates.without(index).sorted()[place]
+      == all_sorted[if all_sorted[place] < rates[index] { place } else { place + 1 }]
+  }
+
+  prove all_sorted.has(rates[index])
+  if all_sorted.find(rates[index]) is some(first) {
+    rest = all_sorted.without(first)
+    prove is_permutation(rest, rates.without(index))
+    prove rest.sorted((a, b) => a < b)
+    prove rest == rates.without(index).sorted()
+  }
 }

@@ -56,6 +56,19 @@ pub spec fn modelled(parcels: [Parcel], method: Method) -> [Sale] {
   kept_of(sales_of(parcels), band_of(sales_of(parcels), method.trim))
 }
 
+// Whether the appraisal is marked as wild just if it's a sale that these parcels' screen leaves
+// out.
+pub spec fn is_marked_by(appraisal: Appraisal, parcels: [Parcel], method: Method) -> Bool {
+  opaque
+
+  band = band_of(sales_of(parcels), method.trim)
+  if appraisal.parcel.sale() is some(sale) and not is_kept(sale, band) {
+    band is some(limits) and identical(appraisal.wild_median, some(limits.median()))
+  } else {
+    appraisal.wild_median is none
+  }
+}
+
 pub spec fn is_among(appraisal: Appraisal, appraisals: [Appraisal]) -> Bool {
   any same in appraisals { identical(same, appraisal) }
 }
@@ -100,6 +113,16 @@ pub fn appraise(parcels: [Parcel], method: Method) -> Valuation {
   claim if succeeds {
     ridge.fit(merged_forward(modelled(parcels, method)), method.penalty) returns model
       and identical(result.model, model)
+  }
+
+  // The sales that it leaves out are the ones that are marked as wild, with their median.
+  claim if succeeds {
+    every appraisal in result.appraisals { is_marked_by(appraisal, parcels, method) }
+  }
+
+  // Wild sales don't count towards the sales that it needs.
+  claim if modelled(parcels, method).size < (if method.penalty == 0 { 6 } else { 2 }) {
+    fails Refusal.too_few_parcels(_, _)
   }
 
   // A set is refused only if it's too small, or if a fit's equations can't be solved.
@@ -165,6 +188,7 @@ pub fn appraise(parcels: [Parcel], method: Method) -> Valuation {
   appraisals.reserve(parcels.size)
   for index, parcel in parcels {
     invariant appraisals.size == index and sales_done == sales_of(parcels[..index]).size
+    invariant every appraisal in appraisals { is_marked_by(appraisal, parcels, method) }
 
     if parcel.sale() is some(sale) {
       wild_median = median_if_wild(sale, band)
