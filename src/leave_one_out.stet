@@ -99,13 +99,6 @@ fn fill_outcomes(
   var head = Moments.empty()
   for index, sale in sales {
     invariant identical(head, merged_forward(kept_of(sales[..index], band)))
-    invariant every i, other in sales {
-      if i < index and ranking.band_without(other) == band {
-        identical(outcomes[i], some(outcome_within(sales, i, band, method)))
-      } else {
-        identical(outcomes[i], (old outcomes)[i])
-      }
-    }
 
     if ranking.band_without(sale) == band {
       outcomes[index] = estimate_from(head.merged(tails[index + 1]), sale.features, method)

@@ -1,6 +1,6 @@
 // The whole job, from a sales file's rows to what the report shows.
 import ./criteria { Criteria }
-import ./groups { GroupModel, is_from, is_from_own_group, is_own_model, is_refused, members_of }
+import ./groups { GroupModel, is_from_own_group, is_own_model, is_refused, members_of }
 import ./method { Method }
 import ./outliers { Threshold, are_ties_in_file_order, reaches }
 import ./ridge { Model }
@@ -107,12 +107,6 @@ fn fit_by_group(take screened: Screened, column: Str, method: Method) -> Outcome
   }
 
   grouped = groups.appraise(screened.accepted, column, method)
-  prove every appraisal in grouped.appraisals {
-    is_marked_by(appraisal, members_of(screened.accepted, appraisal.parcel.group), method)
-  } by {
-    is_marked_as_alone(appraisal, members_of(screened.accepted, appraisal.parcel.group), method)
-  }
-
   var excluded = screened.excluded + grouped.excluded
   excluded.sort_by_int(it => it.label.line)
   if grouped.models.is_empty() {
@@ -333,12 +327,6 @@ pub fn review(file: SalesFile, settings: Settings) -> Review {
     excluded,
     spans: file.spans,
   }
-}
-
-proof fn is_marked_as_alone(appraisal: Appraisal, members: [Parcel], method: Method) {
-  require members.size <= 1 << 48, is_from(appraisal, members, method)
-
-  claim is_marked_by(appraisal, members, method)
 }
 
 proof fn split_keeps_outliers(

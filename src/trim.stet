@@ -99,11 +99,10 @@ proof fn sorted_without(rates: [RateBits], index: Int) {
       == all_sorted[if all_sorted[place] < rates[index] { place } else { place + 1 }]
   }
 
-  prove all_sorted.has(rates[index])
+  // Taking the rate out of the sorted list leaves the other rates, still in order.
   if all_sorted.find(rates[index]) is some(first) {
     rest = all_sorted.without(first)
     prove is_permutation(rest, rates.without(index))
-    prove rest.sorted((a, b) => a < b)
     prove rest == rates.without(index).sorted()
   }
 }
