@@ -54,3 +54,54 @@ Run it with `-p 1 -w 'land < building and land != "n/a" and building != "n/a"'`.
 - **One long first cell widens every excluded row.** With about 900,000 rows excluded, a disclaimer
   of 580 characters at the end made a 556 MB report. With a million, a tail of 4 KB of zero bytes
   made one of 4 GB, and took 8 GB of memory. Without them it's under 50 MB.
+
+## 2027-01-07, at f9d808b
+A second look, at what the review above left. Tried 2,000 drawn conditions on texts, patterns, dates
+and yes-or-no cells against a separate model, as `--where` and as `--sales`, and about 130 by hand.
+Also tried pipes, links, a full disk, other encodings and separators, a shuffled roll of 60,000 with
+`--by` against `--where`, and a million rows that were wide, quoted, tied or in tiny groups. Nothing
+panicked or took over 8 s. There's one new bug, a small one. The two above are still open, as no
+code has changed.
+
+### Bugs
+**3. `contains` and `starts_with` between two columns drop each row where a cell is all digits.**
+
+    parcel_id,living_area,lot_size,age,rooms,sale_price,zip,mail_address
+    A,1420,5200,48,6,228000,02134,12 Elm St 02134
+    B,1880,6400,35,7,297500,02134,14 Elm St 02134
+    C,1150,4800,62,5,166000,02135,9 Bay Rd 33101
+    D,2340,8100,12,8,391000,02135-1200,3 Oak St 02135-1200
+    E,1610,7300,41,6,249000,02135-1200,5 Oak St 02135-1200
+
+Run it with `-p 1 -w 'mail_address contains zip'`, to keep the owners who live nearby.
+- Right: fit A, B, D and E, with C outside the condition. Only texts can contain one another, and
+  every cell here can be read as one. `mail_address contains "02134"` does find A and B.
+- Seen: exit 0, with only D and E fitted. A, B and C are excluded as "can't test the condition on
+  mail_address, zip", though neither cell is missing or invalid (SPEC.md, and NOTES.md's rule 2).
+  `not contains` fits no row, where it should pass C. `starts_with` can't test 1234 against 12.
+
+### For the owner to decide
+- **Small groups flag many sound parcels, with no warning.** In 1,000 groups of 7 sales with only
+  normal noise, `-p 0` flagged 20% of the parcels, and `-p 0.1` 9%. With 10 sales it's 4%, and with
+  30 it's 0.6%. The threshold is the same however few sales measure the spread.
+- **Two identical sales make a group's model look exact.** Add to examples/roll.csv a group with two
+  like units sold at 200000, and a third that's unsold and assessed at 200100. README.md's run then
+  lists that $100 first, at 408.25, above R-8's $192,257. The only warning is about the two sales.
+- **An id that's written two ways hides an outlier.** Repeat E-106's row in examples/sales.csv as
+  `e-106`, or with a byte order mark before it, which doesn't show. With `-p 0.1`, each row helps to
+  predict the other, -16.05 becomes -2.67, and nothing is flagged. Ids are compared exactly.
+- **An id such as `N/A` counts as one parcel.** All but the first such row are "already in the fit".
+- **A row of totals is fitted as a parcel, even with `--trim`,** since its rate is ordinary. Add
+  `TOTAL,,,29010,101000,477,106,4048000` to examples/sales.csv, and `-p 0.1 --trim 1.5` no longer
+  flags R-204, nor the total. Typing 1964 for E-103's age also hides R-204, but E-103 is flagged.
+- **An assessed value on a parcel's other row is ignored.** In examples/roll.csv, move E-5's 342000
+  to an unsold row of the same id, as when a roll is joined to its sales. E-5 is no longer flagged.
+  A warning counts one parcel with no usable assessed value, though the file has one for it.
+- **Two columns of ids are compared as numbers where they can be.** `parcel_id != parent_id` can't
+  test 1002A against 1002, and takes 12.10 and 12.1 for the same parcel.
+- **A number in quotes is put in order as a text,** as NOTES.md says, with no warning. On
+  examples/sales.csv, `sale_price < "90000"` fits all 14 sales, though the cheapest is 166000.
+- **A time with no offset isn't a date.** `sale_date >= 2026-01-01` excludes a row with
+  `2026-03-01 10:00:00`, as databases often write it, though only its day is needed.
+- **Columns that nothing reads still take memory.** A million rows with 66 short columns (180 MB)
+  took 3.3 GB and 8 s, against README.md's 750 MB and 2 or 3 s.
