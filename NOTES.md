@@ -1,16 +1,5 @@
 # Notes
 
-## Open questions
-- Does `--trim` screen a group once, or each of its models once? A group's median depends on every
-  price in it. So with one screen, a parcel's own price could decide which of its neighbours are
-  wild, and move its own prediction, against rule 1. Each leave-one-out model therefore screens its
-  own sales, by their own median. The two readings differ only if a sale is near a bound, or if a
-  group is tiny. Such a sale can be listed under Wild and still help to predict another, or the reverse.
-- Should `--trim` change how a repeated row is worded? The ticket's third case lists one as
-  `parcel_id is already in the fit`, where the program has always added `, from an earlier line`.
-  Reports without `--trim` mustn't change, so only a report with it has the shorter words. If that
-  case has a slip, remove `reason_text` from src/report.stet.
-
 ## Rules that must always hold
 1. A parcel's prediction comes only from other parcels' fitted sales in its own group: never from
    its own price, on any row with its id, nor from an assessed value. With `--trim`, its own price
@@ -49,6 +38,8 @@
 - With `--trim`, a sale is wild for a model if its price per unit of living area is more than the
   factor times the median of that model's sales, or less than the median over the factor. A rate
   that's on a bound is kept, even if rounding puts it just outside.
+- Each leave-one-out model screens its own sales, by their own median, as rule 1 needs. So a sale
+  can be listed under Wild and still help to predict another, or the reverse.
 - A wild sale's parcel counts as fitted everywhere, including a group's `fitted` cell. Its row is
   chosen before the screen, so a parcel's wild sale isn't replaced by its next one.
 - A wild sale's parcel is predicted as any fitted one is, so it ties with a parcel that's alike only

@@ -1274,7 +1274,7 @@ test "a parcel's other rows aren't screened" with scenarios {
 
     Excluded (1)
     line  parcel  reason
-      10  A-1     parcel_id is already in the fit
+      10  A-1     parcel_id is already in the fit, from an earlier line
     """
   command = "- -p 0 --trim 2.5"
   with_tool(() => {

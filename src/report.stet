@@ -2,10 +2,8 @@
 import printf
 import unicode
 import ./criteria { Criteria }
-import ./exclusion { Reason }
 import ./features { Feature }
 import ./groups { GroupModel }
-import ./method { Method }
 import ./review { Models, Review }
 import ./ridge { Model }
 import ./sales_file { Span }
@@ -30,7 +28,7 @@ pub fn write(review: Review) -> Text {
       } else {
         "\nUnsold ({review.unsold.size})\n{appraisal_table(review.unsold, review.settings.criteria)}"
       })
-      + "\nExcluded ({review.excluded.size})\n{exclusion_table(review.excluded, review.settings.method)}"
+      + "\nExcluded ({review.excluded.size})\n{exclusion_table(review.excluded)}"
       + span_section(review.spans)
   )
 
@@ -48,7 +46,7 @@ pub fn write(review: Review) -> Text {
       + wild_section(review),
     "Fitted ({review.fitted.size})\n{appraisal_table(review.fitted, review.settings.criteria)}"
       + unsold_section(review),
-    "Excluded ({review.excluded.size})\n{exclusion_table(review.excluded, review.settings.method)}",
+    "Excluded ({review.excluded.size})\n{exclusion_table(review.excluded)}",
   ]
   sections.join("\n") + span_section(review.spans)
 }
@@ -229,16 +227,7 @@ fn wild_table(wild: [Appraisal], criteria: Criteria) -> Text {
   unicode.format_table(rows, alignments(rows[0]))
 }
 
-// A trimmed report words a repeat more briefly. NOTES.md asks whether that's meant.
-fn reason_text(reason: Reason, method: Method) -> Text {
-  if method.trim is not none and reason is :field(column, :repeated) {
-    "{column} is already in the fit"
-  } else {
-    reason.describe()
-  }
-}
-
-fn exclusion_rows(excluded: [Excluded], method: Method) -> List<List<Text>> {
+fn exclusion_rows(excluded: [Excluded]) -> List<List<Text>> {
   // Below the headings, each parcel has one row, in order.
   claim result.size == excluded.size + 1
   claim every i, parcel in excluded { starts_with_label(result[i + 1], parcel.label) }
@@ -246,16 +235,16 @@ fn exclusion_rows(excluded: [Excluded], method: Method) -> List<List<Text>> {
   var rows = List<List<Text>>()
   rows.push(["line", "parcel", "reason"])
   for parcel in excluded {
-    reasons = parcel.reasons.map(reason => reason_text(reason, method)).join("; ")
+    reasons = parcel.reasons.map(reason => reason.describe()).join("; ")
     rows.push(label_cells(parcel.label) + [reasons])
   }
 
   rows
 }
 
-fn exclusion_table(excluded: [Excluded], method: Method) -> Text {
+fn exclusion_table(excluded: [Excluded]) -> Text {
   if excluded.is_empty() { return "" }
-  unicode.format_table(exclusion_rows(excluded, method), [:right, :left, :left])
+  unicode.format_table(exclusion_rows(excluded), [:right, :left, :left])
 }
 
 fn span_section(spans: [Span]) -> Text {

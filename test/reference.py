@@ -270,7 +270,8 @@ def screen_roll(parcels, by, assessed, sales):
     for parcel in sold + unsold:
         first = next(other for other in sold + unsold if other["parcel_id"] == parcel["parcel_id"])
         if parcel["parcel_id"] and first is not parcel:
-            fault = f"is taken from line {first['line']}" if by or assessed else "is already in the fit"
+            fault = (f"is taken from line {first['line']}" if by or assessed
+                     else "is already in the fit, from an earlier line")
             excluded[parcel["line"]] = [f"parcel_id {fault}"]
     return *([p for p in rows if p["line"] not in excluded] for rows in (sold, unsold)), excluded
 
