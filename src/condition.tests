@@ -204,3 +204,90 @@ test "a cell is compared with a time as a moment" {
   expect objections(typed, each("2026-03-15T13:00:00+02:00,", "2026-03-15,"))
     == "outside the condition on a"
 }
+
+table Literal | typed: Str {
+  text        | `"Elm"`
+  number      | "10"
+  date        | "2026-03-02"
+  time        | "2026-03-02T12:00:00Z"
+  yes_no      | "true"
+}
+
+const cells_of_each_kind: List<Text> = [
+  "",
+  "9",
+  "10",
+  "010.0",
+  "1",
+  "Yes",
+  "Elm",
+  "10 elm",
+  "%0",
+  "2026-03-02",
+  "2026-03-02T00:00:00Z",
+  "2026-03-02T15:00:00Z",
+  "2026-03-02T09:00:00-08:00",
+]
+
+// A file with a row for each pair of those cells.
+fn every_pair() -> sales_file.SalesFile {
+  rows = cells_of_each_kind.flat_map(a => cells_of_each_kind.map(b => "\n1,1,1,1,1,{a},{b}"))
+  sales_file.read(names + rows.join(""))
+}
+
+// The condition's answer for each row, as `Drawn.truth` gives one.
+fn truths(typed: Str, file: sales_file.SalesFile) -> List<Int> {
+  wanted = parse(typed)
+  file.rows.map(row => wanted.answer(file.header, row).map(it => if it { 1 } else { -1 }) else 0)
+}
+
+// A condition with clauses of every sort.
+type Mixed =
+  | columns(Column, Operator, Column)
+  | value(Column, Operator)
+  | listed(Column)
+  | blank(Column)
+  | negated(Mixed)
+  | both(Mixed, Mixed)
+  | either(Mixed, Mixed)
+
+// Each column is only ever compared with its own literal, so that the condition is accepted.
+fn Mixed.typed(self, literals: [Literal; 2]) -> Text {
+  match self {
+    :columns(left, operator, right) => "{left.name} {operator.typed} {right.name}"
+    :value(column, operator) => "{column.name} {operator.typed} {literals[Int(column)].typed}"
+    :listed(column) => "{column.name} in ({literals[Int(column)].typed})"
+    :blank(column) => "{column.name} = null"
+    :negated(inner) => "not ({inner.typed(literals)})"
+    :both(left, right) => "({left.typed(literals)}) and ({right.typed(literals)})"
+    :either(left, right) => "({left.typed(literals)}) or ({right.typed(literals)})"
+  }
+}
+
+test "two columns compare as they do alone, whatever else the condition says" (
+  operator: Operator,
+  rest: Mixed,
+  literals: [Literal; 2],
+) {
+  file = every_pair()
+  comparison = "a {operator.typed} b"
+  other = rest.typed(literals)
+  alone = truths(comparison, file)
+  others = truths(other, file)
+  expect truths("{comparison} and ({other})", file)
+    == List.filled_by(alone.size, row => min(alone[row], others[row]))
+  expect truths("({other}) or not {comparison}", file)
+    == List.filled_by(alone.size, row => max(-alone[row], others[row]))
+}
+
+test "and never lets in a row that one of its sides leaves out" (
+  left: Mixed,
+  right: Mixed,
+  literals: [Literal; 2],
+) {
+  file = every_pair()
+  joined = truths(Mixed.both(left, right).typed(literals), file)
+  for side in [left, right] {
+    for row, truth in truths(side.typed(literals), file) { expect truth == 1 or joined[row] != 1 }
+  }
+}
