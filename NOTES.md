@@ -15,6 +15,8 @@
 7. No report comes from a file with a later header that differs from its first.
 8. A report warns of missing ids exactly when a valued parcel has none, and the count is right.
 9. Wild has exactly the sales that the screen left out of the models shown, each once.
+10. In a condition that's accepted, each comparison of two columns has the same answer for a row as
+    it has alone, so `and` never lets in a row that one of its sides leaves out.
 
 ## Other rules
 - A parcel's "assessment" is its `--assessed` cell, or without that option its sale price. Its
@@ -84,6 +86,8 @@
 - Flags are chosen and sorted before rounding for display, and ties keep the file's order.
 - A condition reads a cell as the kind of value that it's compared with, so `age < "9"` compares
   texts. It can't compare one column with values of two kinds. `=` on texts minds case.
+- Compared with another column, a cell is read as a number, a date or a time if it is one, and
+  otherwise as a text. Cells of different kinds can't be tested, except a date and a time.
 - Dates are written 2026-12-31, and times 2026-12-31T10:00:00Z or with an offset. They're two kinds.
   Compared with a date, a cell's time counts as the day that's written in it. Compared with a time,
   in the condition or in another column, a cell's date counts as midnight in UTC.

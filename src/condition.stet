@@ -1,6 +1,6 @@
 // An analyst's condition on a sales file's columns, such as: neighbourhood = "Elmwood" and age < 50
 import decimal
-import filters { Filter, Operand, Value }
+import filters { Comparison, Filter, Name, Operand, Value }
 import time
 import ./exclusion { Fault, Reason }
 import ./sales_file { Header, Row, column_name }
@@ -12,7 +12,21 @@ type Kind = text | number | date | time | yes_no
 // The columns that a condition names. One that's never compared with a value has no kind.
 type Columns = Map<Text, Kind?>
 
-pub type Condition { pub readonly typed: Text, filter: Filter, columns: Columns }
+// A filter gives a column one value for the whole condition, but two columns have to compare as
+// they do alone. So a condition is split into clauses, each of which reads its own cells.
+type Clause =
+  | all_of(List<Clause>)
+  | any_of(List<Clause>)
+  | none_of(List<Clause>)
+  | one_column(Text, Filter)
+  | two_columns(Text, Comparison, Text)
+
+pub type Condition {
+  pub readonly typed: Text,
+  clause: Clause,
+  columns: Columns,
+  ordered_texts: List<Text>,
+}
 
 pub type BadCondition =
   | syntax(Text)
@@ -24,45 +38,43 @@ pub type BadCondition =
 pub fn parse(typed: Str) -> Condition {
   filter = filters.parse(typed) catch e { fail BadCondition.syntax(e.public_message()) }
   var columns = Columns()
-  collect_columns(filter, edit columns)
-  Condition { typed, filter, columns }
+  clause = clause_of(filter, edit columns)
+  Condition { typed, clause, columns, ordered_texts: ordered_texts(filter) }
 }
 
-// The parser limits how deeply a filter nests.
-fn collect_columns(filter: Filter, edit columns: Columns) {
+// Also adds the filter's columns to `columns`. The parser limits how deeply a filter nests.
+fn clause_of(filter: Filter, edit columns: Columns) -> Clause {
   match filter {
-    :all_of(parts) | :any_of(parts) | :none_of(parts) => for part in parts {
-      collect_columns(part, edit columns)
-    }
+    :all_of(parts) => :all_of(parts.map(part => clause_of(part, edit columns)))
+    :any_of(parts) => :any_of(parts.map(part => clause_of(part, edit columns)))
+    :none_of(parts) => :none_of(parts.map(part => clause_of(part, edit columns)))
     // It would have the same answer for every row, so it's a mistake such as "sale date" >= "2026".
     :compare(:value(_), _, :value(_)) | :one_of(:value(_), _) | :is_null(:value(_)) =>
       fail BadCondition.syntax("a comparison has no column. Write a column's name without quotes")
-    :compare(left, _, right) => {
-      note_use(left, if right is :value(value) { kind_of(value) } else { none }, edit columns)
-      note_use(right, if left is :value(value) { kind_of(value) } else { none }, edit columns)
-    }
-    :one_of(operand, values) => {
-      note_use(operand, none, edit columns)
-      for value in values { note_use(operand, kind_of(value), edit columns) }
-    }
-    :is_null(operand) => note_use(operand, none, edit columns)
+    :compare(:field(left), comparison, :field(right)) =>
+      :two_columns(note_use(left, [], edit columns), comparison, note_use(right, [], edit columns))
+    :compare(:field(name), _, :value(value)) | :compare(:value(value), _, :field(name)) =>
+      :one_column(note_use(name, [value], edit columns), filter)
+    :one_of(:field(name), values) => :one_column(note_use(name, values, edit columns), filter)
+    :is_null(:field(name)) => :one_column(note_use(name, [], edit columns), filter)
     :exists(name, _) => fail BadCondition.relation(name.text)
   }
 }
 
-fn note_use(operand: Operand, kind: Kind?, edit columns: Columns) {
-  :field(name) = operand else return
+// Notes that a column is compared with these values, and returns its name as the header has it.
+fn note_use(name: Name, values: [Value], edit columns: Columns) -> Text {
   if name.levels_up > 0 {
     fail BadCondition.syntax("a column's name can't start with ^")
   }
 
   column = column_name(name.text)
   edit known = columns.get_or_insert(column, none)
-  if known is none {
+  for kind in values.filter_map(value => kind_of(value)) {
+    if known is not none and known != some(kind) { fail BadCondition.mixed_kinds(column) }
     known = kind
-  } else if kind is not none and kind != known {
-    fail BadCondition.mixed_kinds(column)
   }
+
+  column
 }
 
 fn kind_of(value: Value) -> Kind? {
@@ -91,13 +103,23 @@ fn read_date(cell: Str) -> Value? {
 
 fn read_cell(cell: Str, kind: Kind?) -> Value {
   match kind {
-    some(:text) => :text(cell)
+    some(:text) | none => :text(cell)
     some(:number) => read_number(cell) else fail Fault.not_a_number
     some(:date) => read_date(cell) else fail Fault.not_a_date
     some(:time) => read_date_or_time(cell) else fail Fault.not_a_date
     some(:yes_no) => :bool(cell.to_bool() else fail Fault.not_yes_or_no)
-    none => read_number(cell) else read_date_or_time(cell) else :text(cell)
   }
+}
+
+// A cell that's compared with another is read as what it looks like.
+fn read_beside_cell(cell: Str?) -> Value {
+  text = cell else return :null
+  read_number(text) else read_date_or_time(text) else :text(text)
+}
+
+fn compare_cells(left: Str?, comparison: Comparison, right: Str?) -> Bool? {
+  Filter.compare(:value(read_beside_cell(left)), comparison, :value(read_beside_cell(right)))
+    .evaluate(_ => none, (_, _) => none)
 }
 
 // The texts that <, <=, > or >= compare, read as column names. With any other operator, a text that
@@ -128,7 +150,7 @@ pub fn check_not_columns(texts: [Text], header: Header) {
 // Fails unless the file has exactly one column for each name in the condition, and none for a text
 // that it puts in order.
 pub fn Condition.check_columns(self, header: Header) {
-  check_not_columns(ordered_texts(@filter), header)
+  check_not_columns(@ordered_texts, header)
   for column, _ in @columns {
     if not header.names.has(column) { fail BadCondition.unknown_column(column) }
     header.check_has(column)
@@ -137,15 +159,42 @@ pub fn Condition.check_columns(self, header: Header) {
 
 // Whether the row meets the condition, or none if that hangs on a cell that can't be read.
 pub fn Condition.answer(self, header: Header, row: Row) -> Bool? {
-  var values = filters.Record()
-  for column, kind in @columns {
-    values[column] = match header.cell(row, column) {
-      none => :null
-      some(cell) => read_cell(cell, kind) catch _ { continue }
+  @answer_to(@clause, header, row)
+}
+
+fn Condition.answer_to(self, clause: Clause, header: Header, row: Row) -> Bool? {
+  match clause {
+    :all_of(parts) => not try @any_answers(parts, false, header, row)
+    :any_of(parts) => @any_answers(parts, true, header, row)
+    :none_of(parts) => not try @any_answers(parts, true, header, row)
+    :one_column(column, filter) => {
+      value = try @value_in(header, row, column)
+      filter.evaluate(_ => value, (_, _) => none)
+    }
+    :two_columns(left, comparison, right) =>
+      compare_cells(header.cell(row, left), comparison, header.cell(row, right))
+  }
+}
+
+// Whether any of the parts has the answer that's sought, or none if that hangs on one with no
+// answer.
+fn Condition.any_answers(self, parts: [Clause], sought: Bool, header: Header, row: Row) -> Bool? {
+  var is_known = true
+  for part in parts {
+    match @answer_to(part, header, row) {
+      some(answer) => if answer == sought { return true }
+      none => is_known = false
     }
   }
 
-  @filter.evaluate(name => values.get(column_name(name.text)), (_, _) => none)
+  if is_known { false } else { none }
+}
+
+// The row's cell in one of the condition's columns, or none if it can't be read as that column's
+// kind.
+fn Condition.value_in(self, header: Header, row: Row, column: Str) -> Value? {
+  cell = header.cell(row, column) else return :null
+  read_cell(cell, @columns[column]) catch _ { none }
 }
 
 // What's wrong with the row's cell in a column, if the condition names that column.
