@@ -1556,3 +1556,108 @@ test "a clause about dates doesn't make two columns of times compare as days" wi
     expect run_command(command, input: input) == CommandResult { stdout: "{report}\n" }
   })
 }
+
+test "a byte order mark doesn't let a repeated parcel predict itself" with scenarios {
+  input = """
+    parcel_id,living_area,lot_size,age,rooms,sale_price
+    E-101,1420,5200,48,6,228000
+    E-102,1880,6400,35,7,297500
+    E-103,1150,4800,62,5,166000
+    E-104,2340,8100,12,8,391000
+    E-105,1610,7300,41,6,249000
+    E-107,1290,6100,55,6,201500
+    E-108,2720,9400,6,9,446000
+    E-110,1530,4500,18,5,262000
+    E-106,1850,6300,33,7,189000
+    \u{feff}E-106,1850,6300,33,7,189000
+    \u{feff}
+    \u{feff}"E-101",1420,5200,48,6,228000
+    \u{feff}E-111,1970,8800,67,8,291000
+    """
+  report = """
+    Penalty: 0.1
+    Threshold: 3
+    Parcels: 10 fitted, 2 excluded
+
+    Coefficients
+    intercept      78395.04
+    living_area    107.3686
+    lot_size      18.373395
+    age          -1180.9326
+    rooms        -11250.526
+
+    Flagged (1)
+    line  parcel  sale_price  predicted    residual  standardized
+      10  E-106    189000.00  300847.63  -111847.63        -20.71
+
+    Fitted (10)
+    line  parcel  sale_price  predicted    residual  standardized
+       2  E-101    228000.00  191952.29    36047.71          0.71
+       3  E-102    297500.00  272371.68    25128.32          0.50
+       4  E-103    166000.00  157445.29     8554.71          0.15
+       5  E-104    391000.00  366778.02    24221.98          0.45
+       6  E-105    249000.00  302886.51   -53886.51         -0.81
+       7  E-107    201500.00  191360.69    10139.31          0.16
+       8  E-108    446000.00  422622.34    23377.66          0.35
+       9  E-110    262000.00  226865.64    35134.36          0.50
+      10  E-106    189000.00  300847.63  -111847.63        -20.71
+      14  E-111    291000.00  260994.27    30005.73          0.37
+
+    Excluded (2)
+    line  parcel  reason
+      11  E-106   parcel_id is already in the fit, from an earlier line
+      13  E-101   parcel_id is already in the fit, from an earlier line
+    """
+  command = "- -p 0.1"
+  with_tool(() => {
+    expect run_command(command, input: input) == CommandResult { stdout: "{report}\n" }
+  })
+}
+
+test "a byte order mark is no part of a group's name" with scenarios {
+  input = """
+    neighbourhood,parcel_id,living_area,lot_size,age,rooms,sale_price
+    Elmwood,A,1420,5200,48,6,228000
+    Elmwood,B,1880,6400,35,7,297500
+    Elmwood,C,1150,4800,62,5,166000
+    Elmwood,D,2340,8100,12,8,391000
+    Elmwood,E,1610,7300,41,6,249000
+    Elmwood,F,1290,6100,55,6,201500
+    \u{feff}Elmwood,G,2720,9400,6,9,446000
+    Elmwood,H,1530,4500,18,5,262000
+    \u{feff}"Elmwood",I,1970,8800,67,8,291000
+    \u{feff},J,2180,6700,29,7,338500
+    """
+  report = """
+    Penalty: 1
+    Threshold: 3
+    By: neighbourhood
+    Parcels: 9 fitted, 1 excluded
+
+    Coefficients
+    group    fitted  intercept  living_area   lot_size         age      rooms
+    Elmwood       9  73710.274    64.014658  5.5058915  -1415.8517  16725.505
+
+    Flagged (0)
+
+    Fitted (9)
+    line  parcel  group    sale_price  predicted   residual  standardized
+       2  A       Elmwood   228000.00  224774.51    3225.49          0.32
+       3  B       Elmwood   297500.00  296367.69    1132.31          0.11
+       4  C       Elmwood   166000.00  171072.65   -5072.65         -0.48
+       5  D       Elmwood   391000.00  382701.18    8298.82          0.79
+       6  E       Elmwood   249000.00  264774.96  -15774.96         -1.61
+       7  F       Elmwood   201500.00  215649.56  -14149.56         -1.49
+       8  G       Elmwood   446000.00  440860.83    5139.17          0.45
+       9  H       Elmwood   262000.00  245446.53   16553.47          1.43
+      10  I       Elmwood   291000.00  278657.87   12342.13          1.02
+
+    Excluded (1)
+    line  parcel  reason
+      11  J       neighbourhood is missing
+    """
+  command = "- -p 1 --by neighbourhood"
+  with_tool(() => {
+    expect run_command(command, input: input) == CommandResult { stdout: "{report}\n" }
+  })
+}
