@@ -1,7 +1,7 @@
 // These tests run the real main on a simulated machine.
 import random
 import server/scenarios { CommandResult, run_command, start_command }
-import ./drawn_sales { DrawnFile, DrawnRow, draw_file, model_columns }
+import ./drawn_sales { DrawnFile, DrawnRow, draw_file, last_line, model_columns }
 
 const sample: [u8] = embed "../examples/sales.csv"
 const sample_report: [u8] = embed "../examples/report.txt"
@@ -1660,4 +1660,50 @@ test "a byte order mark is no part of a group's name" with scenarios {
   with_tool(() => {
     expect run_command(command, input: input) == CommandResult { stdout: "{report}\n" }
   })
+}
+
+// Puts one or two byte order marks at the start of some of these lines.
+fn with_marks(text: Str, lines: [Int], seed: Int) -> Text {
+  var rng = random.new(seed), marked = "", line = 1, previous = '\n'
+  for char in text.chars {
+    starts_line = previous == '\n' or (previous == '\r' and char != '\n')
+    if starts_line {
+      if lines.has(line) { marked.add("\u{feff}".repeat(rng.below(3))) }
+      line += 1
+    }
+
+    marked.push_char(char)
+    previous = char
+  }
+
+  marked
+}
+
+test "byte order marks before any rows or blank lines change nothing in a report" (seed: u32)
+    with scenarios {
+  written = draw_file(seed).written()
+
+  // A file that's joined to itself has repeats, and a later header.
+  text = "{written.text}\n{written.text.trim_prefix("\u{feff}")}"
+  file = sales_file.read(text)
+  outside_quotes = List
+    .filled_by(last_line(text), index => index + 1)
+    .filter(line => not file.spans.any(span => span.first < line <= span.last))
+  command = each("- -p 1", "- -p 1 -b note -a year -s 'year > 2020'")
+  with_tool(() => {
+    expect run_command(command, input: with_marks(text, outside_quotes, seed))
+      == run_command(command, input: text)
+  })
+}
+
+// Why a file is unusable, or else the lines that its quotes join.
+fn verdict_on_quotes(lines: [Text]) -> Text {
+  file = sales_file.read(lines.join("\n")) catch problem { return messages.unusable(problem) }
+  "{file.spans}"
+}
+
+test "byte order marks don't change which stray quotes are refused or pointed out" (seed: u32) {
+  // Without the street's column, a mark comes just before one of a parcel's numbers.
+  lines = with_stray_quotes(seed).map(line => "{line.cut(',').1 else ""}")
+  expect verdict_on_quotes(lines.map(line => "\u{feff}{line}")) == verdict_on_quotes(lines)
 }
