@@ -17,6 +17,7 @@
 9. Wild has exactly the sales that the screen left out of the models shown, each once.
 10. In a condition that's accepted, each comparison of two columns has the same answer for a row as
     it has alone, so `and` never lets in a row that one of its sides leaves out.
+11. Putting a byte order mark at the start of any rows changes nothing in the report.
 
 ## Other rules
 - A parcel's "assessment" is its `--assessed` cell, or without that option its sale price. Its
@@ -62,15 +63,16 @@
   numbers. Any other row of several lines is read as one parcel, as real files have long notes. The
   report warns of it, and ends with a list of such rows' lines.
 - A later row is a header if its cells, read as column names, include at least three of the five
-  required names. A byte order mark at its start is ignored. With just the first header's names, in
-  the same order, it's an excluded row. Otherwise the file is unusable, whatever the condition, and
-  the first such row's line is given.
+  required names. With just the first header's names, in the same order, it's an excluded row.
+  Otherwise the file is unusable, whatever the condition, and the first such row's line is given.
+- Byte order marks at the start of a row, before or just inside its first quote, are no part of its
+  first cell, and a line with only marks is blank. A mark anywhere else in a cell is kept.
 - A line ends in LF, CR LF or a lone CR, and a file may mix them. They count between quotes too.
 - Column names ignore ASCII case, and a space in one counts as `_`. Spaces around a cell are ignored.
   That includes no-break and other Unicode spaces, except outside a quoted cell's quotes.
 - A parcel with no id is valued, and is known by its line. Such rows can't be matched, so each counts
   as its own parcel, in rule 1 too. Their warning comes straight after the `Parcels:` line, and
-  doesn't count excluded rows. Ids are compared exactly.
+  doesn't count excluded rows.
 - A penalty of zero needs six sales, so that the four coefficients and the intercept are still
   determined with one left out. Any other penalty needs two.
 - With a penalty of zero, or one too small to matter, the fit is also refused if a feature is

@@ -81,7 +81,7 @@ pub fn read(text: Str) -> SalesFile {
 
   spans = rows.filter_map(row => span_of(row))
   headings = rows.remove(0)
-  header = Header { names: headings.cells.map(cell => column_name(cell)) }
+  header = Header { names: names_in(headings) }
   for column in required_columns { header.check_has(column) }
   if header.names.has(id_column) { header.check_has(id_column) }
 
@@ -93,22 +93,12 @@ pub fn read(text: Str) -> SalesFile {
     if hides_parcel(header, row, own_parcels: 1) { fail Unusable.joined_parcels(row.line) }
   }
 
-  check_later_headers(headings, rows, lf_text)
-  SalesFile { header, rows, spans }
-}
-
-// Every row is read by the first header, so exports can be joined only if their headers agree.
-fn check_later_headers(first: Row, rows: [Row], lf_text: Str) {
-  unmarked = rows_after_marks(lf_text)
-  var header_end = 0
-  for as_read in rows {
-    if as_read.line <= header_end { continue }
-    row = unmarked.get(as_read.line) else as_read
-    if is_header(row) {
-      if names_in(row) != names_in(first) { fail Unusable.second_header(row.line) }
-      header_end = span_of(row)?.last else row.line
-    }
+  // Every row is read by the first header, so exports can be joined only if their headers agree.
+  for row in rows {
+    if is_header(row) and names_in(row) != header.names { fail Unusable.second_header(row.line) }
   }
+
+  SalesFile { header, rows, spans }
 }
 
 fn is_header(row: Row) -> Bool {
@@ -120,41 +110,13 @@ fn is_header(row: Row) -> Bool {
 }
 
 fn starts_like_required_name(cell: Str) -> Bool {
-  [first, second, ..] = unicode.trim(cell.trim_prefix(byte_order_mark)).bytes else return false
+  [first, second, ..] = unicode.trim(cell).bytes else return false
   first.is_letter() and required_columns.any(column => {
     column[0] == first.lower_ascii() and column[1] == second.lower_ascii()
   })
 }
 
-// A byte order mark may also be inside the first cell's quotes.
-fn names_in(row: Row) -> List<Text> {
-  List.filled_by(row.cells.size, index => {
-    cell = row.cells[index]
-    column_name(if index == 0 { cell.trim_prefix(byte_order_mark) } else { cell })
-  })
-}
-
-// A byte order mark in mid-file keeps a quote after it from opening a cell, which can split a name
-// over several cells or rows. So if a mark's line has a quote, this reads its row again as the
-// start of a file. It returns those rows by their lines.
-fn rows_after_marks(lf_text: Str) -> Map<Size, Row> {
-  exports = lf_text.split_text("\n{byte_order_mark}")
-  var rows = Map<Size, Row>(), lines_above = 0
-  for index in 1..exports.size {
-    lines_above += exports[index - 1].count("\n") + 1
-    if not exports[index].cut('\n').0.has('"') { continue }
-
-    strict = strict_csv(exports[index])
-    var reader = csv.reader(strict, ',')
-
-    // If that isn't CSV, the quote was a stray one, and the row stands as it was first read.
-    has_row = reader.next() catch _ { continue }
-    line = lines_above + reader.line
-    if has_row { rows[line] = Row { line, cells: reader.row } }
-  }
-
-  rows
-}
+fn names_in(row: Row) -> List<Text> { row.cells.map(cell => column_name(cell)) }
 
 // Returns none for a row on one line.
 fn span_of(row: Row) -> Span? {
@@ -164,7 +126,11 @@ fn span_of(row: Row) -> Span? {
 
 fn hides_parcel(header: Header, row: Row, own_parcels: Int) -> Bool {
   if span_of(row) is none { return false }
-  row.cells.any(cell => is_between_dittos(cell)) or parcels_joined(header, row) > own_parcels
+
+  // The lines between its quotes may be meant as rows, so their marks mustn't disguise them.
+  cells = row.cells.map(cell => cell.split('\n').map(line => without_marks(line)).join("\n"))
+  cells.any(cell => is_between_dittos(cell))
+    or parcels_joined(header, Row { line: row.line, cells }) > own_parcels
 }
 
 // A ditto mark is alone in its cell, so what's between two of them starts and ends where cells do.
@@ -199,17 +165,37 @@ fn looks_like_parcel(header: Header, row: Row) -> Bool {
     and required_columns.count(column => header.cell(row, column)?.to_float() is not none) >= 3
 }
 
-// A quote inside a cell, as in 12" main, shouldn't cost the analyst the whole file.
+// Each export in a joined file may start with a byte order mark.
+fn without_marks(text: Str) -> Str {
+  var rest = text
+  while rest.strip_prefix(byte_order_mark) is some(after) { rest = after }
+  rest
+}
+
+// Also drops the marks that start a row, which would keep a quote after them from opening a cell.
 fn strict_csv(lf_text: Str) -> Text {
-  csv.repair(lf_text, ',', csv.Leniency { quotes: :allow_bare, trim_around_quotes: true })
+  // A quote inside a cell, as in 12" main, shouldn't cost the analyst the whole file.
+  leniency = csv.Leniency { quotes: :allow_bare, trim_around_quotes: true }
+  var repairer = csv.Repairer.new(',', leniency, lf_text.size), strict = List<u8>()
+  for line in lf_text.split('\n') {
+    repairer.add(if repairer.is_in_quotes() { line } else { without_marks(line) }, edit strict)
+    repairer.add("\n", edit strict)
+  }
+
+  repairer.end(edit strict)
+  strict.into_text() else panic("a repair only adds and drops ASCII")
 }
 
 fn read_rows(lf_text: Str) -> List<Row> {
   strict = strict_csv(lf_text)
   var reader = csv.reader(strict, ','), rows = List<Row>()
   while reader.next() {
-    is_blank = reader.row is [cell] and unicode.trim(cell).is_empty() and not cell.has('\n')
-    if not is_blank { rows.push(Row { line: reader.line, cells: reader.row }) }
+    var cells = copy reader.row
+
+    // A program that took a mark for a part of the first cell will have put it inside the quotes.
+    if cells[0].starts_with(byte_order_mark) { cells[0] = without_marks(reader.row[0]) }
+    is_blank = cells is [cell] and unicode.trim(cell).is_empty() and not cell.has('\n')
+    if not is_blank { rows.push(Row { line: reader.line, cells }) }
   }
 
   rows

@@ -157,11 +157,29 @@ test "a header is found at the end of a line that was never ended" {
 }
 
 test "a stray quote after a byte order mark can't hide a header" {
-  rows = [names, "\u{feff}\"1,1,1,1,1", "age,rooms,lot_size", each("2,2,2,2,2", `2,2,2,2,2"`)]
-  expect read(rows.join("\n")) fails :second_header(3)
+  text = [names, "\u{feff}\"1,1,1,1,1", "age,rooms,lot_size", "2,2,2,2,2"].join("\n")
+  expect read(text) fails :not_csv(csv.ParseError { line: 2, kind: :unclosed_quote })
+  expect read(text + "\"") fails :joined_parcels(2)
 }
 
 test "names in a note don't make a header" {
   note = "\"see\n{each("", "\u{feff}")}age,rooms,lot_size,\nabove\""
   expect read("{names},note\n1,1,1,1,1,{note}\n2,2,2,2,2,").rows.size == 2
+}
+
+test "marks are no part of a row's first cell, on either side of its quote" {
+  marks = "\u{feff}".repeat(each(1, 2))
+  first = each("{marks}A", "{marks}\"A\"", "{marks} \"A\"", "\"{marks}A\"")
+  file = read("{marks}parcel_id,{names}\n{marks}\n{marks} \n{first},1,1,1,1,1\n{marks}")
+  expect file.rows.map(row => (Int(row.line), "{file.header.cell(row, id_column) else ""}"))
+    == [(4, "A")]
+}
+
+test "a mark that doesn't start a row is kept, even at the start of a line in a note" {
+  file = read("note,{names}\n\"a\n\u{feff}b\",\u{feff}1,1,1,1,1\nc\u{feff},1,1,1,1,1")
+  expect file.rows.map(row => row.cells[..2].join("|")) == ["a\n\u{feff}b|\u{feff}1", "c\u{feff}|1"]
+}
+
+test "marks don't disguise ditto marks whose lines are faulty" {
+  expect read("note,{names}\n\",2,,,,2\n\u{feff}\",3,,,,3") fails :joined_parcels(2)
 }
