@@ -1707,3 +1707,105 @@ test "byte order marks don't change which stray quotes are refused or pointed ou
   lines = with_stray_quotes(seed).map(line => "{line.cut(',').1 else ""}")
   expect verdict_on_quotes(lines.map(line => "\u{feff}{line}")) == verdict_on_quotes(lines)
 }
+
+test "an empty text in a list matches the blank cells" with scenarios {
+  input = """
+    parcel_id,living_area,lot_size,age,rooms,sale_price,sale_type
+    A,1420,5200,48,6,228000,
+    B,1880,6400,35,7,297500,
+    C,1150,4800,62,5,166000,market
+    D,2340,8100,12,8,391000,family
+    E,1610,7300,41,6,249000,
+    F,1290,6100,55,6,201500,\u{20}
+    G,2720,9400,6,9,446000,market
+    H,1530,4500,18,5,262000,
+    I,1970,8800,67,8,291000,estate
+    J,2180,6700,29,7,338500,""
+    """
+  report = """
+    Penalty: 1
+    Threshold: 3
+    Condition: sale_type in ("", "market")
+    Parcels: 8 fitted, 2 excluded
+
+    Coefficients
+    intercept     89362.975
+    living_area   62.828456
+    lot_size      4.1204099
+    age          -1575.0519
+    rooms         16925.817
+
+    Flagged (0)
+
+    Fitted (8)
+    line  parcel  sale_price  predicted   residual  standardized
+       2  A        228000.00  225163.11    2836.89          0.26
+       3  B        297500.00  296938.70     561.30          0.05
+       4  C        166000.00  168568.40   -2568.40         -0.22
+       6  E        249000.00  264706.00  -15706.00         -1.28
+       7  F        201500.00  214242.89  -12742.89         -1.12
+       8  G        446000.00  439106.93    6893.07          0.52
+       9  H        262000.00  254931.86    7068.14          0.34
+      11  J        338500.00  322379.22   16120.78          1.61
+
+    Excluded (2)
+    line  parcel  reason
+       5  D       outside the condition on sale_type
+      10  I       outside the condition on sale_type
+    """
+  command = `- -p 1 -w 'sale_type in ("", "market")'`
+  with_tool(() => {
+    expect run_command(command, input: input) == CommandResult { stdout: "{report}\n" }
+  })
+}
+
+test "an empty text beside = or != is null, and is of no kind" with scenarios {
+  input = """
+    parcel_id,living_area,lot_size,age,rooms,sale_price,sale_year,exemption
+    A,1420,5200,48,6,228000,2025,
+    B,1880,6400,35,7,297500,2026,
+    C,1150,4800,62,5,166000,,
+    D,2340,8100,12,8,391000,2025,veteran
+    E,1610,7300,41,6,249000,2026,
+    F,1290,6100,55,6,201500,2019,
+    G,2720,9400,6,9,446000,2025,
+    H,1530,4500,18,5,262000,2026,
+    I,1970,8800,67,8,291000,2026,
+    J,2180,6700,29,7,338500,2025,
+    """
+  report = """
+    Penalty: 1
+    Threshold: 3
+    Condition: sale_year != "" and not sale_year < 2025 and "" = exemption
+    Parcels: 7 fitted, 3 excluded
+
+    Coefficients
+    intercept     78505.964
+    living_area   71.129069
+    lot_size      3.8533798
+    age          -1258.8232
+    rooms          15349.27
+
+    Flagged (0)
+
+    Fitted (7)
+    line  parcel  sale_price  predicted   residual  standardized
+       2  A        228000.00  232461.43   -4461.43         -0.33
+       3  B        297500.00  300740.23   -3240.23         -0.26
+       6  E        249000.00  271532.74  -22532.74         -2.03
+       8  G        446000.00  417721.86   28278.14          1.35
+       9  H        262000.00  252601.42    9398.58          0.61
+      10  I        291000.00  282821.17    8178.83          0.42
+      11  J        338500.00  326828.45   11671.55          0.92
+
+    Excluded (3)
+    line  parcel  reason
+       4  C       sale_year is missing; exemption is missing; outside the condition on sale_year, exemption
+       5  D       outside the condition on sale_year, exemption
+       7  F       exemption is missing; outside the condition on sale_year, exemption
+    """
+  command = `- -p 1 -w 'sale_year != "" and not sale_year < 2025 and "" = exemption'`
+  with_tool(() => {
+    expect run_command(command, input: input) == CommandResult { stdout: "{report}\n" }
+  })
+}
