@@ -291,3 +291,38 @@ test "and never lets in a row that one of its sides leaves out" (
     for row, truth in truths(side.typed(literals), file) { expect truth == 1 or joined[row] != 1 }
   }
 }
+
+test "an empty text matches just the blank cells, however it's written" {
+  file = every_pair()
+  blanks = file.rows.map(row => if row.cells[5] == "" { 1 } else { -1 })
+  expect truths(each(`a = ""`, `'' = a`, `a in ("")`, `a in ("", '')`), file) == blanks
+  expect truths(each(`a != ""`, `"" != a`, `a not in ("")`), file) == blanks.map(truth => -truth)
+}
+
+test "an empty text means null, whatever else its column is compared with" (
+  mixed: Mixed,
+  literals: [Literal; 2],
+) {
+  file = every_pair()
+  for column in Column.all {
+    name = column.name
+    literal = literals[Int(column)].typed
+    spellings: List<(Text, Text)> = [
+      ("{name} = \"\"", "{name} = null"),
+      ("\"\" != {name}", "{name} != null"),
+      ("{name} in (\"\", {literal})", "{name} = null or {name} = {literal}"),
+      ("{name} not in ({literal}, \"\")", "{name} != null and {name} != {literal}"),
+    ]
+    for (with_text, with_null) in spellings {
+      for rest in ["and ({mixed.typed(literals)})", "or ({mixed.typed(literals)})"] {
+        expect truths("({with_text}) {rest}", file) == truths("({with_null}) {rest}", file)
+      }
+    }
+  }
+}
+
+test "with any other operator, an empty text is a text" {
+  typed = "a {each("<", "<=", ">", ">=", "contains", "starts_with", "like")} \"\""
+  expect objections(typed, ",") == "a is missing; outside the condition on a"
+  expect parse("{typed} and a > 1") fails :mixed_kinds("a")
+}
