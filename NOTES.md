@@ -1,5 +1,12 @@
 # Notes
 
+## Open questions
+- Should a cell that can't be read still count as not blank? If another clause compares its column
+  with a number, a date or yes-or-no, such a cell can't be tested against `null` either, and so not
+  against `""`, which means the same. A year of `old` passes `year != ""` alone, but can't be tested
+  by `year != "" or year > 2020`. No ticket has changed that for `null`, and the row is listed with
+  its fault. It makes no difference to `year != "" and year > 2020`, or `year = "" or year > 2020`.
+
 ## Rules that must always hold
 1. A parcel's prediction comes only from other parcels' fitted sales in its own group: never from
    its own price, on any row with its id, nor from an assessed value. With `--trim`, its own price
@@ -100,4 +107,5 @@
 - A blank cell is `null` in a condition. It fails `=`, `<` and the like, and so passes `!=`, and
   `not` turns its failure into a pass. Offices leave the sale type blank for an ordinary sale, so
   `sale_type != "family"` has to keep those.
+- With an operator other than `=`, `!=`, `in` and `not in`, `""` is a text like any other.
 - If a condition's answer hangs on a cell that can't be read, the parcel is excluded.

@@ -53,6 +53,13 @@ fn clause_of(filter: Filter, edit columns: Columns) -> Clause {
       fail BadCondition.syntax("a comparison has no column. Write a column's name without quotes")
     :compare(:field(left), comparison, :field(right)) =>
       :two_columns(note_use(left, [], edit columns), comparison, note_use(right, [], edit columns))
+    // A blank cell is null, so that's what an empty text has to match.
+    :compare(column, :equal, :value(:text(""))) | :compare(:value(:text("")), :equal, column) =>
+      clause_of(:is_null(column), edit columns)
+    :one_of(column, values) if values.any(value => value is :text("")) => {
+      others = values.filter(value => value is not :text(""))
+      clause_of(:any_of([:is_null(column), :one_of(column, others)]), edit columns)
+    }
     :compare(:field(name), _, :value(value)) | :compare(:value(value), _, :field(name)) =>
       :one_column(note_use(name, [value], edit columns), filter)
     :one_of(:field(name), values) => :one_column(note_use(name, values, edit columns), filter)
