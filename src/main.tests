@@ -1809,3 +1809,54 @@ test "an empty text beside = or != is null, and is of no kind" with scenarios {
     expect run_command(command, input: input) == CommandResult { stdout: "{report}\n" }
   })
 }
+
+test "one column can contain or start with another that's all digits" with scenarios {
+  input = """
+    parcel_id,living_area,lot_size,age,rooms,sale_price,zip,mail_address,account,district
+    A,1420,5200,48,6,228000,02134,12 Elm St 02134,1234,12
+    B,1880,6400,35,7,297500,02134,14 Elm St 02134,1235,12
+    C,1150,4800,62,5,166000,02135,9 Bay Rd 33101,1236,12
+    D,2340,8100,12,8,391000,02135-1200,3 Oak St 02135-1200,0712,07
+    E,1610,7300,41,6,249000,02135-1200,5 Oak St 02135-1200,712,07
+    F,1290,6100,55,6,201500,02134,2 Ash St 2134,1237,12
+    G,2720,9400,6,9,446000,02135,7 Oak St 02135,0713,07
+    H,1530,4500,18,5,262000,,8 Ash St 02134,1238,12
+    I,1970,8800,67,8,291000,02134,20 Elm St 02134,12-39,12
+    J,2180,6700,29,7,338500,02135,11 Oak St 02135,0714,07
+    """
+  report = """
+    Penalty: 1
+    Threshold: 3
+    Condition: mail_address contains zip and account starts_with district
+    Parcels: 6 fitted, 4 excluded
+
+    Coefficients
+    intercept     85762.246
+    living_area   62.833897
+    lot_size      7.0726688
+    age          -1292.2299
+    rooms         14011.172
+
+    Flagged (0)
+
+    Fitted (6)
+    line  parcel  sale_price  predicted   residual  standardized
+       2  A        228000.00  234806.89   -6806.89         -0.47
+       3  B        297500.00  303497.41   -5997.41         -0.50
+       5  D        391000.00  384940.59    6059.41          0.49
+       8  G        446000.00  438868.59    7131.41          0.50
+      10  I        291000.00  310184.11  -19184.11         -0.75
+      11  J        338500.00  325739.85   12760.15          1.16
+
+    Excluded (4)
+    line  parcel  reason
+       4  C       outside the condition on mail_address, zip, account, district
+       6  E       outside the condition on mail_address, zip, account, district
+       7  F       outside the condition on mail_address, zip, account, district
+       9  H       zip is missing; outside the condition on mail_address, zip, account, district
+    """
+  command = "- -p 1 -w 'mail_address contains zip and account starts_with district'"
+  with_tool(() => {
+    expect run_command(command, input: input) == CommandResult { stdout: "{report}\n" }
+  })
+}
