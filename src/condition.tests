@@ -326,3 +326,17 @@ test "with any other operator, an empty text is a text" {
   expect objections(typed, ",") == "a is missing; outside the condition on a"
   expect parse("{typed} and a > 1") fails :mixed_kinds("a")
 }
+
+test "one cell is sought in another just as its text would be, whatever the two look like" {
+  operator = "{each("", "not ")}{each("contains", "starts_with", "like")}"
+  for cell in cells_of_each_kind {
+    file = sales_file.read(names + cells_of_each_kind.map(a => "\n1,1,1,1,1,{a},{cell}").join(""))
+    expected = if cell == "" {
+      List.filled(file.rows.size, if operator.starts_with("not") { 1 } else { -1 })
+    } else {
+      truths("a {operator} \"{cell}\"", file)
+    }
+
+    expect not expected.has(0) and truths("a {operator} b", file) == expected
+  }
+}
