@@ -97,6 +97,7 @@
   texts. It can't compare one column with values of two kinds. `=` on texts minds case.
 - Compared with another column, a cell is read as a number, a date or a time if it is one, and
   otherwise as a text. Cells of different kinds can't be tested, except a date and a time.
+  `contains`, `starts_with` and `like` read both cells as the texts that are written in them.
 - Dates are written 2026-12-31, and times 2026-12-31T10:00:00Z or with an offset. They're two kinds.
   Compared with a date, a cell's time counts as the day that's written in it. Compared with a time,
   in the condition or in another column, a cell's date counts as midnight in UTC.

@@ -118,15 +118,20 @@ fn read_cell(cell: Str, kind: Kind?) -> Value {
   }
 }
 
-// A cell that's compared with another is read as what it looks like.
-fn read_beside_cell(cell: Str?) -> Value {
+// Reads a cell that's compared with another.
+fn read_beside_cell(cell: Str?, comparison: Comparison) -> Value {
   text = cell else return :null
-  read_number(text) else read_date_or_time(text) else :text(text)
+  match comparison {
+    :contains | :starts_with | :like => :text(text)
+    :equal | :less | :at_most | :greater | :at_least =>
+      read_number(text) else read_date_or_time(text) else :text(text)
+  }
 }
 
 fn compare_cells(left: Str?, comparison: Comparison, right: Str?) -> Bool? {
-  Filter.compare(:value(read_beside_cell(left)), comparison, :value(read_beside_cell(right)))
-    .evaluate(_ => none, (_, _) => none)
+  first = read_beside_cell(left, comparison)
+  second = read_beside_cell(right, comparison)
+  Filter.compare(:value(first), comparison, :value(second)).evaluate(_ => none, (_, _) => none)
 }
 
 // The texts that <, <=, > or >= compare, read as column names. With any other operator, a text that
