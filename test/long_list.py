@@ -1,0 +1,41 @@
+#!/usr/bin/env python3
+"""Checks that $PROGRAM takes about as long with thousands of values in a list as with one."""
+import math
+import os
+import random
+import resource
+import subprocess
+
+FIRST_ID = 1000001
+
+
+def write_sales(count):
+    rng = random.Random(1)
+    with open("sales.csv", "w") as file:
+        file.write("parcel_id,living_area,lot_size,age,rooms,sale_price\n")
+        for i in range(count):
+            area, lot, age, rooms = (1 + int(top * rng.random()) for top in (3000, 20000, 90, 9))
+            price = 90000 + 120 * area + int(40000 * rng.random())
+            file.write(f"{FIRST_ID + i},{area},{lot},{age},{rooms},{price}\n")
+
+
+def run(options, fitted, limit=resource.RLIM_INFINITY):
+    """Returns the processor time that the run took, which a busy machine hardly changes."""
+    before = sum(os.times()[2:4])
+    result = subprocess.run([os.environ["PROGRAM"], "sales.csv", "-p", "1", *options], capture_output=True,
+                            preexec_fn=lambda: resource.setrlimit(resource.RLIMIT_CPU, (limit, limit)))
+    assert result.returncode >= 0, f"stopped after {limit} s: {options[-1][:60]}"
+    assert f"\nParcels: {fitted} fitted, ".encode() in result.stdout[:200_000], (options[-1][:60], result.stderr)
+    return sum(os.times()[2:4]) - before
+
+
+def check(options, condition, values, count):
+    """Each value leaves out one of the `count` sales, once the list is put in the condition."""
+    seconds = run(options + [condition.format(values[0])], count - 1)
+    run(options + [condition.format(",".join(values))], count - len(values), math.ceil(2 * seconds + 1))
+
+
+write_sales(1_000_000)
+for written in ["{}", '"{}"']:
+    ids = [written.format(number) for number in range(1000200, 2000001, 200)]
+    check(["-w"], "parcel_id not in ({})", ids, 1_000_000)
