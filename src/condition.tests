@@ -340,3 +340,35 @@ test "one cell is sought in another just as its text would be, whatever the two 
     expect not expected.has(0) and truths("a {operator} b", file) == expected
   }
 }
+
+// For each kind, values that are equal to some of the cells above, or nearly so.
+fn listable(kind: Literal) -> List<Text> {
+  match kind {
+    :text => [`"Elm"`, `"elm"`, `"10"`, `" Elm"`, `"2026-03-02"`, `""`]
+    :number => ["10", "10.0", "1e1", "09", "1", "-1", "10.000000000000000000001", `""`]
+    :date => ["2026-03-02", "2026-03-01", "0001-01-01", "9999-12-31", `""`]
+    :time => [
+      "2026-03-02T00:00:00Z",
+      "2026-03-02T17:00:00Z",
+      "2026-03-02T10:00:00-05:00",
+      "2026-03-02T15:00:00.001Z",
+      `""`,
+    ]
+    :yes_no => ["true", "false", `""`]
+  }
+}
+
+test "a list matches just what one of its values is equal to" (kind: Literal, picks: List<u8>) {
+  file = every_pair()
+  choices = listable(kind)
+  values = picks.map(pick => choices[Int(pick) % choices.size])
+  expected = truths((values.map(value => "a = {value}") + ["false"]).join(" or "), file)
+  expect truths("a in ({values.join(", ")})", file) == expected
+  expect truths("a not in ({values.join(", ")})", file) == expected.map(truth => -truth)
+}
+
+test "a listed number is matched exactly, however it's written" {
+  expect objections("a in (7, 104)", each("0104,", "104.0,", "1.04e2,", "+104,")) == ""
+  expect objections(each("a in (0)", "a in (-0.0)"), each("0,", "-0,", "0e9,")) == ""
+  expect objections("a in (9007199254740993)", "9007199254740992,") == "outside the condition on a"
+}

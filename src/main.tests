@@ -1860,3 +1860,54 @@ test "one column can contain or start with another that's all digits" with scena
     expect run_command(command, input: input) == CommandResult { stdout: "{report}\n" }
   })
 }
+
+test "a long list of numbers finds each id however it's written" with scenarios {
+  input = """
+    parcel_id,living_area,lot_size,age,rooms,sale_price
+    101,1420,5200,48,6,228000
+    102,1880,6400,35,7,297500
+    103,1150,4800,62,5,166000
+    0104,2340,8100,12,8,391000
+    105.0,1610,7300,41,6,249000
+    106,1290,6100,55,6,201500
+    107,2720,9400,6,9,446000
+    108A,1530,4500,18,5,262000
+    109,1970,8800,67,8,291000
+    110,2180,6700,29,7,338500
+    """
+  report = """
+    Penalty: 1
+    Threshold: 3
+    Condition: parcel_id not in (104, 105, 200, 201, 202, 203, 204, 205, 206, 207, 208, 209, 210, 211, 212, 213, 214, 215, 216, 217, 218, 219, 220, 221, 222, 223, 224, 225, 226, 227, 228, 229, 230, 231, 232, 233, 234, 235, 236, 237, 238, 239)
+    Parcels: 7 fitted, 3 excluded
+
+    Coefficients
+    intercept     70254.341
+    living_area   61.207536
+    lot_size      7.4176189
+    age          -1390.1897
+    rooms         16106.973
+
+    Flagged (0)
+
+    Fitted (7)
+    line  parcel  sale_price  predicted   residual  standardized
+       2  101      228000.00  224520.26    3479.74          0.26
+       3  102      297500.00  296401.29    1098.71          0.08
+       4  103      166000.00  172306.62   -6306.62         -0.44
+       7  106      201500.00  219774.82  -18274.82         -1.60
+       8  107      446000.00  446263.90    -263.90         -0.02
+      10  109      291000.00  290188.87     811.13          0.03
+      11  110      338500.00  319830.44   18669.56          1.57
+
+    Excluded (3)
+    line  parcel  reason
+       5  0104    outside the condition on parcel_id
+       6  105.0   outside the condition on parcel_id
+       9  108A    parcel_id isn't a number; can't test the condition on parcel_id
+    """
+  command = "- -p 1 -w 'parcel_id not in (104, 105, 200, 201, 202, 203, 204, 205, 206, 207, 208, 209, 210, 211, 212, 213, 214, 215, 216, 217, 218, 219, 220, 221, 222, 223, 224, 225, 226, 227, 228, 229, 230, 231, 232, 233, 234, 235, 236, 237, 238, 239)'"
+  with_tool(() => {
+    expect run_command(command, input: input) == CommandResult { stdout: "{report}\n" }
+  })
+}

@@ -1,5 +1,6 @@
 #!/usr/bin/env python3
 """Checks that $PROGRAM takes about as long with thousands of values in a list as with one."""
+import datetime
 import math
 import os
 import random
@@ -9,14 +10,18 @@ import subprocess
 FIRST_ID = 1000001
 
 
+def day(i):
+    return datetime.date(1800, 1, 1) + datetime.timedelta(i)
+
+
 def write_sales(count):
     rng = random.Random(1)
     with open("sales.csv", "w") as file:
-        file.write("parcel_id,living_area,lot_size,age,rooms,sale_price\n")
+        file.write("parcel_id,day,living_area,lot_size,age,rooms,sale_price,value\n")
         for i in range(count):
             area, lot, age, rooms = (1 + int(top * rng.random()) for top in (3000, 20000, 90, 9))
             price = 90000 + 120 * area + int(40000 * rng.random())
-            file.write(f"{FIRST_ID + i},{area},{lot},{age},{rooms},{price}\n")
+            file.write(f"{FIRST_ID + i},{day(i)},{area},{lot},{age},{rooms},{price},{price}\n")
 
 
 def run(options, fitted, limit=resource.RLIM_INFINITY):
@@ -34,6 +39,16 @@ def check(options, condition, values, count):
     seconds = run(options + [condition.format(values[0])], count - 1)
     run(options + [condition.format(",".join(values))], count - len(values), math.ceil(2 * seconds + 1))
 
+
+write_sales(100_000)
+rows = range(0, 100_000, 20)
+for column, values in [("parcel_id", [f"{FIRST_ID + i}.0" for i in rows]),
+                       ("parcel_id", [f'"{FIRST_ID + i}"' for i in rows]),
+                       ("day", [f"{day(i)}" for i in rows]),
+                       ("day", [f"{day(i)}T00:00:00Z" for i in rows])]:
+    for place in ["# not in ({})", '# not in ("", {})', "age < 0 or rooms > 0 and not (age < 0 or # in ({}))"]:
+        for options in [["-w"], ["-a", "value", "-s"]]:
+            check(options, place.replace("#", column), values, 100_000)
 
 write_sales(1_000_000)
 for written in ["{}", '"{}"']:
