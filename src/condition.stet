@@ -19,7 +19,11 @@ type Clause =
   | any_of(List<Clause>)
   | none_of(List<Clause>)
   | one_column(Text, Filter)
+  | listed(Text, Set<ListKey>)
   | two_columns(Text, Comparison, Text)
+
+// A list may have thousands of values, so they're kept in a set. Equal values have the same key.
+type ListKey = text(Text) | number(decimal.Unbounded) | moment(Moment) | yes_no(Bool)
 
 pub type Condition {
   pub readonly typed: Text,
@@ -62,7 +66,8 @@ fn clause_of(filter: Filter, edit columns: Columns) -> Clause {
     }
     :compare(:field(name), _, :value(value)) | :compare(:value(value), _, :field(name)) =>
       :one_column(note_use(name, [value], edit columns), filter)
-    :one_of(:field(name), values) => :one_column(note_use(name, values, edit columns), filter)
+    :one_of(:field(name), values) =>
+      :listed(note_use(name, values, edit columns), Set.of(values.filter_map(it => key_of(it))))
     :is_null(:field(name)) => :one_column(note_use(name, [], edit columns), filter)
     :exists(name, _) => fail BadCondition.relation(name.text)
   }
@@ -92,6 +97,20 @@ fn kind_of(value: Value) -> Kind? {
     :date(_) => :date
     :time(_) => :time
     :bool(_) => :yes_no
+  }
+}
+
+// Returns none for a value that nothing is equal to.
+fn key_of(value: Value) -> ListKey? {
+  match value {
+    :null => none
+    :text(text) => :text(text)
+    :int(number) => :number(decimal.Unbounded.of_int(number))
+    :float(number) => :number(try decimal.Unbounded.of_float(number))
+    :decimal(number) => :number(number)
+    :date(date) => :moment(date.start_of_day())
+    :time(moment) => :moment(moment)
+    :bool(is_yes) => :yes_no(is_yes)
   }
 }
 
@@ -183,6 +202,8 @@ fn Condition.answer_to(self, clause: Clause, header: Header, row: Row) -> Bool? 
       value = try @value_in(header, row, column)
       filter.evaluate(_ => value, (_, _) => none)
     }
+    :listed(column, keys) =>
+      key_of(try @value_in(header, row, column)) is some(key) and keys.has(key)
     :two_columns(left, comparison, right) =>
       compare_cells(header.cell(row, left), comparison, header.cell(row, right))
   }

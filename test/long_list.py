@@ -34,23 +34,25 @@ def run(options, fitted, limit=resource.RLIM_INFINITY):
     return sum(os.times()[2:4]) - before
 
 
-def check(options, condition, values, count):
-    """Each value leaves out one of the `count` sales, once the list is put in the condition."""
-    seconds = run(options + [condition.format(values[0])], count - 1)
-    run(options + [condition.format(",".join(values))], count - len(values), math.ceil(2 * seconds + 1))
+def check(options, conditions, values, count):
+    """The conditions mean the same, and each value in their lists leaves out one of the `count` sales."""
+    seconds = run(options + [conditions[0].format(values[0])], count - 1)
+    for condition in conditions:
+        run(options + [condition.format(",".join(values))], count - len(values), math.ceil(2 * seconds + 1))
 
 
-write_sales(100_000)
-rows = range(0, 100_000, 20)
+PLACES = ["# not in ({})", '# not in ("", {})', "age < 0 or rooms > 0 and not (age < 0 or # in ({}))"]
+
+write_sales(60_000)
+rows = range(0, 60_000, 12)
 for column, values in [("parcel_id", [f"{FIRST_ID + i}.0" for i in rows]),
                        ("parcel_id", [f'"{FIRST_ID + i}"' for i in rows]),
                        ("day", [f"{day(i)}" for i in rows]),
                        ("day", [f"{day(i)}T00:00:00Z" for i in rows])]:
-    for place in ["# not in ({})", '# not in ("", {})', "age < 0 or rooms > 0 and not (age < 0 or # in ({}))"]:
-        for options in [["-w"], ["-a", "value", "-s"]]:
-            check(options, place.replace("#", column), values, 100_000)
+    for options in [["-w"], ["-a", "value", "-s"]]:
+        check(options, [place.replace("#", column) for place in PLACES], values, 60_000)
 
 write_sales(1_000_000)
 for written in ["{}", '"{}"']:
     ids = [written.format(number) for number in range(1000200, 2000001, 200)]
-    check(["-w"], "parcel_id not in ({})", ids, 1_000_000)
+    check(["-w"], ["parcel_id not in ({})"], ids, 1_000_000)
