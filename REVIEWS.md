@@ -1,5 +1,8 @@
 # Reviews
 
+Bugs 1 to 3 below have since been fixed. So have two of the gaps: `""` now matches a blank cell, and
+a byte order mark no longer makes a second id.
+
 ## 2027-01-07, at 6ef7eaa
 Tried about 80 conditions, odd numbers and ids, stray quotes, files that were joined, doubled or cut
 short, the options' extremes, and a million rows with `--trim`, `--by` and `--assessed`. Also ran
