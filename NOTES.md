@@ -1,12 +1,5 @@
 # Notes
 
-## Open questions
-- Should a cell that can't be read still count as not blank? If another clause compares its column
-  with a number, a date or yes-or-no, such a cell can't be tested against `null` either, and so not
-  against `""`, which means the same. A year of `old` passes `year != ""` alone, but can't be tested
-  by `year != "" or year > 2020`. No ticket has changed that for `null`, and the row is listed with
-  its fault. It makes no difference to `year != "" and year > 2020`, or `year = "" or year > 2020`.
-
 ## Rules that must always hold
 1. A parcel's prediction comes only from other parcels' fitted sales in its own group: never from
    its own price, on any row with its id, nor from an assessed value. With `--trim`, its own price
@@ -14,12 +7,13 @@
 2. Every row in the file appears exactly once: as fitted, as unsold, or as excluded with the missing
    or invalid field named.
 3. The flagged list has exactly the valued parcels that reach the threshold, sorted by the size of
-   the standardized residual, largest first, with ties in the file's order.
+   the standardized residual, largest first. Exact ties keep the file's order.
 4. A penalty of zero with fewer sales than features is refused, not fitted, in any group.
 5. A group's coefficients are the ridge solution for its fitted parcels that aren't wild, at the
    penalty that's shown.
 6. No parcel is valued unless it meets `--where`, and no sale is fitted unless it meets `--sales`.
-7. No report comes from a file with a later header that differs from its first.
+7. No report comes from a file with a later header that differs from its first. A later row counts
+   as a header if it has at least three of the five required names.
 8. A report warns of missing ids exactly when a valued parcel has none, and the count is right.
 9. Wild has exactly the sales that the screen left out of the models shown, each once.
 10. In a condition that's accepted, each comparison of two columns has the same answer for a row as
@@ -109,4 +103,5 @@
   `not` turns its failure into a pass. Offices leave the sale type blank for an ordinary sale, so
   `sale_type != "family"` has to keep those.
 - With an operator other than `=`, `!=`, `in` and `not in`, `""` is a text like any other.
-- If a condition's answer hangs on a cell that can't be read, the parcel is excluded.
+- A cell that can't be read as its column's kind can't be tested, even against `null` or `""`. If a
+  condition's answer hangs on such a cell, the parcel is excluded.
