@@ -3,6 +3,8 @@ import random
 import server/scenarios { CommandResult, run_command, start_command }
 import ./drawn_sales { DrawnFile, DrawnRow, draw_file, last_line, model_columns }
 
+with scenarios
+
 const sample: [u8] = embed "../examples/sales.csv"
 const sample_report: [u8] = embed "../examples/report.txt"
 const names = "living_area,lot_size,age,rooms,sale_price"
@@ -16,13 +18,29 @@ fn stopped(exit_code: u8, message: Str) -> CommandResult {
   CommandResult { exit_code, stderr: "hedonic: {message}\n" }
 }
 
+// The command has to succeed on this standard input, and print just this report.
+fn expect_report(command: Str, input: Str, report: Str) {
+  with_tool(() => {
+    expect run_command(command, input: input) == CommandResult { stdout: "{report}\n" }
+  })
+}
+
+// The rows of one of a report's lists, each split into words. Its title has to count them.
+fn listed(printed: Str, title: Str) -> List<List<Text>> {
+  (_, some(rest)) = printed.cut_text("\n\n{title} (") else panic("this isn't a report")
+  lines = rest.cut_text("\n\n").0.lines()
+  rows = lines.last_items(max(lines.size - 2, 0)).map(line => line.words().map(word => "{word}"))
+  expect lines[0] == "{rows.size})"
+  rows
+}
+
 // The part of a report from its coefficients to the end of its fitted parcels.
 fn fit_of(printed: Str) -> Str {
   (_, some(rest)) = printed.cut_text("\nCoefficients\n") else panic("this isn't a report")
   rest.cut_text("\nExcluded (").0
 }
 
-test "the sample's report, from a file or from standard input" with scenarios {
+test "the sample's report, from a file or from standard input" {
   expected = CommandResult { stdout: sample_report.utf8_lossy() }
   with_tool(() => {
     expect run_command("sales.csv --penalty 0.1") == expected
@@ -30,14 +48,14 @@ test "the sample's report, from a file or from standard input" with scenarios {
   })
 }
 
-test "the threshold decides what's flagged" with scenarios {
+test "the threshold decides what's flagged" {
   with_tool(() => {
     expect run_command("sales.csv -p 0.1 -t 100").stdout.contains("\nFlagged (0)\n\nFitted (14)\n")
     expect run_command("sales.csv -p 0.1 -t 0").stdout.contains("\nFlagged (14)\n")
   })
 }
 
-test "a penalty of zero on fewer parcels than features is refused" with scenarios {
+test "a penalty of zero on fewer parcels than features is refused" {
   with_tool(() => {
     expect run_command("- -p 0", input: "{three_sales}1,1,1,1,\n1,1,1,1,\n") == stopped(
       1,
@@ -47,7 +65,7 @@ test "a penalty of zero on fewer parcels than features is refused" with scenario
   })
 }
 
-test "a penalty fits them, with a warning that none can be flagged" with scenarios {
+test "a penalty fits them, with a warning that none can be flagged" {
   with_tool(() => {
     result = run_command("- -p 1", input: three_sales)
     expect result.exit_code == 0
@@ -55,7 +73,7 @@ test "a penalty fits them, with a warning that none can be flagged" with scenari
   })
 }
 
-test "a penalty or a threshold that's out of range is rejected" with scenarios {
+test "a penalty or a threshold that's out of range is rejected" {
   options = each("", "-p -1", "-p nan", "-p inf", "-p x", "-p 1 -t -1", "-p 1 -t nan")
   with_tool(() => {
     result = run_command("sales.csv {options}")
@@ -63,7 +81,7 @@ test "a penalty or a threshold that's out of range is rejected" with scenarios {
   })
 }
 
-test "a second condition is rejected, so that it can't replace the first" with scenarios {
+test "a second condition is rejected, so that it can't replace the first" {
   with_tool(() => {
     result = run_command(`sales.csv -p 1 -w 'neighbourhood = "Elmwood"' -w 'parcel_id != "E-106"'`)
     expect result.exit_code == 2 and result.stdout == ""
@@ -71,7 +89,7 @@ test "a second condition is rejected, so that it can't replace the first" with s
   })
 }
 
-test "a file that can't be used is reported" with scenarios {
+test "a file that can't be used is reported" {
   with_tool(() => {
     expect run_command("x -p 1") == stopped(2, "\"x\": no such file or folder")
     expect run_command("- -p 1", input: [0xff]) == stopped(2, "the sales file isn't UTF-8 text")
@@ -87,7 +105,7 @@ test "a file that can't be used is reported" with scenarios {
   })
 }
 
-test "quotes that may be a note's or may hide a parcel are pointed out" with scenarios {
+test "quotes that may be a note's or may hide a parcel are pointed out" {
   rows = ["{names},note", "1,1,1,1,1,", `2,,,,2,"old`, `3,3,3,3,3,main is 12"`, "4,4,4,4,5,"]
   with_tool(() => {
     printed = run_command("- -p 1", input: rows.join("\n")).stdout
@@ -103,7 +121,7 @@ fn second_header(line: Int) -> CommandResult {
   stopped(2, "the sales file has a second header on line {line}, which differs from the first")
 }
 
-test "joined exports are refused if their columns are in different orders" with scenarios {
+test "joined exports are refused if their columns are in different orders" {
   input = """
     parcel_id,living_area,lot_size,age,rooms,sale_price
     E-101,1420,5200,48,6,228000
@@ -121,7 +139,7 @@ test "joined exports are refused if their columns are in different orders" with 
   })
 }
 
-test "that holds of the columns that only a condition reads" with scenarios {
+test "that holds of the columns that only a condition reads" {
   input = """
     parcel_id,living_area,lot_size,age,rooms,sale_price,town,street
     E-101,1420,5200,48,6,228000,Elmwood,Ash
@@ -140,7 +158,7 @@ test "that holds of the columns that only a condition reads" with scenarios {
   })
 }
 
-test "a header that's repeated is an excluded row, however it's spelled" with scenarios {
+test "a header that's repeated is an excluded row, however it's spelled" {
   input = """
     living_area,lot_size,age,rooms,sale_price,parcel_id
     1420,5200,48,6,228000,E-101
@@ -184,13 +202,10 @@ test "a header that's repeated is an excluded row, however it's spelled" with sc
     line  parcel     reason
     """
   reasons = model_columns.map(column => "{column} isn't a number").join("; ")
-  with_tool(() => {
-    expect run_command("- -p 0.1", input: input)
-      == CommandResult { stdout: "{report}\n   6  Parcel ID  {reasons}\n" }
-  })
+  expect_report("- -p 0.1", input, "{report}\n   6  Parcel ID  {reasons}")
 }
 
-test "a file with no parcel_id column is fitted, with a warning" with scenarios {
+test "a file with no parcel_id column is fitted, with a warning" {
   input = """
     PIN,living_area,lot_size,age,rooms,sale_price
     E-101,1420,5200,48,6,228000
@@ -235,12 +250,10 @@ test "a file with no parcel_id column is fitted, with a warning" with scenarios 
     line  parcel  reason
       11  -       lot_size is missing
     """
-  with_tool(() => {
-    expect run_command("- -p 0.1", input: input) == CommandResult { stdout: "{report}\n" }
-  })
+  expect_report("- -p 0.1", input, report)
 }
 
-test "the warning of blank ids comes first, and counts only fitted parcels" with scenarios {
+test "the warning of blank ids comes first, and counts only fitted parcels" {
   input = """
     parcel_id,living_area,lot_size,age,rooms,sale_price
     E-101,1420,5200,48,6,228000
@@ -274,12 +287,10 @@ test "the warning of blank ids comes first, and counts only fitted parcels" with
     line  parcel  reason
        5  -       lot_size is missing
     """
-  with_tool(() => {
-    expect run_command("- -p 1", input: input) == CommandResult { stdout: "{report}\n" }
-  })
+  expect_report("- -p 1", input, report)
 }
 
-test "a condition gives the fit that a file of only those parcels would" with scenarios {
+test "a condition gives the fit that a file of only those parcels would" {
   elmwood = sample.utf8_lossy().lines().filter(line => not line.contains("Riverside")).join("\n")
   with_tool(() => {
     narrowed = run_command(`sales.csv -p 1 --where 'neighbourhood = "Elmwood"'`).stdout
@@ -291,14 +302,14 @@ test "a condition gives the fit that a file of only those parcels would" with sc
   })
 }
 
-test "a penalty of zero is refused if the condition leaves too few parcels" with scenarios {
+test "a penalty of zero is refused if the condition leaves too few parcels" {
   with_tool(() => {
     expect run_command("sales.csv -p 0 -w 'sale_date < 2025-05-01 and sale_price > 0'").stderr
       .starts_with("hedonic: not fitted: this penalty needs at least 6 parcels, but has 3\n")
   })
 }
 
-test "a mistake in the condition is reported" with scenarios {
+test "a mistake in the condition is reported" {
   with_tool(() => {
     expect run_command("sales.csv -p 1 -w 'yeer > 2020'")
       == stopped(2, "--where: no column is named yeer. If it's a value, put it in quotes")
@@ -331,7 +342,7 @@ fn with_column(heading: Str, cell: Str) -> Text {
   "{lines[0]},{heading}\n" + lines[1..].map(line => "{line},{cell}\n").join("")
 }
 
-test "a column's name in quotes isn't put in order as a text" with scenarios {
+test "a column's name in quotes isn't put in order as a text" {
   with_tool(() => {
     expect run_command(`- -p 1 -w '"lot size" > living_area'`, input: eight_sales)
       == quoted_column("lot_size")
@@ -342,7 +353,7 @@ test "a column's name in quotes isn't put in order as a text" with scenarios {
   })
 }
 
-test "a quoted column is named ahead of the condition's other mistakes" with scenarios {
+test "a quoted column is named ahead of the condition's other mistakes" {
   typed = each(
     `"lot size" > 5000`,
     `"x" <= "lot size"`,
@@ -355,8 +366,7 @@ test "a quoted column is named ahead of the condition's other mistakes" with sce
   })
 }
 
-test "a condition's own mistake is reported if its texts name no column of a usable file"
-    with scenarios {
+test "a condition's own mistake is reported if its texts name no column of a usable file" {
   command = each(
     `sales.csv -w '"lot" > 5000'`,
     `sales.csv -w '"lot size" = 5000'`,
@@ -368,7 +378,7 @@ test "a condition's own mistake is reported if its texts name no column of a usa
   })
 }
 
-test "a cell may hold a column's name, and a blank one passes !=" with scenarios {
+test "a cell may hold a column's name, and a blank one passes !=" {
   input = with_column("exemption", "").replace("166000,", "166000,veteran")
     + ",1530,4500,18,5,262000,age\n"
   report = """
@@ -403,15 +413,11 @@ test "a cell may hold a column's name, and a blank one passes !=" with scenarios
     line  parcel  reason
       10  -       outside the condition on exemption
     """
-  with_tool(() => {
-    expect run_command(`- -p 0.1 -w 'exemption != "age"'`, input: input)
-      == CommandResult { stdout: "{report}\n" }
-  })
+  expect_report(`- -p 0.1 -w 'exemption != "age"'`, input, report)
 }
 
 // Changes one byte of the sample below its header, or cuts it off there.
-test "a damaged file is refused, or has each row listed once" (position: u16, new_byte: u8?)
-    with scenarios {
+test "a damaged file is refused, or has each row listed once" (position: u16, new_byte: u8?) {
   var input = copy sample
   first_row = sample.find_or_end('\n') + 1
   index = first_row + Int(position) % (sample.size - first_row)
@@ -433,15 +439,6 @@ test "a damaged file is refused, or has each row listed once" (position: u16, ne
 
     expect listed.sorted() == expected
   })
-}
-
-// The rows of one of a report's lists, each split into words. Its title has to count them.
-fn listed(printed: Str, title: Str) -> List<List<Text>> {
-  (_, some(rest)) = printed.cut_text("\n\n{title} (") else panic("this isn't a report")
-  lines = rest.cut_text("\n\n").0.lines()
-  rows = lines.last_items(max(lines.size - 2, 0)).map(line => line.words().map(word => "{word}"))
-  expect lines[0] == "{rows.size})"
-  rows
 }
 
 // What README.md and NOTES.md say is wrong with a row, with or without the condition year >= 2021.
@@ -493,7 +490,7 @@ fn expected_lists(file: DrawnFile, is_narrowed: Bool) -> Lists {
 
 test "each row of a drawn file is printed once, with its own price or just its own faults" (
   seed: u32,
-) with scenarios {
+) {
   file = draw_file(seed)
   is_narrowed = each(false, true)
   expected = expected_lists(file, is_narrowed)
@@ -517,8 +514,7 @@ test "each row of a drawn file is printed once, with its own price or just its o
   })
 }
 
-test "a drawn file's report warns of just the fitted parcels that have no id" (seed: u32)
-    with scenarios {
+test "a drawn file's report warns of just the fitted parcels that have no id" (seed: u32) {
   var file = draw_file(seed)
 
   // Few drawn files have every id, so they're also tried with the blanks filled in.
@@ -556,8 +552,7 @@ fn with_stray_quotes(seed: Int) -> List<Text> {
   lines
 }
 
-test "whatever quotes a file has, its report accounts for each line once" (seed: u32)
-    with scenarios {
+test "whatever quotes a file has, its report accounts for each line once" (seed: u32) {
   lines = with_stray_quotes(seed)
   with_tool(() => {
     result = run_command("- -p 1", input: lines.join("\n"))
@@ -580,8 +575,7 @@ test "whatever quotes a file has, its report accounts for each line once" (seed:
   })
 }
 
-test "ditto marks in any column are refused, whatever else their lines hold" (seed: u32)
-    with scenarios {
+test "ditto marks in any column are refused, whatever else their lines hold" (seed: u32) {
   var lines = with_stray_quotes(seed).map(line => line.replace(`"`, ""))
   column = each(0..7)
   ditto = each(`"`, " \"\t")
@@ -598,7 +592,7 @@ test "ditto marks in any column are refused, whatever else their lines hold" (se
   })
 }
 
-test "a reader that goes away ends the tool with 141" with scenarios {
+test "a reader that goes away ends the tool with 141" {
   with_tool(() => {
     process = start_command("sales.csv -p 1")
     process.close_output()
@@ -608,7 +602,7 @@ test "a reader that goes away ends the tool with 141" with scenarios {
 
 const roll_names = "parcel_id,neighbourhood,sale_year,sale_type,{names},assessed_value"
 
-test "each neighbourhood gets its own model" with scenarios {
+test "each neighbourhood gets its own model" {
   input = """
     {roll_names}
     E-0,Elmwood,,,1700,6000,30,7,,270000
@@ -673,13 +667,10 @@ test "each neighbourhood gets its own model" with scenarios {
       12  X-1     lot_size is missing; neighbourhood is missing
       20  E-2     parcel_id is taken from line 5
     """
-  command = "- -p 0.1 --by neighbourhood"
-  with_tool(() => {
-    expect run_command(command, input: input) == CommandResult { stdout: "{report}\n" }
-  })
+  expect_report("- -p 0.1 --by neighbourhood", input, report)
 }
 
-test "a run is refused if no group can be fitted" with scenarios {
+test "a run is refused if no group can be fitted" {
   input = """
     {roll_names}
     E-1,Elmwood,2025,,1420,5200,48,6,228000,221000
@@ -717,7 +708,7 @@ const elmwood_roll = """
   E-8,Elmwood,2025,,1530,4500,18,5,262000,257000
   """
 
-test "an option has to name just one column, and not the price" with scenarios {
+test "an option has to name just one column, and not the price" {
   option = each("--by", "--assessed")
   with_tool(() => {
     for name in ["Sale Price", " "] {
@@ -732,7 +723,7 @@ test "an option has to name just one column, and not the price" with scenarios {
   })
 }
 
-test "--assessed can't name a feature, though --by can" with scenarios {
+test "--assessed can't name a feature, though --by can" {
   name = each("living_area", "Lot Size", " AGE ", "rooms")
   with_tool(() => {
     expect run_command("- -p 1 --assessed '{name}'", input: eight_sales)
@@ -741,14 +732,14 @@ test "--assessed can't name a feature, though --by can" with scenarios {
   })
 }
 
-test "--by and --assessed can't name the same column" with scenarios {
+test "--by and --assessed can't name the same column" {
   with_tool(() => {
     expect run_command("- -p 1 -b assessed_value -a 'Assessed Value'", input: elmwood_roll)
       == stopped(2, "--by and --assessed name the same column (see --help)")
   })
 }
 
-test "an assessed value is judged against the sales' prediction" with scenarios {
+test "an assessed value is judged against the sales' prediction" {
   input = elmwood_roll.replace("171000", "exempt")
   with_tool(() => {
     printed = run_command("- -p 0.1 -a assessed_value", input: input).stdout
@@ -761,7 +752,7 @@ test "an assessed value is judged against the sales' prediction" with scenarios 
   })
 }
 
-test "an unsold parcel is valued, and can be flagged" with scenarios {
+test "an unsold parcel is valued, and can be flagged" {
   input = """
     {roll_names}
     E-1,Elmwood,2025,,1420,5200,48,6,228000,221000
@@ -817,13 +808,10 @@ test "an unsold parcel is valued, and can be flagged" with scenarios {
       12  E-11    lot_size is missing; sale_price is missing
       13  E-12    sale_price isn't a number
     """
-  command = "- -p 0.1 --assessed assessed_value"
-  with_tool(() => {
-    expect run_command(command, input: input) == CommandResult { stdout: "{report}\n" }
-  })
+  expect_report("- -p 0.1 --assessed assessed_value", input, report)
 }
 
-test "a group that can't be fitted has its unsold parcels excluded too" with scenarios {
+test "a group that can't be fitted has its unsold parcels excluded too" {
   input = """
     {roll_names}
     C-1,Condos,2025,,820,0,12,3,151000,149000
@@ -892,13 +880,10 @@ test "a group that can't be fitted has its unsold parcels excluded too" with sce
       13  E-5     neighbourhood has too few sales
       14  E-9     neighbourhood has too few sales
     """
-  command = "- -p 0 -b neighbourhood -a assessed_value"
-  with_tool(() => {
-    expect run_command(command, input: input) == CommandResult { stdout: "{report}\n" }
-  })
+  expect_report("- -p 0 -b neighbourhood -a assessed_value", input, report)
 }
 
-test "an old sale is valued but not fitted, with all of the options together" with scenarios {
+test "an old sale is valued but not fitted, with all of the options together" {
   input = """
     {roll_names}
     E-1,Elmwood,2025,,1420,5200,48,6,228000,221000
@@ -977,13 +962,10 @@ test "an old sale is valued but not fitted, with all of the options together" wi
       23  D-1     sale_price is missing; outside the condition on neighbourhood
     """
   command = `- -p 0.1 -a 'Assessed Value' -b NEIGHBOURHOOD -s 'sale_year >= 2025' -w 'neighbourhood != "Docks"'`
-  with_tool(() => {
-    expect run_command(command, input: input) == CommandResult { stdout: "{report}\n" }
-  })
+  expect_report(command, input, report)
 }
 
-test "each parcel's row is chosen across the file, and the warnings count the unsold"
-    with scenarios {
+test "each parcel's row is chosen across the file, and the warnings count the unsold" {
   input = """
     {roll_names}
     E-2,Elmwood,,,1880,6400,35,7,,301000
@@ -1048,19 +1030,17 @@ test "each parcel's row is chosen across the file, and the warnings count the un
       16  E-1     parcel_id is taken from line 4
     """
   command = `- -p 0.5 -t 2.5 -a assessed_value --sales 'sale_type != "family"'`
-  with_tool(() => {
-    expect run_command(command, input: input) == CommandResult { stdout: "{report}\n" }
-  })
+  expect_report(command, input, report)
 }
 
-test "--sales needs --assessed" with scenarios {
+test "--sales needs --assessed" {
   with_tool(() => {
     expect run_command("- -p 1 --sales 'sale_year >= 2026'", input: elmwood_roll)
       == stopped(2, "--sales needs --assessed (see --help)")
   })
 }
 
-test "a mistake in --sales is reported as one in --where is, under its own name" with scenarios {
+test "a mistake in --sales is reported as one in --where is, under its own name" {
   typed = each(
     "yeer > 2020",
     "age in (1, true)",
@@ -1077,7 +1057,7 @@ test "a mistake in --sales is reported as one in --where is, under its own name"
   })
 }
 
-test "--sales can't name a column that the file has twice" with scenarios {
+test "--sales can't name a column that the file has twice" {
   with_tool(() => {
     expect run_command(
       "- -p 1 -a value -s 'town = 1'",
@@ -1087,8 +1067,7 @@ test "--sales can't name a column that the file has twice" with scenarios {
 }
 
 // Some notes have line breaks and look like a part of a report.
-test "each row of a drawn roll is printed once, whatever its group is called" (seed: u32)
-    with scenarios {
+test "each row of a drawn roll is printed once, whatever its group is called" (seed: u32) {
   written = draw_file(seed).written()
   with_tool(() => {
     result = run_command("- -p 1 -b note -a year -s 'age < 7000'", input: written.text)
@@ -1109,7 +1088,7 @@ test "each row of a drawn roll is printed once, whatever its group is called" (s
   })
 }
 
-test "unsold parcels that are alike tie in the file's order, across groups" with scenarios {
+test "unsold parcels that are alike tie in the file's order, across groups" {
   sales = elmwood_roll.lines()[1..].join("\n")
   twin = ",,,1970,8800,67,8,,188000"
   input = "{roll_names}\nA,Elmwood{twin}\nB,Oak{twin}\n{sales}\nC,Elmwood{twin}\n"
@@ -1120,7 +1099,7 @@ test "unsold parcels that are alike tie in the file's order, across groups" with
   })
 }
 
-test "a transfer and a mistyped price are left out of the model, and flagged" with scenarios {
+test "a transfer and a mistyped price are left out of the model, and flagged" {
   input = """
     parcel_id,living_area,lot_size,age,rooms,sale_price
     A-1,1420,5200,48,6,228000
@@ -1172,13 +1151,10 @@ test "a transfer and a mistyped price are left out of the model, and flagged" wi
 
     Excluded (0)
     """
-  command = "- -p 0.1 --trim 2"
-  with_tool(() => {
-    expect run_command(command, input: input) == CommandResult { stdout: "{report}\n" }
-  })
+  expect_report("- -p 0.1 --trim 2", input, report)
 }
 
-test "a rate that's on a bound isn't wild" with scenarios {
+test "a rate that's on a bound isn't wild" {
   input = """
     parcel_id,living_area,lot_size,age,rooms,sale_price
     B-1,1000,5200,48,5,200000
@@ -1225,13 +1201,10 @@ test "a rate that's on a bound isn't wild" with scenarios {
 
     Excluded (0)
     """
-  command = "- -p 1 --trim 2"
-  with_tool(() => {
-    expect run_command(command, input: input) == CommandResult { stdout: "{report}\n" }
-  })
+  expect_report("- -p 1 --trim 2", input, report)
 }
 
-test "a parcel's other rows aren't screened" with scenarios {
+test "a parcel's other rows aren't screened" {
   input = """
     parcel_id,living_area,lot_size,age,rooms,sale_price
     A-1,1420,5200,48,6,228000
@@ -1276,13 +1249,10 @@ test "a parcel's other rows aren't screened" with scenarios {
     line  parcel  reason
       10  A-1     parcel_id is already in the fit, from an earlier line
     """
-  command = "- -p 0 --trim 2.5"
-  with_tool(() => {
-    expect run_command(command, input: input) == CommandResult { stdout: "{report}\n" }
-  })
+  expect_report("- -p 0 --trim 2.5", input, report)
 }
 
-test "each group is screened by its own median, and its unsold parcels aren't" with scenarios {
+test "each group is screened by its own median, and its unsold parcels aren't" {
   input = """
     parcel_id,neighbourhood,sale_year,living_area,lot_size,age,rooms,sale_price,assessed_value
     E-1,Elmwood,2025,1420,5200,48,6,228000,221000
@@ -1356,12 +1326,10 @@ test "each group is screened by its own median, and its unsold parcels aren't" w
     Excluded (0)
     """
   command = "- -p 0.1 -b neighbourhood -a assessed_value -s 'sale_year >= 2025' --trim 2"
-  with_tool(() => {
-    expect run_command(command, input: input) == CommandResult { stdout: "{report}\n" }
-  })
+  expect_report(command, input, report)
 }
 
-test "a group that has too few sales without its wild ones lists none of them" with scenarios {
+test "a group that has too few sales without its wild ones lists none of them" {
   input = """
     parcel_id,neighbourhood,living_area,lot_size,age,rooms,sale_price
     A-1,Elmwood,1420,5200,48,6,228000
@@ -1414,13 +1382,10 @@ test "a group that has too few sales without its wild ones lists none of them" w
       14  H-5     neighbourhood has too few sales
       15  H-6     neighbourhood has too few sales
     """
-  command = "- -p 0 -b neighbourhood --trim 3"
-  with_tool(() => {
-    expect run_command(command, input: input) == CommandResult { stdout: "{report}\n" }
-  })
+  expect_report("- -p 0 -b neighbourhood --trim 3", input, report)
 }
 
-test "a refusal doesn't count wild sales" with scenarios {
+test "a refusal doesn't count wild sales" {
   input = """
     parcel_id,living_area,lot_size,age,rooms,sale_price
     A-1,1420,5200,48,6,228000
@@ -1440,7 +1405,7 @@ test "a refusal doesn't count wild sales" with scenarios {
   })
 }
 
-test "--trim has to be a finite number above 1" with scenarios {
+test "--trim has to be a finite number above 1" {
   factor = each("1", "0.5", "0", "-2", "nan", "inf", "1e999", "x", "''", "", "2 --trim 3")
   with_tool(() => {
     result = run_command("- -p 1 --trim {factor}", input: eight_sales)
@@ -1448,7 +1413,7 @@ test "--trim has to be a finite number above 1" with scenarios {
   })
 }
 
-test "a clause about texts doesn't make two columns of numbers compare as texts" with scenarios {
+test "a clause about texts doesn't make two columns of numbers compare as texts" {
   input = """
     parcel_id,living_area,lot_size,age,rooms,sale_price,land,building
     A,1420,5200,48,6,228000,90000,130000
@@ -1494,12 +1459,10 @@ test "a clause about texts doesn't make two columns of numbers compare as texts"
        9  H       outside the condition on land, building
     """
   command = `- -p 1 -w 'land < building and land != "n/a" and building != "n/a"'`
-  with_tool(() => {
-    expect run_command(command, input: input) == CommandResult { stdout: "{report}\n" }
-  })
+  expect_report(command, input, report)
 }
 
-test "a clause about dates doesn't make two columns of times compare as days" with scenarios {
+test "a clause about dates doesn't make two columns of times compare as days" {
   input = """
     parcel_id,living_area,lot_size,age,rooms,sale_price,assessed_value,sold,recorded
     A,1420,5200,48,6,228000,221000,2026-03-02T09:00:00Z,2026-03-02T15:00:00Z
@@ -1552,12 +1515,10 @@ test "a clause about dates doesn't make two columns of times compare as days" wi
     """
   command =
     "- -p 0.1 --assessed assessed_value --sales 'recorded > sold and recorded >= 2026-01-01'"
-  with_tool(() => {
-    expect run_command(command, input: input) == CommandResult { stdout: "{report}\n" }
-  })
+  expect_report(command, input, report)
 }
 
-test "a byte order mark doesn't let a repeated parcel predict itself" with scenarios {
+test "a byte order mark doesn't let a repeated parcel predict itself" {
   input = """
     parcel_id,living_area,lot_size,age,rooms,sale_price
     E-101,1420,5200,48,6,228000
@@ -1608,13 +1569,10 @@ test "a byte order mark doesn't let a repeated parcel predict itself" with scena
       11  E-106   parcel_id is already in the fit, from an earlier line
       13  E-101   parcel_id is already in the fit, from an earlier line
     """
-  command = "- -p 0.1"
-  with_tool(() => {
-    expect run_command(command, input: input) == CommandResult { stdout: "{report}\n" }
-  })
+  expect_report("- -p 0.1", input, report)
 }
 
-test "a byte order mark is no part of a group's name" with scenarios {
+test "a byte order mark is no part of a group's name" {
   input = """
     neighbourhood,parcel_id,living_area,lot_size,age,rooms,sale_price
     Elmwood,A,1420,5200,48,6,228000
@@ -1656,10 +1614,7 @@ test "a byte order mark is no part of a group's name" with scenarios {
     line  parcel  reason
       11  J       neighbourhood is missing
     """
-  command = "- -p 1 --by neighbourhood"
-  with_tool(() => {
-    expect run_command(command, input: input) == CommandResult { stdout: "{report}\n" }
-  })
+  expect_report("- -p 1 --by neighbourhood", input, report)
 }
 
 // Puts one or two byte order marks at the start of some of these lines.
@@ -1679,8 +1634,7 @@ fn with_marks(text: Str, lines: [Int], seed: Int) -> Text {
   marked
 }
 
-test "byte order marks before any rows or blank lines change nothing in a report" (seed: u32)
-    with scenarios {
+test "byte order marks before any rows or blank lines change nothing in a report" (seed: u32) {
   written = draw_file(seed).written()
 
   // A file that's joined to itself has repeats, and a later header.
@@ -1708,7 +1662,7 @@ test "byte order marks don't change which stray quotes are refused or pointed ou
   expect verdict_on_quotes(lines.map(line => "\u{feff}{line}")) == verdict_on_quotes(lines)
 }
 
-test "an empty text in a list matches the blank cells" with scenarios {
+test "an empty text in a list matches the blank cells" {
   input = """
     parcel_id,living_area,lot_size,age,rooms,sale_price,sale_type
     A,1420,5200,48,6,228000,
@@ -1753,13 +1707,10 @@ test "an empty text in a list matches the blank cells" with scenarios {
        5  D       outside the condition on sale_type
       10  I       outside the condition on sale_type
     """
-  command = `- -p 1 -w 'sale_type in ("", "market")'`
-  with_tool(() => {
-    expect run_command(command, input: input) == CommandResult { stdout: "{report}\n" }
-  })
+  expect_report(`- -p 1 -w 'sale_type in ("", "market")'`, input, report)
 }
 
-test "an empty text beside = or != is null, and is of no kind" with scenarios {
+test "an empty text beside = or != is null, and is of no kind" {
   input = """
     parcel_id,living_area,lot_size,age,rooms,sale_price,sale_year,exemption
     A,1420,5200,48,6,228000,2025,
@@ -1805,12 +1756,10 @@ test "an empty text beside = or != is null, and is of no kind" with scenarios {
        7  F       exemption is missing; outside the condition on sale_year, exemption
     """
   command = `- -p 1 -w 'sale_year != "" and not sale_year < 2025 and "" = exemption'`
-  with_tool(() => {
-    expect run_command(command, input: input) == CommandResult { stdout: "{report}\n" }
-  })
+  expect_report(command, input, report)
 }
 
-test "one column can contain or start with another that's all digits" with scenarios {
+test "one column can contain or start with another that's all digits" {
   input = """
     parcel_id,living_area,lot_size,age,rooms,sale_price,zip,mail_address,account,district
     A,1420,5200,48,6,228000,02134,12 Elm St 02134,1234,12
@@ -1856,12 +1805,10 @@ test "one column can contain or start with another that's all digits" with scena
        9  H       zip is missing; outside the condition on mail_address, zip, account, district
     """
   command = "- -p 1 -w 'mail_address contains zip and account starts_with district'"
-  with_tool(() => {
-    expect run_command(command, input: input) == CommandResult { stdout: "{report}\n" }
-  })
+  expect_report(command, input, report)
 }
 
-test "a long list of numbers finds each id however it's written" with scenarios {
+test "a long list of numbers finds each id however it's written" {
   input = """
     parcel_id,living_area,lot_size,age,rooms,sale_price
     101,1420,5200,48,6,228000
@@ -1907,7 +1854,5 @@ test "a long list of numbers finds each id however it's written" with scenarios 
        9  108A    parcel_id isn't a number; can't test the condition on parcel_id
     """
   command = "- -p 1 -w 'parcel_id not in (104, 105, 200, 201, 202, 203, 204, 205, 206, 207, 208, 209, 210, 211, 212, 213, 214, 215, 216, 217, 218, 219, 220, 221, 222, 223, 224, 225, 226, 227, 228, 229, 230, 231, 232, 233, 234, 235, 236, 237, 238, 239)'"
-  with_tool(() => {
-    expect run_command(command, input: input) == CommandResult { stdout: "{report}\n" }
-  })
+  expect_report(command, input, report)
 }
