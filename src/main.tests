@@ -1,43 +1,38 @@
 // These tests run the real main on a simulated machine.
 import random
 import server/scenarios { CommandResult, run_command, start_command }
+import ./command/sheets { eight_sales, elmwood_roll, roll }
 import ./drawn_sales { DrawnFile, DrawnRow, draw_file, last_line, model_columns }
 
 with scenarios
 
-const sample: [u8] = embed "../examples/sales.csv"
+pub const sample: [u8] = embed "../examples/sales.csv"
 const sample_report: [u8] = embed "../examples/report.txt"
-const names = "living_area,lot_size,age,rooms,sale_price"
+pub const names = "living_area,lot_size,age,rooms,sale_price"
 const three_sales = "{names}\n1000,5000,10,4,100\n2000,4000,30,6,200\n3000,7000,20,9,400\n"
 
-fn with_tool(scene: fn()) {
+pub fn with_tool(scene: fn()) {
   scenarios.run(main, autostart: false, files: [("sales.csv", sample.utf8_lossy())], scene)
 }
 
-fn stopped(exit_code: u8, message: Str) -> CommandResult {
+pub fn stopped(exit_code: u8, message: Str) -> CommandResult {
   CommandResult { exit_code, stderr: "hedonic: {message}\n" }
 }
 
 // The command has to succeed on this standard input, and print just this report.
-fn expect_report(command: Str, input: Str, report: Str) {
+pub fn expect_report<T: Shown>(command: Str, input: T, report: Str) {
   with_tool(() => {
-    expect run_command(command, input: input) == CommandResult { stdout: "{report}\n" }
+    expect run_command(command, input: "{input}") == CommandResult { stdout: "{report}\n" }
   })
 }
 
 // The rows of one of a report's lists, each split into words. Its title has to count them.
-fn listed(printed: Str, title: Str) -> List<List<Text>> {
+pub fn listed(printed: Str, title: Str) -> List<List<Text>> {
   (_, some(rest)) = printed.cut_text("\n\n{title} (") else panic("this isn't a report")
   lines = rest.cut_text("\n\n").0.lines()
   rows = lines.last_items(max(lines.size - 2, 0)).map(line => line.words().map(word => "{word}"))
   expect lines[0] == "{rows.size})"
   rows
-}
-
-// The part of a report from its coefficients to the end of its fitted parcels.
-fn fit_of(printed: Str) -> Str {
-  (_, some(rest)) = printed.cut_text("\nCoefficients\n") else panic("this isn't a report")
-  rest.cut_text("\nExcluded (").0
 }
 
 test "the sample's report, from a file or from standard input" {
@@ -290,25 +285,6 @@ test "the warning of blank ids comes first, and counts only fitted parcels" {
   expect_report("- -p 1", input, report)
 }
 
-test "a condition gives the fit that a file of only those parcels would" {
-  elmwood = sample.utf8_lossy().lines().filter(line => not line.contains("Riverside")).join("\n")
-  with_tool(() => {
-    narrowed = run_command(`sales.csv -p 1 --where 'neighbourhood = "Elmwood"'`).stdout
-    alone = run_command("- -p 1", input: elmwood).stdout
-    expect fit_of(narrowed) == fit_of(alone)
-    expect narrowed.contains("\nCondition: neighbourhood = \"Elmwood\"\n")
-    expect narrowed.contains("\nParcels: 11 fitted, 5 excluded\n")
-    expect narrowed.contains("  14  R-201   outside the condition on neighbourhood\n")
-  })
-}
-
-test "a penalty of zero is refused if the condition leaves too few parcels" {
-  with_tool(() => {
-    expect run_command("sales.csv -p 0 -w 'sale_date < 2025-05-01 and sale_price > 0'").stderr
-      .starts_with("hedonic: not fitted: this penalty needs at least 6 parcels, but has 3\n")
-  })
-}
-
 test "a mistake in the condition is reported" {
   with_tool(() => {
     expect run_command("sales.csv -p 1 -w 'yeer > 2020'")
@@ -324,31 +300,13 @@ fn quoted_column(name: Str) -> CommandResult {
   stopped(2, "--where: {name} is a column, so write its name without quotes")
 }
 
-const eight_sales = """
-  parcel_id,living_area,lot_size,age,rooms,sale_price
-  E-101,1420,5200,48,6,228000
-  E-102,1880,6400,35,7,297500
-  E-103,1150,4800,62,5,166000
-  E-104,2340,8100,12,8,391000
-  E-105,1610,7300,41,6,249000
-  E-106,1850,6300,33,7,189000
-  E-107,1290,6100,55,6,211500
-  E-108,2720,9400,6,9,446000
-  """
-
-// Adds a column to the eight sales, with the same cell in each row.
-fn with_column(heading: Str, cell: Str) -> Text {
-  lines = eight_sales.lines()
-  "{lines[0]},{heading}\n" + lines[1..].map(line => "{line},{cell}\n").join("")
-}
-
 test "a column's name in quotes isn't put in order as a text" {
   with_tool(() => {
-    expect run_command(`- -p 1 -w '"lot size" > living_area'`, input: eight_sales)
+    expect run_command(`- -p 1 -w '"lot size" > living_area'`, input: eight_sales.text())
       == quoted_column("lot_size")
     expect run_command(
       `- -p 1 -w 'age < 40 or not (sale_price <= "Assessed Value")'`,
-      input: with_column("Assessed Value", "300000"),
+      input: eight_sales.with_column("Assessed Value", "300000").text(),
     ) == quoted_column("assessed_value")
   })
 }
@@ -376,44 +334,6 @@ test "a condition's own mistake is reported if its texts name no column of a usa
     expect run_command("{command} -p 1")
       == stopped(2, "--where: a comparison has no column. Write a column's name without quotes")
   })
-}
-
-test "a cell may hold a column's name, and a blank one passes !=" {
-  input = with_column("exemption", "").replace("166000,", "166000,veteran")
-    + ",1530,4500,18,5,262000,age\n"
-  report = """
-    Penalty: 0.1
-    Threshold: 3
-    Condition: exemption != "age"
-    Parcels: 8 fitted, 1 excluded
-
-    Coefficients
-    intercept    -99987.975
-    living_area    70.51839
-    lot_size      24.711134
-    age          -150.08874
-    rooms         12807.791
-
-    Flagged (1)
-    line  parcel  sale_price  predicted    residual  standardized
-       7  E-106    189000.00  300694.22  -111694.22        -34.07
-
-    Fitted (8)
-    line  parcel  sale_price  predicted    residual  standardized
-       2  E-101    228000.00  182817.44    45182.56          0.74
-       3  E-102    297500.00  267608.76    29891.24          0.50
-       4  E-103    166000.00  142637.69    23362.31          0.31
-       5  E-104    391000.00  341108.71    49891.29          0.73
-       6  E-105    249000.00  302786.43   -53786.43         -0.60
-       7  E-106    189000.00  300694.22  -111694.22        -34.07
-       8  E-107    211500.00  207095.95     4404.05          0.05
-       9  E-108    446000.00  421837.04    24162.96          0.23
-
-    Excluded (1)
-    line  parcel  reason
-      10  -       outside the condition on exemption
-    """
-  expect_report(`- -p 0.1 -w 'exemption != "age"'`, input, report)
 }
 
 // Changes one byte of the sample below its header, or cuts it off there.
@@ -696,51 +616,41 @@ test "a run is refused if no group can be fitted" {
   })
 }
 
-const elmwood_roll = """
-  {roll_names}
-  E-1,Elmwood,2025,,1420,5200,48,6,228000,221000
-  E-2,Elmwood,2025,,1880,6400,35,7,297500,301000
-  E-3,Elmwood,2026,,1150,4800,62,5,166000,171000
-  E-4,Elmwood,2025,,2340,8100,12,8,391000,384000
-  E-5,Elmwood,2026,,1610,7300,41,6,249000,342000
-  E-6,Elmwood,2026,,1290,6100,55,6,211500,199000
-  E-7,Elmwood,2026,,2720,9400,6,9,446000,452000
-  E-8,Elmwood,2025,,1530,4500,18,5,262000,257000
-  """
-
 test "an option has to name just one column, and not the price" {
   option = each("--by", "--assessed")
   with_tool(() => {
     for name in ["Sale Price", " "] {
-      expect run_command("- -p 1 {option} '{name}'", input: elmwood_roll)
+      expect run_command("- -p 1 {option} '{name}'", input: elmwood_roll.text())
         == stopped(2, "{option}: has to name a column other than sale_price (see --help)")
     }
 
-    expect run_command("- -p 1 {option} 'Tax Area'", input: elmwood_roll)
+    expect run_command("- -p 1 {option} 'Tax Area'", input: elmwood_roll.text())
       == stopped(2, "{option}: the sales file has no column named tax_area")
-    expect run_command("- -p 1 {option} town", input: with_column("town,Town", "1,1"))
-      == stopped(2, "{option}: the sales file has more than one column named town")
+    expect run_command(
+      "- -p 1 {option} town",
+      input: eight_sales.with_column("town,Town", "1,1").text(),
+    ) == stopped(2, "{option}: the sales file has more than one column named town")
   })
 }
 
 test "--assessed can't name a feature, though --by can" {
   name = each("living_area", "Lot Size", " AGE ", "rooms")
   with_tool(() => {
-    expect run_command("- -p 1 --assessed '{name}'", input: eight_sales)
+    expect run_command("- -p 1 --assessed '{name}'", input: eight_sales.text())
       == stopped(2, "--assessed: can't name living_area, lot_size, age or rooms (see --help)")
-    expect run_command("- -p 1 --by rooms", input: eight_sales).exit_code == 0
+    expect run_command("- -p 1 --by rooms", input: eight_sales.text()).exit_code == 0
   })
 }
 
 test "--by and --assessed can't name the same column" {
   with_tool(() => {
-    expect run_command("- -p 1 -b assessed_value -a 'Assessed Value'", input: elmwood_roll)
+    expect run_command("- -p 1 -b assessed_value -a 'Assessed Value'", input: elmwood_roll.text())
       == stopped(2, "--by and --assessed name the same column (see --help)")
   })
 }
 
 test "an assessed value is judged against the sales' prediction" {
-  input = elmwood_roll.replace("171000", "exempt")
+  input = elmwood_roll.with_cell("E-3", "assessed_value", "exempt").text()
   with_tool(() => {
     printed = run_command("- -p 0.1 -a assessed_value", input: input).stdout
     expect listed(printed, "Flagged").map(words => words.join(" "))
@@ -1035,7 +945,7 @@ test "each parcel's row is chosen across the file, and the warnings count the un
 
 test "--sales needs --assessed" {
   with_tool(() => {
-    expect run_command("- -p 1 --sales 'sale_year >= 2026'", input: elmwood_roll)
+    expect run_command("- -p 1 --sales 'sale_year >= 2026'", input: elmwood_roll.text())
       == stopped(2, "--sales needs --assessed (see --help)")
   })
 }
@@ -1050,9 +960,9 @@ test "a mistake in --sales is reported as one in --where is, under its own name"
     "owner.age > 1",
   )
   with_tool(() => {
-    as_where = run_command("- -p 1 -a assessed_value -w '{typed}'", input: elmwood_roll)
+    as_where = run_command("- -p 1 -a assessed_value -w '{typed}'", input: elmwood_roll.text())
     expect as_where.stderr.starts_with("hedonic: --where: ")
-    expect run_command("- -p 1 -a assessed_value -s '{typed}'", input: elmwood_roll)
+    expect run_command("- -p 1 -a assessed_value -s '{typed}'", input: elmwood_roll.text())
       == CommandResult { exit_code: 2, stderr: as_where.stderr.replace("--where", "--sales") }
   })
 }
@@ -1061,7 +971,7 @@ test "--sales can't name a column that the file has twice" {
   with_tool(() => {
     expect run_command(
       "- -p 1 -a value -s 'town = 1'",
-      input: with_column("value,town,Town", "1,1,1"),
+      input: eight_sales.with_column("value,town,Town", "1,1,1").text(),
     ) == stopped(2, "--sales: the sales file has more than one column named town")
   })
 }
@@ -1089,7 +999,7 @@ test "each row of a drawn roll is printed once, whatever its group is called" (s
 }
 
 test "unsold parcels that are alike tie in the file's order, across groups" {
-  sales = elmwood_roll.lines()[1..].join("\n")
+  sales = roll.rows("E-1", "E-8")
   twin = ",,,1970,8800,67,8,,188000"
   input = "{roll_names}\nA,Elmwood{twin}\nB,Oak{twin}\n{sales}\nC,Elmwood{twin}\n"
     + sales.replace("Elmwood", "Oak").replace("E-", "O-")
@@ -1408,7 +1318,7 @@ test "a refusal doesn't count wild sales" {
 test "--trim has to be a finite number above 1" {
   factor = each("1", "0.5", "0", "-2", "nan", "inf", "1e999", "x", "''", "", "2 --trim 3")
   with_tool(() => {
-    result = run_command("- -p 1 --trim {factor}", input: eight_sales)
+    result = run_command("- -p 1 --trim {factor}", input: eight_sales.text())
     expect result.exit_code == 2 and result.stdout == "" and result.stderr.contains("--trim")
   })
 }
@@ -1662,103 +1572,6 @@ test "byte order marks don't change which stray quotes are refused or pointed ou
   expect verdict_on_quotes(lines.map(line => "\u{feff}{line}")) == verdict_on_quotes(lines)
 }
 
-test "an empty text in a list matches the blank cells" {
-  input = """
-    parcel_id,living_area,lot_size,age,rooms,sale_price,sale_type
-    A,1420,5200,48,6,228000,
-    B,1880,6400,35,7,297500,
-    C,1150,4800,62,5,166000,market
-    D,2340,8100,12,8,391000,family
-    E,1610,7300,41,6,249000,
-    F,1290,6100,55,6,201500,\u{20}
-    G,2720,9400,6,9,446000,market
-    H,1530,4500,18,5,262000,
-    I,1970,8800,67,8,291000,estate
-    J,2180,6700,29,7,338500,""
-    """
-  report = """
-    Penalty: 1
-    Threshold: 3
-    Condition: sale_type in ("", "market")
-    Parcels: 8 fitted, 2 excluded
-
-    Coefficients
-    intercept     89362.975
-    living_area   62.828456
-    lot_size      4.1204099
-    age          -1575.0519
-    rooms         16925.817
-
-    Flagged (0)
-
-    Fitted (8)
-    line  parcel  sale_price  predicted   residual  standardized
-       2  A        228000.00  225163.11    2836.89          0.26
-       3  B        297500.00  296938.70     561.30          0.05
-       4  C        166000.00  168568.40   -2568.40         -0.22
-       6  E        249000.00  264706.00  -15706.00         -1.28
-       7  F        201500.00  214242.89  -12742.89         -1.12
-       8  G        446000.00  439106.93    6893.07          0.52
-       9  H        262000.00  254931.86    7068.14          0.34
-      11  J        338500.00  322379.22   16120.78          1.61
-
-    Excluded (2)
-    line  parcel  reason
-       5  D       outside the condition on sale_type
-      10  I       outside the condition on sale_type
-    """
-  expect_report(`- -p 1 -w 'sale_type in ("", "market")'`, input, report)
-}
-
-test "an empty text beside = or != is null, and is of no kind" {
-  input = """
-    parcel_id,living_area,lot_size,age,rooms,sale_price,sale_year,exemption
-    A,1420,5200,48,6,228000,2025,
-    B,1880,6400,35,7,297500,2026,
-    C,1150,4800,62,5,166000,,
-    D,2340,8100,12,8,391000,2025,veteran
-    E,1610,7300,41,6,249000,2026,
-    F,1290,6100,55,6,201500,2019,
-    G,2720,9400,6,9,446000,2025,
-    H,1530,4500,18,5,262000,2026,
-    I,1970,8800,67,8,291000,2026,
-    J,2180,6700,29,7,338500,2025,
-    """
-  report = """
-    Penalty: 1
-    Threshold: 3
-    Condition: sale_year != "" and not sale_year < 2025 and "" = exemption
-    Parcels: 7 fitted, 3 excluded
-
-    Coefficients
-    intercept     78505.964
-    living_area   71.129069
-    lot_size      3.8533798
-    age          -1258.8232
-    rooms          15349.27
-
-    Flagged (0)
-
-    Fitted (7)
-    line  parcel  sale_price  predicted   residual  standardized
-       2  A        228000.00  232461.43   -4461.43         -0.33
-       3  B        297500.00  300740.23   -3240.23         -0.26
-       6  E        249000.00  271532.74  -22532.74         -2.03
-       8  G        446000.00  417721.86   28278.14          1.35
-       9  H        262000.00  252601.42    9398.58          0.61
-      10  I        291000.00  282821.17    8178.83          0.42
-      11  J        338500.00  326828.45   11671.55          0.92
-
-    Excluded (3)
-    line  parcel  reason
-       4  C       sale_year is missing; exemption is missing; outside the condition on sale_year, exemption
-       5  D       outside the condition on sale_year, exemption
-       7  F       exemption is missing; outside the condition on sale_year, exemption
-    """
-  command = `- -p 1 -w 'sale_year != "" and not sale_year < 2025 and "" = exemption'`
-  expect_report(command, input, report)
-}
-
 test "one column can contain or start with another that's all digits" {
   input = """
     parcel_id,living_area,lot_size,age,rooms,sale_price,zip,mail_address,account,district
@@ -1805,54 +1618,5 @@ test "one column can contain or start with another that's all digits" {
        9  H       zip is missing; outside the condition on mail_address, zip, account, district
     """
   command = "- -p 1 -w 'mail_address contains zip and account starts_with district'"
-  expect_report(command, input, report)
-}
-
-test "a long list of numbers finds each id however it's written" {
-  input = """
-    parcel_id,living_area,lot_size,age,rooms,sale_price
-    101,1420,5200,48,6,228000
-    102,1880,6400,35,7,297500
-    103,1150,4800,62,5,166000
-    0104,2340,8100,12,8,391000
-    105.0,1610,7300,41,6,249000
-    106,1290,6100,55,6,201500
-    107,2720,9400,6,9,446000
-    108A,1530,4500,18,5,262000
-    109,1970,8800,67,8,291000
-    110,2180,6700,29,7,338500
-    """
-  report = """
-    Penalty: 1
-    Threshold: 3
-    Condition: parcel_id not in (104, 105, 200, 201, 202, 203, 204, 205, 206, 207, 208, 209, 210, 211, 212, 213, 214, 215, 216, 217, 218, 219, 220, 221, 222, 223, 224, 225, 226, 227, 228, 229, 230, 231, 232, 233, 234, 235, 236, 237, 238, 239)
-    Parcels: 7 fitted, 3 excluded
-
-    Coefficients
-    intercept     70254.341
-    living_area   61.207536
-    lot_size      7.4176189
-    age          -1390.1897
-    rooms         16106.973
-
-    Flagged (0)
-
-    Fitted (7)
-    line  parcel  sale_price  predicted   residual  standardized
-       2  101      228000.00  224520.26    3479.74          0.26
-       3  102      297500.00  296401.29    1098.71          0.08
-       4  103      166000.00  172306.62   -6306.62         -0.44
-       7  106      201500.00  219774.82  -18274.82         -1.60
-       8  107      446000.00  446263.90    -263.90         -0.02
-      10  109      291000.00  290188.87     811.13          0.03
-      11  110      338500.00  319830.44   18669.56          1.57
-
-    Excluded (3)
-    line  parcel  reason
-       5  0104    outside the condition on parcel_id
-       6  105.0   outside the condition on parcel_id
-       9  108A    parcel_id isn't a number; can't test the condition on parcel_id
-    """
-  command = "- -p 1 -w 'parcel_id not in (104, 105, 200, 201, 202, 203, 204, 205, 206, 207, 208, 209, 210, 211, 212, 213, 214, 215, 216, 217, 218, 219, 220, 221, 222, 223, 224, 225, 226, 227, 228, 229, 230, 231, 232, 233, 234, 235, 236, 237, 238, 239)'"
   expect_report(command, input, report)
 }
