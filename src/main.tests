@@ -2,6 +2,7 @@
 import random
 import server/scenarios { CommandResult, run_command, start_command }
 import ./command/sheets { eight_sales, elmwood_roll, roll }
+import ./command/stray_quotes { with_stray_quotes }
 import ./drawn_sales { DrawnFile, DrawnRow, draw_file, last_line, model_columns }
 
 with scenarios
@@ -66,122 +67,6 @@ test "a penalty fits them, with a warning that none can be flagged" {
     expect result.exit_code == 0
     expect result.stdout.contains("\nWarning: 3 of the fitted parcels can't be flagged, ")
   })
-}
-
-test "a file that can't be used is reported" {
-  with_tool(() => {
-    expect run_command("x -p 1") == stopped(2, "\"x\": no such file or folder")
-    expect run_command("- -p 1", input: [0xff]) == stopped(2, "the sales file isn't UTF-8 text")
-    expect run_command("- -p 1", input: "age\n")
-      == stopped(2, "the sales file has no column named living_area")
-    expect run_command("- -p 1", input: "{names}\n\"1")
-      == stopped(2, "the sales file isn't valid CSV: line 2: a quote isn't closed")
-    expect run_command("- -p 1", input: "{names},note\n1,1,1,1,1,\"\n2,2,2,2,2,\"\n")
-      == stopped(2, "a quote in the row on line 2 takes in a later parcel's line")
-    expect run_command("- -p 1", input: "\n") == stopped(2, "the sales file is empty")
-    expect run_command("- -p 1", input: "{names},age\n")
-      == stopped(2, "the sales file has more than one column named age")
-  })
-}
-
-test "quotes that may be a note's or may hide a parcel are pointed out" {
-  rows = ["{names},note", "1,1,1,1,1,", `2,,,,2,"old`, `3,3,3,3,3,main is 12"`, "4,4,4,4,5,"]
-  with_tool(() => {
-    printed = run_command("- -p 1", input: rows.join("\n")).stdout
-    expect printed.ends_with("\n\nRows of several lines (1)\nfirst  last\n    3     4\n")
-    expect printed.contains(
-      "\nWarning: quotes join several lines in 1 row, so check that they hide no parcel."
-        + " The lines are listed at the end.\n"
-    )
-  })
-}
-
-fn second_header(line: Int) -> CommandResult {
-  stopped(2, "the sales file has a second header on line {line}, which differs from the first")
-}
-
-test "joined exports are refused if their columns are in different orders" {
-  input = """
-    parcel_id,living_area,lot_size,age,rooms,sale_price
-    E-101,1420,5200,48,6,228000
-    E-102,1880,6400,35,7,297500
-    E-103,1150,4800,62,5,166000
-    E-104,2340,8100,12,8,391000
-    parcel_id,lot_size,living_area,age,rooms,sale_price
-    E-105,7300,1610,41,6,249000
-    E-106,6300,1850,33,7,189000
-    E-107,6100,1290,55,6,211500
-    E-108,9400,2720,6,9,446000
-    """
-  with_tool(() => {
-    expect run_command("- -p 0.1", input: input) == second_header(6)
-  })
-}
-
-test "that holds of the columns that only a condition reads" {
-  input = """
-    parcel_id,living_area,lot_size,age,rooms,sale_price,town,street
-    E-101,1420,5200,48,6,228000,Elmwood,Ash
-    E-102,1880,6400,35,7,297500,Elmwood,Ash
-    E-103,1150,4800,62,5,166000,Elmwood,Ash
-    parcel_id,living_area,lot_size,age,rooms,sale_price,town,street
-    E-104,2340,8100,12,8,391000,Elmwood,Oak
-    E-105,1610,7300,41,6,249000,Elmwood,Oak
-    E-106,1850,6300,33,7,189000,Elmwood,Oak
-    parcel_id,living_area,lot_size,age,rooms,sale_price,street,town
-    E-107,1290,6100,55,6,211500,Elmwood,Riverside
-    E-108,2720,9400,6,9,446000,Elmwood,Riverside
-    """
-  with_tool(() => {
-    expect run_command(`- -p 1 -w 'town = "Elmwood"'`, input: input) == second_header(9)
-  })
-}
-
-test "a header that's repeated is an excluded row, however it's spelled" {
-  input = """
-    living_area,lot_size,age,rooms,sale_price,parcel_id
-    1420,5200,48,6,228000,E-101
-    1880,6400,35,7,297500,E-102
-    1150,4800,62,5,166000,E-103
-    2340,8100,12,8,391000,E-104
-    \u{feff}Living Area,Lot Size,AGE, Rooms ,Sale Price,Parcel ID
-    1610,7300,41,6,249000,E-105
-    1850,6300,33,7,189000,E-106
-    1290,6100,55,6,211500,E-107
-    2720,9400,6,9,446000,E-108
-    """
-  report = """
-    Penalty: 0.1
-    Threshold: 3
-    Parcels: 8 fitted, 1 excluded
-
-    Coefficients
-    intercept    -99987.975
-    living_area    70.51839
-    lot_size      24.711134
-    age          -150.08874
-    rooms         12807.791
-
-    Flagged (1)
-    line  parcel  sale_price  predicted    residual  standardized
-       8  E-106    189000.00  300694.22  -111694.22        -34.07
-
-    Fitted (8)
-    line  parcel  sale_price  predicted    residual  standardized
-       2  E-101    228000.00  182817.44    45182.56          0.74
-       3  E-102    297500.00  267608.76    29891.24          0.50
-       4  E-103    166000.00  142637.69    23362.31          0.31
-       5  E-104    391000.00  341108.71    49891.29          0.73
-       7  E-105    249000.00  302786.43   -53786.43         -0.60
-       8  E-106    189000.00  300694.22  -111694.22        -34.07
-       9  E-107    211500.00  207095.95     4404.05          0.05
-      10  E-108    446000.00  421837.04    24162.96          0.23
-
-    Excluded (1)
-    line  parcel     reason
-    """
-  reasons = model_columns.map(column => "{column} isn't a number").join("; ")
-  expect_report("- -p 0.1", input, "{report}\n   6  Parcel ID  {reasons}")
 }
 
 test "a file with no parcel_id column is fitted, with a warning" {
@@ -388,60 +273,6 @@ test "a drawn file's report warns of just the fitted parcels that have no id" (s
     expect lines[3].starts_with("Parcels: {fitted.size} fitted, ")
     expect lines.count(line => line.contains("no parcel_id")) == min(count, 1)
     if count > 0 { expect lines[4] == warning }
-  })
-}
-
-// A file with a parcel on each line, sound or not, and stray quotes in some of its cells.
-fn with_stray_quotes(seed: Int) -> List<Text> {
-  var rng = random.new(seed), lines: List<Text> = ["street,{names},note"]
-  strays: List<Text> = [`"`, `"`, `"old`, `12"`, ` " `]
-  for _ in 0..12 {
-    width = if rng.below(4) == 0 { 2 + rng.below(8) } else { 7 }
-    var cells = List.filled_by(width, _ => if rng.below(9) == 0 { "" } else { "{rng.below(99)}" })
-    if rng.below(6) == 0 { cells[rng.below(width)] = strays[rng.below(strays.size)] }
-    lines.push(cells.join(","))
-  }
-
-  lines
-}
-
-test "whatever quotes a file has, its report accounts for each line once" (seed: u32) {
-  lines = with_stray_quotes(seed)
-  with_tool(() => {
-    result = run_command("- -p 1", input: lines.join("\n"))
-    if result.exit_code != 0 {
-      expect result.stdout == ""
-      expect result.stderr.contains(if result.exit_code == 1 { "not fitted" } else { "quote" })
-      return
-    }
-
-    rows = listed(result.stdout, "Fitted") + listed(result.stdout, "Excluded")
-    var shown = rows.filter_map(words => words[0].to_int())
-    if result.stdout.contains("\nWarning: quotes join several lines") {
-      for words in listed(result.stdout, "Rows of several lines") {
-        [first, last] = words.filter_map(word => word.to_int()) else panic("this isn't a range")
-        for line in first + 1..=last { shown.push(line) }
-      }
-    }
-
-    expect shown.sorted() == List.filled_by(lines.size - 1, index => index + 2)
-  })
-}
-
-test "ditto marks in any column are refused, whatever else their lines hold" (seed: u32) {
-  var lines = with_stray_quotes(seed).map(line => line.replace(`"`, ""))
-  column = each(0..7)
-  ditto = each(`"`, " \"\t")
-  for index in [3, each(4, 7)] {
-    var cells = lines[index].split(',').map(cell => "{cell}")
-    cells.grow_to(column + 1, "")
-    cells[column] = ditto
-    lines[index] = cells.join(",")
-  }
-
-  with_tool(() => {
-    expect run_command("- -p 1", input: lines.join("\n"))
-      == stopped(2, "a quote in the row on line 4 takes in a later parcel's line")
   })
 }
 

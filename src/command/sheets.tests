@@ -1,7 +1,7 @@
 // The sales that the command's tests start from, so that each test need show only what it changes.
 
 // A sales file with no commas inside its cells. A row is known by its first cell.
-pub type Sheet { lines: List<Text> }
+pub type Sheet { pub readonly lines: List<Text> }
 
 pub Sheet is Shown {
   fn text(self) -> Text { @lines.join("\n") }
