@@ -1,6 +1,7 @@
 // Runs the real main on a simulated machine. The tests of each subject are in command/, and use the
 // helpers here.
 import server/scenarios { CommandResult, run_command, start_command }
+import ./command/sheets { ten_sales }
 
 with scenarios
 
@@ -58,7 +59,19 @@ test "a penalty of zero on fewer parcels than features is refused" {
   })
 }
 
-test "a penalty fits them, with a warning that none can be flagged" {
+test "a penalty of zero is refused if just one parcel has a lot" {
+  var input = ten_sales.up_to("H")
+  for id in "ABCEFGH".chars { input = input.with_cell("{id}", "lot_size", "0") }
+  with_tool(() => {
+    expect run_command("- -p 0", input: input.text()) == stopped(
+      1,
+      "not fitted: without the parcel on line 5, lot_size is constant or follows from the other"
+        + " features, so use a larger penalty",
+    )
+  })
+}
+
+test "a penalty fits fewer parcels than features, with a warning that none can be flagged" {
   with_tool(() => {
     result = run_command("- -p 1", input: three_sales)
     expect result.exit_code == 0

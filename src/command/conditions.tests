@@ -201,3 +201,101 @@ test "a long list of numbers finds each id however it's written" {
     """
   expect_report("- -p 1 -w '{typed}'", input, report)
 }
+
+test "contains and like ignore ASCII case, and != doesn't" {
+  input = ten_sales.with_columns("""
+    parcel_id,street,zone
+    A,Elm St,R1
+    B,ELM ST,r2
+    C,elm st,R1
+    D,Oak St,R1
+    E,Elm St,R10
+    F,Old Elm Rd,R3
+    G,Elm St,R2
+    H,Elmwood Ave,R1
+    I,Elm St,C1
+    J,Elm St,
+    """)
+  report = """
+    Penalty: 1
+    Threshold: 3
+    Condition: street contains "elm" and zone like "r_" and street != "elm st"
+    Parcels: 5 fitted, 5 excluded
+    Warning: 1 of the fitted parcels can't be flagged, as there are too few sales to standardize their residuals
+
+    Coefficients
+    intercept     102177.15
+    living_area   52.452233
+    lot_size      8.3155609
+    age          -1594.3361
+    rooms         13816.584
+
+    Flagged (0)
+
+    Fitted (5)
+    line  parcel  sale_price  predicted   residual  standardized
+       2  A        228000.00  225353.46    2646.54          0.14
+       3  B        297500.00  293996.32    3503.68          0.18
+       7  F        201500.00  229159.45  -27659.45         -1.77
+       8  G        446000.00  410594.55   35405.45             -
+       9  H        262000.00  246227.56   15772.44          0.51
+
+    Excluded (5)
+    line  parcel  reason
+       4  C       outside the condition on street, zone
+       5  D       outside the condition on street, zone
+       6  E       outside the condition on street, zone
+      10  I       outside the condition on street, zone
+      11  J       zone is missing; outside the condition on street, zone
+    """
+  command = `- -p 1 -t 3 -w 'street contains "elm" and zone like "r_" and street != "elm st"'`
+  expect_report(command, input, report)
+}
+
+test "a cell that can't be read as its column's kind can't be tested against an empty text" {
+  input = ten_sales.with_columns("""
+    parcel_id,year
+    A,2021
+    B,2019
+    C,old
+    D,2024
+    E,
+    F,2026
+    G,2025
+    H,1999
+    I,2022
+    J,2023
+    """)
+  report = """
+    Penalty: 1
+    Threshold: 3
+    Condition: year != "" or year > 2020
+    Parcels: 8 fitted, 2 excluded
+
+    Coefficients
+    intercept     82871.648
+    living_area    69.10319
+    lot_size      6.7192353
+    age          -1367.5865
+    rooms         13062.883
+
+    Flagged (0)
+
+    Fitted (8)
+    line  parcel  sale_price  predicted   residual  standardized
+       2  A        228000.00  228776.61    -776.61         -0.07
+       3  B        297500.00  299678.58   -2178.58         -0.21
+       5  D        391000.00  385545.04    5454.96          0.49
+       7  F        201500.00  223622.95  -22122.95         -2.50
+       8  G        446000.00  442420.49    3579.51          0.30
+       9  H        262000.00  252921.74    9078.26          0.64
+      10  I        291000.00  285191.95    5808.05          0.37
+      11  J        338500.00  327292.65   11207.35          1.08
+
+    Excluded (2)
+    line  parcel  reason
+       4  C       year isn't a number; can't test the condition on year
+       6  E       year is missing; outside the condition on year
+    """
+  expect_report(`- -p 1 -t 3 -w 'year != "" or year > 2020'`, input, report)
+}

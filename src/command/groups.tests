@@ -1,7 +1,7 @@
 // Fitting a model to each group, with --by.
 import server/scenarios { run_command }
 import ../main { expect_report, listed, stopped, with_tool }
-import ./sheets { roll }
+import ./sheets { roll, ten_sales }
 
 with scenarios
 
@@ -154,4 +154,50 @@ test "unsold parcels that are alike tie in the file's order, across groups" {
     printed = run_command("- -p 0.1 -b neighbourhood -a assessed_value", input: input).stdout
     expect listed(printed, "Flagged").map(words => words[1]) == ["E-5", "O-5", "A", "B", "C"]
   })
+}
+
+test "a group whose sales don't determine a model has no row of coefficients" {
+  input = """
+    {ten_sales.up_to("G").with_column("area", "Elm")}
+    K1,700,0,5,2,150000,Condos
+    K2,820,0,9,3,171000,Condos
+    K3,910,0,14,3,180000,Condos
+    K4,1040,0,3,4,221000,Condos
+    K5,760,0,20,2,149000,Condos
+    K6,1180,0,11,5,236000,Condos
+    """
+  report = """
+    Penalty: 0
+    Threshold: 3
+    By: area
+    Parcels: 7 fitted, 6 excluded
+
+    Coefficients
+    group  fitted  intercept  living_area    lot_size         age      rooms
+    Elm         7  118289.32    79.341086  -2.3635643  -1827.6624  15989.639
+
+    Flagged (1)
+    line  parcel  group  sale_price  predicted  residual  standardized
+       3  B       Elm     297500.00  301973.91  -4473.91        -25.94
+
+    Fitted (7)
+    line  parcel  group  sale_price  predicted  residual  standardized
+       2  A       Elm     228000.00  225654.35   2345.65          0.52
+       3  B       Elm     297500.00  301973.91  -4473.91        -25.94
+       4  C       Elm     166000.00  161885.26   4114.74          0.80
+       5  D       Elm     391000.00  390149.05    850.95          0.12
+       6  E       Elm     249000.00  253955.62  -4955.62         -0.67
+       7  F       Elm     201500.00  203803.19  -2303.19         -0.16
+       8  G       Elm     446000.00  437826.33   8173.67          1.85
+
+    Excluded (6)
+    line  parcel  reason
+       9  K1      area has sales that don't determine a model
+      10  K2      area has sales that don't determine a model
+      11  K3      area has sales that don't determine a model
+      12  K4      area has sales that don't determine a model
+      13  K5      area has sales that don't determine a model
+      14  K6      area has sales that don't determine a model
+    """
+  expect_report("- -p 0 -t 3 --by area", input, report)
 }

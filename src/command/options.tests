@@ -1,7 +1,7 @@
 // Mistakes in the options, and in the conditions and columns that they give.
 import server/scenarios { CommandResult, run_command }
 import ../main { stopped, with_tool }
-import ./sheets { eight_sales, elmwood_roll }
+import ./sheets { eight_sales, elmwood_roll, ten_sales }
 
 with scenarios
 
@@ -143,5 +143,13 @@ test "a condition's own mistake is reported if its texts name no column of a usa
   with_tool(() => {
     expect run_command("{command} -p 1")
       == stopped(2, "--where: a comparison has no column. Write a column's name without quotes")
+  })
+}
+
+test "a quoted column in --sales is named ahead of its other mistake" {
+  input = ten_sales.with_column("assessed_value", "250000").text()
+  with_tool(() => {
+    expect run_command(`- -p 1 -a assessed_value -s '"lot size" > 5000'`, input: input)
+      == stopped(2, "--sales: lot_size is a column, so write its name without quotes")
   })
 }

@@ -2,6 +2,7 @@
 import random
 import server/scenarios { run_command }
 import ../main { listed, names, stopped, with_tool }
+import ./sheets { ten_sales }
 
 with scenarios
 
@@ -68,5 +69,13 @@ test "ditto marks in any column are refused, whatever else their lines hold" (se
   with_tool(() => {
     expect run_command("- -p 1", input: lines.join("\n"))
       == stopped(2, "a quote in the row on line 4 takes in a later parcel's line")
+  })
+}
+
+test "ditto marks that end two parcels' lines are refused" {
+  input = ten_sales.up_to("H").with_column("street", "Oak", [("B", `"`), ("C", `"`)]).text()
+  with_tool(() => {
+    expect run_command("- -p 1", input: input)
+      == stopped(2, "a quote in the row on line 3 takes in a later parcel's line")
   })
 }

@@ -276,3 +276,84 @@ test "a refusal doesn't count wild sales" {
       == stopped(1, "not fitted: without the parcel on line 2, too many of the others are wild")
   })
 }
+
+test "a report with every section has them in order, a blank line apart" {
+  assessed = ten_sales.with_columns("""
+    parcel_id,assessed_value,note
+    A,221000,
+    B,301000,
+    C,171000,
+    D,384000,
+    E,342000,
+    F,199000,
+    G,452000,
+    H,257000,
+    I,280000,
+    J,exempt,
+    """)
+  input = """
+    {assessed.with_cell("I", "sale_price", "1").with_cell("J", "sale_price", "")}
+    K,1760,,30,7,283000,275000,"lot not
+    surveyed"
+    """
+  report = """
+    Penalty: 0.1
+    Threshold: 3
+    Trim: 2
+    Assessed: assessed_value
+    Parcels: 9 fitted, 1 unsold, 1 excluded
+    Warning: no usable assessed_value for 1 of the valued parcels
+    Warning: quotes join several lines in 1 row, so check that they hide no parcel. The lines are listed at the end.
+
+    Coefficients
+    intercept     85131.882
+    living_area   70.217715
+    lot_size     0.20643527
+    age          -1632.5691
+    rooms         19666.121
+
+    Flagged (1)
+    line  parcel  sale_price   assessed  predicted  residual  standardized
+       6  E        249000.00  342000.00  255145.97  86854.03         13.10
+
+    Wild (1)
+    line  parcel  sale_price  rate  median
+      10  I             1.00  0.00  158.24
+
+    Fitted (9)
+    line  parcel  sale_price   assessed  predicted   residual  standardized
+       2  A        228000.00  221000.00  224121.39   -3121.39         -0.79
+       3  B        297500.00  301000.00  299474.67    1525.33          0.40
+       4  C        166000.00  171000.00  161692.50    9307.50          2.26
+       5  D        391000.00  384000.00  387821.05   -3821.05         -0.99
+       6  E        249000.00  342000.00  255145.97   86854.03         13.10
+       7  F        201500.00  199000.00  208540.73   -9540.73         -2.55
+       8  G        446000.00  452000.00  445291.69    6708.31          1.34
+       9  H        262000.00  257000.00  267518.92  -10518.92         -0.93
+      10  I             1.00  280000.00  273224.25    6775.75          1.23
+
+    Unsold (1)
+    line  parcel  sale_price  assessed  predicted  residual  standardized
+      11  J                -         -  329907.96         -             -
+
+    Excluded (1)
+    line  parcel  reason
+      12  K       lot_size is missing
+
+    Rows of several lines (1)
+    first  last
+       12    13
+    """
+  expect_report("- -p 0.1 -t 3 --trim 2 --assessed assessed_value", input, report)
+}
+
+test "a refusal counts a repeat in the words that it has without --trim" {
+  input = "{ten_sales.up_to("E")}\n{ten_sales.row("B")}"
+  with_tool(() => {
+    expect run_command("- -p 0 --trim 2", input: input) == stopped(
+      1,
+      "not fitted: this penalty needs at least 6 parcels, but has 5\n"
+        + "hedonic: 1 excluded: parcel_id is already in the fit, from an earlier line",
+    )
+  })
+}
