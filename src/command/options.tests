@@ -1,5 +1,5 @@
 // Mistakes in the options, and in the conditions and columns that they give.
-import server/scenarios { CommandResult, run_command }
+import server/scenarios { CommandResult, run_command, start_command }
 import ../main { stopped, with_tool }
 import ./sheets { eight_sales, elmwood_roll, ten_sales }
 
@@ -151,5 +151,38 @@ test "a quoted column in --sales is named ahead of its other mistake" {
   with_tool(() => {
     expect run_command(`- -p 1 -a assessed_value -s '"lot size" > 5000'`, input: input)
       == stopped(2, "--sales: lot_size is a column, so write its name without quotes")
+  })
+}
+
+test "a column that --where names and the file has twice is told as the file's fault" {
+  input = eight_sales.with_column("town,Town", "1,1").text()
+  with_tool(() => {
+    expect run_command("- -p 1 -w 'town = 1'", input: input)
+      == stopped(2, "the sales file has more than one column named town")
+  })
+}
+
+test "a condition's own mistake comes first, and then the columns in the order of the options" {
+  (options, first) = each(
+    (`-w '"lot" > 1' -s 'age >'`, "--where: a comparison has no column"),
+    (`-w '"age" > 1' -s 'age >'`, "--where: age is a column"),
+    (`-w '"age" > rooms' -s 'age >'`, "--sales: expected a name"),
+    (`-w 'yeer > 1' -s '"age" > 1'`, "--sales: age is a column"),
+    (`-w 'yeer > 1' -s '"lot" > 1'`, "--sales: a comparison has no column"),
+    (`-w 'yeer > 1' -s '"age" > rooms'`, "--where: no column is named yeer"),
+    (`-s 'yeer > 1' -b town`, "--sales: no column is named yeer"),
+    (`-b town`, "--by: the sales file has no column named town"),
+  )
+  with_tool(() => {
+    result = run_command("sales.csv -p 1 -a value {options}")
+    expect result.exit_code == 2 and result.stderr.starts_with("hedonic: {first}")
+  })
+}
+
+test "a mistake that no header could explain doesn't wait for the file" {
+  options = each("-w 'age >'", `-w '"age" = 1'`, `-w '"age" > rooms' -s 'age in (1, true)'`)
+  with_tool(() => {
+    process = start_command("- -p 1 -a value {options}")
+    expect process.wait_for_exit(1m) == 2
   })
 }
