@@ -25,12 +25,7 @@ type Clause =
 // A list may have thousands of values, so they're kept in a set. Equal values have the same key.
 type ListKey = text(Text) | number(decimal.Unbounded) | moment(Moment) | yes_no(Bool)
 
-pub type Condition {
-  pub readonly typed: Text,
-  clause: Clause,
-  columns: Columns,
-  ordered_texts: List<Text>,
-}
+pub type Condition { pub readonly typed: Text, clause: Clause, columns: Columns }
 
 pub type BadCondition =
   | syntax(Text)
@@ -39,11 +34,70 @@ pub type BadCondition =
   | unknown_column(Text)
   | quoted_column(Text)
 
-pub fn parse(typed: Str) -> Condition {
-  filter = filters.parse(typed) catch e { fail BadCondition.syntax(e.public_message()) }
+// A condition that hasn't yet been checked against a file. It holds on to a mistake, because the
+// cause may be a column's name in quotes, as in "lot size" > 5000, which only a header can show.
+pub type Draft { meaning: Meaning, quoted_names: List<Text> }
+
+type Meaning = sound(Condition) | mistaken(BadCondition)
+
+pub fn Draft.of(typed: Str) -> Draft {
+  filter = filters.parse(typed) catch e {
+    return Draft { meaning: :mistaken(:syntax(e.public_message())), quoted_names: [] }
+  }
+
+  Draft { meaning: meaning_of(typed, filter), quoted_names: quoted_names_in(filter) }
+}
+
+// The mistake that the condition has, whatever the file holds.
+pub fn Draft.mistake(self) -> BadCondition? {
+  if @meaning is :mistaken(mistake) { mistake } else { none }
+}
+
+pub fn Draft.may_quote_column(self) -> Bool { not @quoted_names.is_empty() }
+
+// Fails if a column's name is in quotes, or else if the condition has a mistake, or else unless the
+// file has exactly one column for each of its names.
+pub fn Draft.checked(self, header: Header) -> Condition {
+  for name in @quoted_names {
+    if header.names.has(name) { fail BadCondition.quoted_column(name) }
+  }
+
+  match @meaning {
+    :mistaken(mistake) => fail mistake
+    :sound(condition) => {
+      for column, _ in condition.columns {
+        if not header.names.has(column) { fail BadCondition.unknown_column(column) }
+        header.check_has(column)
+      }
+
+      condition
+    }
+  }
+}
+
+// The texts beside <, <=, > or >=, read as column names. With any other operator, a text that looks
+// like a name may well be what a cell holds.
+fn quoted_names_in(filter: Filter) -> List<Text> {
+  match filter {
+    :all_of(parts) | :any_of(parts) | :none_of(parts) => parts.flat_map(it => quoted_names_in(it))
+    :exists(_, inner) => quoted_names_in(inner)
+    :compare(left, :less | :at_most | :greater | :at_least, right) =>
+      [left, right].filter_map(side => quoted_name(side))
+    :compare(_, _, _) | :one_of(_, _) | :is_null(_) => []
+  }
+}
+
+// An empty text names no column, even if a heading is blank.
+fn quoted_name(side: Operand) -> Text? {
+  :value(:text(text)) = side else return none
+  name = column_name(text)
+  if name == "" { none } else { name }
+}
+
+fn meaning_of(typed: Str, filter: Filter) -> Meaning {
   var columns = Columns()
-  clause = clause_of(filter, edit columns)
-  Condition { typed, clause, columns, ordered_texts: ordered_texts(filter) }
+  clause = clause_of(filter, edit columns) catch mistake { return :mistaken(mistake) }
+  :sound(Condition { typed, clause, columns })
 }
 
 // Also adds the filter's columns to `columns`. The parser limits how deeply a filter nests.
@@ -151,41 +205,6 @@ fn compare_cells(left: Str?, comparison: Comparison, right: Str?) -> Bool? {
   first = read_beside_cell(left, comparison)
   second = read_beside_cell(right, comparison)
   Filter.compare(:value(first), comparison, :value(second)).evaluate(_ => none, (_, _) => none)
-}
-
-// The texts that <, <=, > or >= compare, read as column names. With any other operator, a text that
-// looks like a name may well be what a cell holds.
-fn ordered_texts(filter: Filter) -> List<Text> {
-  match filter {
-    :all_of(parts) | :any_of(parts) | :none_of(parts) => parts.flat_map(part => ordered_texts(part))
-    :exists(_, inner) => ordered_texts(inner)
-    :compare(left, :less | :at_most | :greater | :at_least, right) => [left, right].filter_map(
-      side => if side is :value(:text(text)) { column_name(text) } else { none }
-    )
-    :compare(_, _, _) | :one_of(_, _) | :is_null(_) => []
-  }
-}
-
-// The same, for a condition that `parse` may have refused.
-pub fn ordered_texts_in(typed: Str) -> List<Text> {
-  ordered_texts(filters.parse(typed) catch _ { return [] })
-}
-
-// Fails if one of the texts is a column's name. An empty one isn't, even if a heading is blank.
-pub fn check_not_columns(texts: [Text], header: Header) {
-  for text in texts {
-    if text != "" and header.names.has(text) { fail BadCondition.quoted_column(text) }
-  }
-}
-
-// Fails unless the file has exactly one column for each name in the condition, and none for a text
-// that it puts in order.
-pub fn Condition.check_columns(self, header: Header) {
-  check_not_columns(@ordered_texts, header)
-  for column, _ in @columns {
-    if not header.names.has(column) { fail BadCondition.unknown_column(column) }
-    header.check_has(column)
-  }
 }
 
 // Whether the row meets the condition, or none if that hangs on a cell that can't be read.

@@ -1,5 +1,13 @@
 const names = "living_area,lot_size,age,rooms,sale_price,a,b"
 
+// A condition that hasn't been checked against a header. It fails with any mistake of its own.
+pub fn parse(typed: Str) -> Condition {
+  match Draft.of(typed).meaning {
+    :sound(condition) => condition
+    :mistaken(mistake) => fail mistake
+  }
+}
+
 // Returns the objections in words, for a row whose columns a and b hold these cells.
 fn objections(typed: Str, cells: Str) -> Text {
   file = sales_file.read("{names}\n1,1,1,1,1,{cells}")
@@ -63,11 +71,9 @@ test "a column's name in quotes is refused, since it would be compared as a text
 
 test "a condition's columns have to be in the file" {
   header = sales_file.read(names).header
-  parse("A = 1 and rooms > b").check_columns(header)
-  expect parse("a = 1 or b = Elm").check_columns(header) fails :unknown_column("elm")
-  expect parse("a = 1").check_columns(sales_file.read("{names},a").header) fails :repeated_column(
-    "a"
-  )
+  _ = Draft.of("A = 1 and rooms > b").checked(header)
+  expect Draft.of("a = 1 or b = Elm").checked(header) fails :unknown_column("elm")
+  expect Draft.of("a = 1").checked(sales_file.read("{names},a").header) fails :repeated_column("a")
 }
 
 type Column = a | b
@@ -163,7 +169,7 @@ fn Drawn.typed_with(self, comparison: Str, path: Int) -> Text {
   }
 }
 
-test "a text is refused just if it names a column and is put in order, however deep it is" (
+test "a text is refused just if it names a column beside <, <=, > or >=, however deep it is" (
   drawn: Drawn,
   path: u16,
 ) {
@@ -180,11 +186,12 @@ test "a text is refused just if it names a column and is put in order, however d
   for operator in Operator.all {
     for (text, named) in texts {
       for comparison in ["{text} {operator.typed} rooms", "rooms {operator.typed} {text}"] {
-        wanted = parse(drawn.typed_with(comparison, path))
+        draft = Draft.of(drawn.typed_with(comparison, path))
+        expect draft.mistake() is none
         if operator.is_order and named is some(column) {
-          expect wanted.check_columns(header) fails :quoted_column(name) and name == column
+          expect draft.checked(header) fails :quoted_column(name) and name == column
         } else {
-          wanted.check_columns(header)
+          _ = draft.checked(header)
         }
       }
     }

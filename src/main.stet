@@ -2,8 +2,8 @@
 import cli
 import io
 import system
-import ./condition { BadCondition, Condition }
-import ./criteria { BadColumn, BadSales, Criteria }
+import ./condition { Draft }
+import ./criteria { BadOption, Request }
 import ./features { Feature }
 import ./messages
 import ./method { Method }
@@ -62,40 +62,35 @@ const exit_output_lost: u8 = 3
 
 type NotUtf8 {}
 
-fn read_sales(sales: cli.FileOrDash) -> SalesFile {
-  reader = io.reader_or_stdin(sales.path())
+fn read_file(file: cli.FileOrDash) -> SalesFile {
+  reader = io.reader_or_stdin(file.path())
   text = reader.read_all().into_text() else fail NotUtf8 {}
   sales_file.read(text)
 }
 
-fn parse_condition(typed: Str, sales: cli.FileOrDash) -> Condition {
-  condition.parse(typed) catch mistake {
-    // The cause may be a quoted column, as in "lot size" > 5000, which only the header can show.
-    texts = condition.ordered_texts_in(typed)
-    if not texts.is_empty() {
-      file = read_sales(sales) catch _ { fail mistake }
-      condition.check_not_columns(texts, file.header)
-    }
-
-    fail mistake
-  }
-}
-
 fn report_text(options: Options) -> Text {
+  request = Request {
+    condition: options.condition.map(typed => Draft.of(typed)),
+    sales: options.sales.map(typed => Draft.of(typed)),
+    by: options.by.map(typed => column_name(typed)),
+    assessed: options.assessed.map(typed => column_name(typed)),
+  }
+
+  // A condition's mistake doesn't wait for a file that couldn't explain it, and is reported ahead
+  // of a file that can't be used.
+  if not request.needs_header() { request.check_alone() }
+  file = read_file(options.file) catch problem {
+    request.check_alone()
+    fail problem
+  }
+
   settings = Settings {
     method: Method { penalty: options.penalty, trim: options.trim },
     threshold: options.threshold,
-    criteria: Criteria {
-      condition: options.condition.map(typed => parse_condition(typed, options.file)),
-      sales: options.sales.map(typed => {
-        parse_condition(typed, options.file) catch problem { fail BadSales { problem } }
-      }),
-      by: options.by.map(typed => column_name(typed)),
-      assessed: options.assessed.map(typed => column_name(typed)),
-    },
+    criteria: request.checked(file.header),
   }
 
-  report.write(review.review(read_sales(options.file), settings))
+  report.write(review.review(file, settings))
 }
 
 // Prints the lines on standard error, with any control characters escaped, and returns the code.
@@ -114,9 +109,7 @@ fn main() -> u8 {
       io.Error(problem) => stop(exit_bad_input, ["{problem}"])
       NotUtf8(_) => stop(exit_bad_input, ["the sales file isn't UTF-8 text"])
       Unusable(problem) => stop(exit_bad_input, [messages.unusable(problem)])
-      BadCondition(problem) => stop(exit_bad_input, [messages.bad_condition("--where", problem)])
-      BadSales(bad) => stop(exit_bad_input, [messages.bad_condition("--sales", bad.problem)])
-      BadColumn(failure) => stop(exit_bad_input, [messages.bad_column(failure)])
+      BadOption(failure) => stop(exit_bad_input, [messages.bad_option(failure)])
       Refused(failure) => stop(exit_refused, messages.refused(failure))
     }
   }

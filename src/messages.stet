@@ -1,6 +1,6 @@
 // Says why a run ended without a report.
 import ./condition { BadCondition }
-import ./criteria { BadColumn }
+import ./criteria { BadOption }
 import ./exclusion { Reason }
 import ./review { Refused }
 import ./sales_file { Unusable }
@@ -18,18 +18,24 @@ pub fn unusable(problem: Unusable) -> Text {
   }
 }
 
-pub fn bad_condition(option: Str, problem: BadCondition) -> Text {
-  match problem {
-    :syntax(message) => "{option}: {message}"
-    :relation(name) => "{option}: put backticks around a column's name that has a dot, after {name}"
-    :mixed_kinds(column) => "{option}: {column} is compared with values of different kinds"
-    :unknown_column(name) =>
-      "{option}: no column is named {name}. If it's a value, put it in quotes"
-    :quoted_column(name) => "{option}: {name} is a column, so write its name without quotes"
+pub fn bad_option(failure: BadOption) -> Text {
+  match failure.problem {
+    :condition(mistake) => "{failure.option.flag}: {bad_condition(mistake)}"
+    // A column that --where names and the file has twice is told as a fault of the file alone.
+    :column(problem) if failure.option == :condition => unusable(problem)
+    :column(problem) => "{failure.option.flag}: {unusable(problem)}"
   }
 }
 
-pub fn bad_column(failure: BadColumn) -> Text { "{failure.option}: {unusable(failure.problem)}" }
+fn bad_condition(mistake: BadCondition) -> Text {
+  match mistake {
+    :syntax(message) => message
+    :relation(name) => "put backticks around a column's name that has a dot, after {name}"
+    :mixed_kinds(column) => "{column} is compared with values of different kinds"
+    :unknown_column(name) => "no column is named {name}. If it's a value, put it in quotes"
+    :quoted_column(name) => "{name} is a column, so write its name without quotes"
+  }
+}
 
 // The refusal comes first, and then a line for each reason that parcels were excluded.
 pub fn refused(failure: Refused) -> List<Text> {

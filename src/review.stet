@@ -229,11 +229,8 @@ pub fn review(file: SalesFile, settings: Settings) -> Review {
     is_unfittable(screening.screen(file, settings.criteria).accepted, settings)
   }
 
-  // Without an option to get wrong, there's no other way to fail.
-  claim if fails
-      and settings.criteria is Criteria { condition: none, by: none, assessed: none, .. } {
-    fails Refused(_)
-  }
+  // There's no other way to fail.
+  claim if fails { fails Refused(_) }
 
   // The settings that are shown are the ones that were asked for.
   claim if succeeds { identical(result.settings, settings) }
@@ -301,7 +298,6 @@ pub fn review(file: SalesFile, settings: Settings) -> Review {
       and identical(result.unsold, expected.appraisals.filter(it => not it.parcel.is_sold()))
   }
 
-  settings.criteria.check_columns(file.header)
   outcome = fit(screening.screen(file, settings.criteria), settings)
   proof screening.chosen_rows(file, settings.criteria, file.rows.size)
   prove if are_in_file_order(file.rows) { valuation.are_in_file_order(outcome.appraisals) }
