@@ -4,7 +4,7 @@ import unicode
 import ./criteria { Criteria }
 import ./features { Feature }
 import ./groups { GroupModel }
-import ./review { Models, Review }
+import ./review { Models, Review, Settings }
 import ./ridge { Model }
 import ./sales_file { Span }
 import ./screening { Excluded }
@@ -29,7 +29,11 @@ pub fn write(review: Review) -> Text {
         "\nUnsold ({review.unsold.size})\n{appraisal_table(review.unsold, review.settings.criteria)}"
       })
       + "\nExcluded ({review.excluded.size})\n{exclusion_table(review.excluded)}"
-      + span_section(review.spans)
+      + (if review.spans.is_empty() {
+        ""
+      } else {
+        "\nRows of several lines ({review.spans.size})\n{span_table(review.spans)}"
+      })
   )
 
   // No parcel is valued without an id unless the report warns of it, with their number.
@@ -39,80 +43,87 @@ pub fn write(review: Review) -> Text {
     result.contains("Warning: no parcel_id for {without_id} of the {counted(review)} parcels, ")
   }
 
-  sections: List<Text> = [
-    summary(review),
-    "Coefficients\n{coefficient_table(review.models)}",
-    "Flagged ({review.flagged.size})\n{appraisal_table(review.flagged, review.settings.criteria)}"
-      + wild_section(review),
-    "Fitted ({review.fitted.size})\n{appraisal_table(review.fitted, review.settings.criteria)}"
-      + unsold_section(review),
-    "Excluded ({review.excluded.size})\n{exclusion_table(review.excluded)}",
-  ]
-  sections.join("\n") + span_section(review.spans)
-}
-
-fn wild_section(review: Review) -> Text {
-  if review.settings.method.trim is none { return "" }
-  "\nWild ({review.wild.size})\n{wild_table(review.wild, review.settings.criteria)}"
-}
-
-fn unsold_section(review: Review) -> Text {
+  Review { flagged, wild, fitted, unsold, excluded, spans, .. } = review
   criteria = review.settings.criteria
-  if criteria.assessed is none { return "" }
-  "\nUnsold ({review.unsold.size})\n{appraisal_table(review.unsold, criteria)}"
+  is_trimmed = review.settings.method.trim is not none
+  is_assessed = criteria.assessed is not none
+  settings_lines(review.settings)
+    + count_line(review)
+    + warning_lines(review)
+    + section("Coefficients", coefficient_table(review.models))
+    + section("Flagged ({flagged.size})", appraisal_table(flagged, criteria))
+    + section("Wild ({wild.size})", wild_table(wild, criteria), is_shown: is_trimmed)
+    + section("Fitted ({fitted.size})", appraisal_table(fitted, criteria))
+    + section("Unsold ({unsold.size})", appraisal_table(unsold, criteria), is_shown: is_assessed)
+    + section("Excluded ({excluded.size})", exclusion_table(excluded))
+    + section("Rows of several lines ({spans.size})", span_table(spans), is_shown: spans.size > 0)
 }
 
-fn count_valued(review: Review, is_counted: fn(Appraisal) -> Bool) -> Int {
-  review.fitted.count(is_counted) + review.unsold.count(is_counted)
+// A blank line parts each section from what's above it.
+fn section(title: Str, body: Str, is_shown: Bool = true) -> Text {
+  if is_shown { "\n{title}\n{body}" } else { "" }
+}
+
+fn settings_lines(settings: Settings) -> Text {
+  var text = "Penalty: {settings.method.penalty}\nThreshold: {settings.threshold}\n"
+  if settings.method.trim is some(factor) { text.add("Trim: {factor}\n") }
+  text.add(option_line("Condition", settings.criteria.condition?.typed))
+  text.add(option_line("Sales", settings.criteria.sales?.typed))
+  text.add(option_line("By", settings.criteria.by))
+  text.add(option_line("Assessed", settings.criteria.assessed))
+  text
 }
 
 fn option_line(title: Str, given: Str?) -> Text {
   if given is some(typed) { "{title}: {printf.replace_control_chars(typed)}\n" } else { "" }
 }
 
+fn count_line(review: Review) -> Text {
+  var text = "Parcels: {review.fitted.size} fitted, "
+  if review.settings.criteria.assessed is not none { text.add("{review.unsold.size} unsold, ") }
+  text + "{review.excluded.size} excluded\n"
+}
+
+// Each warning is a line, or is empty if there's nothing to warn of.
+fn warning_lines(review: Review) -> Text {
+  id_warning(review) + score_warning(review) + assessed_warning(review) + span_warning(review.spans)
+}
+
+fn id_warning(review: Review) -> Text {
+  count = count_valued(review, appraisal => appraisal.parcel.label.id is none)
+  if count == 0 { return "" }
+  "Warning: no parcel_id for {count} of the {counted(review)} parcels, "
+    + "so one that's on two rows may be predicted from its own price\n"
+}
+
+// Without this, an empty flagged list would read as a clean bill of health.
+fn score_warning(review: Review) -> Text {
+  count = count_valued(review, appraisal => appraisal.estimate.standard_error is none)
+  if count == 0 { return "" }
+  "Warning: {count} of the {counted(review)} parcels can't be flagged, "
+    + "as there are too few sales to standardize their residuals\n"
+}
+
+fn assessed_warning(review: Review) -> Text {
+  column = review.settings.criteria.assessed else return ""
+  count = count_valued(review, appraisal => appraisal.parcel.judged is none)
+  if count == 0 { return "" }
+  "Warning: no usable {printf.replace_control_chars(column)} for {count} of the valued parcels\n"
+}
+
+fn span_warning(spans: [Span]) -> Text {
+  if spans.is_empty() { return "" }
+  "Warning: quotes join several lines in {spans.size.with_noun("row", "rows")}, "
+    + "so check that they hide no parcel. The lines are listed at the end.\n"
+}
+
+fn count_valued(review: Review, is_counted: fn(Appraisal) -> Bool) -> Int {
+  review.fitted.count(is_counted) + review.unsold.count(is_counted)
+}
+
 // What the warnings call the parcels that they count.
 fn counted(review: Review) -> Text {
   if review.settings.criteria.assessed is none { "fitted" } else { "valued" }
-}
-
-fn summary(review: Review) -> Text {
-  method = review.settings.method
-  var text = "Penalty: {method.penalty}\nThreshold: {review.settings.threshold}\n"
-  if method.trim is some(factor) { text.add("Trim: {factor}\n") }
-  criteria = review.settings.criteria
-  text.add(option_line("Condition", criteria.condition?.typed))
-  text.add(option_line("Sales", criteria.sales?.typed))
-  text.add(option_line("By", criteria.by))
-  text.add(option_line("Assessed", criteria.assessed))
-  text.add("Parcels: {review.fitted.size} fitted, ")
-  if criteria.assessed is not none { text.add("{review.unsold.size} unsold, ") }
-  text.add("{review.excluded.size} excluded\n")
-
-  without_id = count_valued(review, appraisal => appraisal.parcel.label.id is none)
-  if without_id > 0 {
-    text.add("Warning: no parcel_id for {without_id} of the {counted(review)} parcels, ")
-    text.add("so one that's on two rows may be predicted from its own price\n")
-  }
-
-  // Without this, an empty flagged list would read as a clean bill of health.
-  unscored = count_valued(review, appraisal => appraisal.estimate.standard_error is none)
-  if unscored > 0 {
-    text.add("Warning: {unscored} of the {counted(review)} parcels can't be flagged, ")
-    text.add("as there are too few sales to standardize their residuals\n")
-  }
-
-  unassessed = count_valued(review, appraisal => appraisal.parcel.judged is none)
-  if unassessed > 0 and criteria.assessed is some(column) {
-    text.add("Warning: no usable {printf.replace_control_chars(column)} ")
-    text.add("for {unassessed} of the valued parcels\n")
-  }
-
-  if not review.spans.is_empty() {
-    text.add("Warning: quotes join several lines in {review.spans.size.with_noun("row", "rows")}, ")
-    text.add("so check that they hide no parcel. The lines are listed at the end.\n")
-  }
-
-  text
 }
 
 fn coefficient_table(models: Models) -> Text {
@@ -247,10 +258,8 @@ fn exclusion_table(excluded: [Excluded]) -> Text {
   unicode.format_table(exclusion_rows(excluded), [:right, :left, :left])
 }
 
-fn span_section(spans: [Span]) -> Text {
-  if spans.is_empty() { return "" }
-
+fn span_table(spans: [Span]) -> Text {
   var rows: List<List<Text>> = [["first", "last"]]
   for span in spans { rows.push(["{span.first}", "{span.last}"]) }
-  "\nRows of several lines ({spans.size})\n{unicode.format_table(rows, [:right, :right])}"
+  unicode.format_table(rows, [:right, :right])
 }
