@@ -150,10 +150,79 @@ fn coefficient_cells(model: Model) -> List<Text> {
   values.map(value => printf.format_double(value, 'g', 8))
 }
 
-fn label_cells(label: Label) -> List<Text> { ["{label.line}", label.id else "-"] }
+fn appraisal_table(appraisals: [Appraisal], criteria: Criteria) -> Text {
+  var headings = sale_headings(criteria)
+  if criteria.assessed is not none { headings.push("assessed") }
+  headings += ["predicted", "residual", "standardized"]
+  list_table(headings, appraisals, it => appraisal_cells(it, criteria, headings.size))
+}
+
+fn wild_table(wild: [Appraisal], criteria: Criteria) -> Text {
+  headings = sale_headings(criteria) + ["rate", "median"]
+  list_table(headings, wild, it => wild_cells(it, criteria, headings.size))
+}
+
+fn exclusion_table(excluded: [Excluded]) -> Text {
+  list_table(["line", "parcel", "reason"], excluded, it => exclusion_cells(it))
+}
+
+fn span_table(spans: [Span]) -> Text {
+  list_table(["first", "last"], spans, span => ["{span.first}", "{span.last}"])
+}
+
+// An empty list has no headings either.
+fn list_table<T>(headings: List<Text>, items: [T], cells_of: fn(T) -> List<Text>) -> Text {
+  if items.is_empty() { return "" }
+  unicode.format_table(list_rows(headings, items, cells_of), headings.map(it => alignment(it)))
+}
+
+fn list_rows<T>(
+  headings: List<Text>,
+  items: [T],
+  cells_of: fn(T) -> List<Text>,
+) -> List<List<Text>> {
+  // Below the headings, each item has one row, in order.
+  claim result.size == items.size + 1
+  claim every i, item in items { result[i + 1] == cells_of(item) }
+
+  var rows = List<List<Text>>()
+  rows.push(headings)
+  for item in items { rows.push(cells_of(item)) }
+  rows
+}
+
+fn alignment(heading: Str) -> unicode.Align {
+  if heading is "parcel" | "group" | "reason" { :left } else { :right }
+}
 
 spec fn starts_with_label(cells: [Text], label: Label) -> Bool {
   cells.size >= 2 and cells[0] == "{label.line}" and if label.id is some(id) { cells[1] == id }
+}
+
+fn appraisal_cells(appraisal: Appraisal, criteria: Criteria, width: Size) -> List<Text> {
+  claim starts_with_label(result, appraisal.parcel.label)
+
+  var cells = sale_cells(appraisal.parcel, criteria, width)
+  if criteria.assessed is not none { cells.push(number_cell(appraisal.parcel.judged)) }
+  cells.push(number_cell(appraisal.estimate.prediction))
+  cells.push(number_cell(appraisal.residual()))
+  cells.push(number_cell(appraisal.standardized()))
+  cells
+}
+
+fn wild_cells(appraisal: Appraisal, criteria: Criteria, width: Size) -> List<Text> {
+  claim starts_with_label(result, appraisal.parcel.label)
+
+  var cells = sale_cells(appraisal.parcel, criteria, width)
+  cells.push(number_cell(appraisal.parcel.sale().map(sale => trim.rate(sale))))
+  cells.push(number_cell(appraisal.wild_median))
+  cells
+}
+
+fn exclusion_cells(parcel: Excluded) -> List<Text> {
+  claim starts_with_label(result, parcel.label)
+
+  label_cells(parcel.label) + [parcel.reasons.map(reason => reason.describe()).join("; ")]
 }
 
 fn sale_headings(criteria: Criteria) -> List<Text> {
@@ -161,14 +230,6 @@ fn sale_headings(criteria: Criteria) -> List<Text> {
   if criteria.by is not none { headings.push("group") }
   headings + ["sale_price"]
 }
-
-fn appraisal_headings(criteria: Criteria) -> List<Text> {
-  var headings = sale_headings(criteria)
-  if criteria.assessed is not none { headings.push("assessed") }
-  headings + ["predicted", "residual", "standardized"]
-}
-
-fn number_cell(number: F64?) -> Text { number.map(it => it.to_fixed(2)) else "-" }
 
 fn sale_cells(parcel: Parcel, criteria: Criteria, width: Size) -> List<Text> {
   // The row is given just the room that it needs, as there may be a million of them.
@@ -180,86 +241,6 @@ fn sale_cells(parcel: Parcel, criteria: Criteria, width: Size) -> List<Text> {
   cells
 }
 
-fn appraisal_cells(appraisal: Appraisal, criteria: Criteria, width: Size) -> List<Text> {
-  var cells = sale_cells(appraisal.parcel, criteria, width)
-  if criteria.assessed is not none { cells.push(number_cell(appraisal.parcel.judged)) }
-  cells.push(number_cell(appraisal.estimate.prediction))
-  cells.push(number_cell(appraisal.residual()))
-  cells.push(number_cell(appraisal.standardized()))
-  cells
-}
+fn label_cells(label: Label) -> List<Text> { ["{label.line}", label.id else "-"] }
 
-fn appraisal_rows(appraisals: [Appraisal], criteria: Criteria) -> List<List<Text>> {
-  // Below the headings, each parcel has one row, in order.
-  claim result.size == appraisals.size + 1
-  claim every i, appraisal in appraisals {
-    starts_with_label(result[i + 1], appraisal.parcel.label)
-  }
-
-  var rows = List<List<Text>>()
-  rows.push(appraisal_headings(criteria))
-  for appraisal in appraisals {
-    rows.push(appraisal_cells(appraisal, criteria, rows[0].size))
-  }
-
-  rows
-}
-
-fn alignments(headings: [Text]) -> List<unicode.Align> {
-  headings.map(heading => if heading is "parcel" | "group" { unicode.Align.left } else { :right })
-}
-
-fn appraisal_table(appraisals: [Appraisal], criteria: Criteria) -> Text {
-  if appraisals.is_empty() { return "" }
-  rows = appraisal_rows(appraisals, criteria)
-  unicode.format_table(rows, alignments(rows[0]))
-}
-
-fn wild_rows(wild: [Appraisal], criteria: Criteria) -> List<List<Text>> {
-  // Below the headings, each parcel has one row, in order.
-  claim result.size == wild.size + 1
-  claim every i, appraisal in wild { starts_with_label(result[i + 1], appraisal.parcel.label) }
-
-  var rows = List<List<Text>>()
-  rows.push(sale_headings(criteria) + ["rate", "median"])
-  for appraisal in wild {
-    var cells = sale_cells(appraisal.parcel, criteria, rows[0].size)
-    cells.push(number_cell(appraisal.parcel.sale().map(sale => trim.rate(sale))))
-    cells.push(number_cell(appraisal.wild_median))
-    rows.push(cells)
-  }
-
-  rows
-}
-
-fn wild_table(wild: [Appraisal], criteria: Criteria) -> Text {
-  if wild.is_empty() { return "" }
-  rows = wild_rows(wild, criteria)
-  unicode.format_table(rows, alignments(rows[0]))
-}
-
-fn exclusion_rows(excluded: [Excluded]) -> List<List<Text>> {
-  // Below the headings, each parcel has one row, in order.
-  claim result.size == excluded.size + 1
-  claim every i, parcel in excluded { starts_with_label(result[i + 1], parcel.label) }
-
-  var rows = List<List<Text>>()
-  rows.push(["line", "parcel", "reason"])
-  for parcel in excluded {
-    reasons = parcel.reasons.map(reason => reason.describe()).join("; ")
-    rows.push(label_cells(parcel.label) + [reasons])
-  }
-
-  rows
-}
-
-fn exclusion_table(excluded: [Excluded]) -> Text {
-  if excluded.is_empty() { return "" }
-  unicode.format_table(exclusion_rows(excluded), [:right, :left, :left])
-}
-
-fn span_table(spans: [Span]) -> Text {
-  var rows: List<List<Text>> = [["first", "last"]]
-  for span in spans { rows.push(["{span.first}", "{span.last}"]) }
-  unicode.format_table(rows, [:right, :right])
-}
+fn number_cell(number: F64?) -> Text { number.map(it => it.to_fixed(2)) else "-" }
