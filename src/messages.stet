@@ -44,7 +44,12 @@ pub fn refused(failure: Refused) -> List<Text> {
     for reason in parcel.reasons { counts.increment(kind_of(reason)) }
   }
 
-  var lines: List<Text> = ["not fitted: {explain(failure.refusal, failure.usable)}"]
+  why = match failure.cause {
+    :whole_fit(refusal, usable) => explain(refusal, usable)
+    :every_group => "no group can be fitted"
+  }
+
+  var lines: List<Text> = ["not fitted: {why}"]
   for reason, count in counts { lines.push("{count} excluded: {reason}") }
   lines
 }
@@ -66,6 +71,5 @@ fn explain(refusal: Refusal, usable: Size) -> Text {
     :undetermined(feature) => "{feature.name} {advice}"
     :undetermined_without(label, feature) =>
       "without the parcel on line {label.line}, {feature.name} {advice}"
-    :every_group_refused => "no group can be fitted"
   }
 }

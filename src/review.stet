@@ -23,8 +23,11 @@ pub data Review {
   spans: List<Span>,
 }
 
+// What was refused: the one fit of all the usable sales, or each group's.
+pub type Cause = whole_fit(Refusal, usable: Size) | every_group
+
 // The exclusions come along, since they're often why too little was left to fit.
-pub data Refused { refusal: Refusal, usable: Size, excluded: List<Excluded> }
+pub data Refused { cause: Cause, excluded: List<Excluded> }
 
 data Outcome { models: Models, appraisals: List<Appraisal>, excluded: List<Excluded> }
 
@@ -84,7 +87,7 @@ fn fit_whole(take screened: Screened, method: Method) -> Outcome {
   }
 
   valued = valuation.appraise(screened.accepted, method) catch refusal {
-    fail Refused { refusal, usable: screened.sale_count(), excluded: screened.excluded }
+    fail Refused { cause: :whole_fit(refusal, screened.sale_count()), excluded: screened.excluded }
   }
 
   Outcome {
@@ -109,9 +112,7 @@ fn fit_by_group(take screened: Screened, column: Str, method: Method) -> Outcome
   grouped = groups.appraise(screened.accepted, column, method)
   var excluded = screened.excluded + grouped.excluded
   excluded.sort_by_int(it => it.label.line)
-  if grouped.models.is_empty() {
-    fail Refused { refusal: :every_group_refused, usable: screened.sale_count(), excluded }
-  }
+  if grouped.models.is_empty() { fail Refused { cause: :every_group, excluded } }
 
   Outcome { models: :by_group(grouped.models), appraisals: grouped.appraisals, excluded }
 }

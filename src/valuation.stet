@@ -33,7 +33,6 @@ pub type Refusal =
   | too_few_without(Label)
   | undetermined(Feature)
   | undetermined_without(Label, Feature)
-  | every_group_refused
 
 pub fn Parcel.is_sold(self) -> Bool { @standing is :sold(_) }
 
