@@ -2,6 +2,7 @@
 import ./exclusion { Fault }
 import ./method { Method }
 import ./ridge { Model }
+import ./sales_file { are_in_file_order }
 import ./screening { Excluded }
 import ./valuation { Appraisal, Parcel, Refusal, is_among }
 
@@ -94,7 +95,7 @@ pub fn appraise(parcels: [Parcel], column: Str, method: Method) -> Grouped {
     }
   }
 
-  claim valuation.are_in_file_order(result.appraisals)
+  claim are_in_file_order(result.appraisals, it => it.parcel.label.line)
 
   var models = List<GroupModel>(), appraisals = List<Appraisal>(), excluded = List<Excluded>()
   grouped = parcels.group_by(parcel => parcel.group)

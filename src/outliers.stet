@@ -1,5 +1,6 @@
 // Picks out the parcels whose prices are far from what the other sales imply.
-import ./valuation { Appraisal, are_in_file_order }
+import ./sales_file { are_in_file_order }
+import ./valuation { Appraisal }
 
 pub type Threshold = F64 where it >= 0 and it.is_finite(), "has to be zero or more"
 
@@ -45,7 +46,9 @@ pub fn flagged(appraisals: [Appraisal], threshold: Threshold) -> List<Appraisal>
   }
 
   // Ties keep the file's order.
-  claim if are_in_file_order(appraisals) { are_ties_in_file_order(result) }
+  claim if are_in_file_order(appraisals, it => it.parcel.label.line) {
+    are_ties_in_file_order(result)
+  }
 
   var outliers = appraisals.filter(appraisal => severity(appraisal) >= threshold)
   outliers.sort_with((a, b) => severity(a) > severity(b))

@@ -45,12 +45,6 @@ spec fn accounts_for(outcome: Outcome, screened: Screened) -> Bool {
     }
 }
 
-spec fn is_by_line(parcels: [Parcel]) -> Bool {
-  every later in 0..parcels.size {
-    every earlier in 0..later { parcels[earlier].label.line <= parcels[later].label.line }
-  }
-}
-
 // Whether the parcels can't be appraised at this penalty, or with groups, whether no group's can.
 spec fn is_unfittable(parcels: [Parcel], settings: Settings) -> Bool {
   if settings.criteria.by is none { return valuation.appraise(parcels, settings.method) fails _ }
@@ -82,8 +76,8 @@ spec fn is_marked_by_model(
 
 fn fit_whole(take screened: Screened, method: Method) -> Outcome {
   claim if succeeds { accounts_for(result, old screened) }
-  claim if succeeds and is_by_line(old screened.accepted) {
-    valuation.are_in_file_order(result.appraisals)
+  claim if succeeds and are_in_file_order(old screened.accepted, it => it.label.line) {
+    are_in_file_order(result.appraisals, it => it.parcel.label.line)
   }
 
   valued = valuation.appraise(screened.accepted, method) catch refusal {
@@ -123,8 +117,8 @@ fn fit(take screened: Screened, settings: Settings) -> Outcome {
     result.appraisals.count(it => it.parcel.is_sold()) >= 4
   }
 
-  claim if succeeds and is_by_line(old screened.accepted) {
-    valuation.are_in_file_order(result.appraisals)
+  claim if succeeds and are_in_file_order(old screened.accepted, it => it.label.line) {
+    are_in_file_order(result.appraisals, it => it.parcel.label.line)
   }
 
   claim if succeeds and settings.criteria.by is none {
@@ -289,7 +283,9 @@ pub fn review(file: SalesFile, settings: Settings) -> Review {
   }
 
   // Ties keep the file's order, whatever their groups and whether or not they sold.
-  claim if succeeds and are_in_file_order(file.rows) { are_ties_in_file_order(result.flagged) }
+  claim if succeeds and are_in_file_order(file.rows, it => it.line) {
+    are_ties_in_file_order(result.flagged)
+  }
 
   // The flags are of the valued parcels, at the threshold that was asked for.
   claim if succeeds {
@@ -301,7 +297,10 @@ pub fn review(file: SalesFile, settings: Settings) -> Review {
 
   outcome = fit(screening.screen(file, settings.criteria), settings)
   proof screening.chosen_rows(file, settings.criteria, file.rows.size)
-  prove if are_in_file_order(file.rows) { valuation.are_in_file_order(outcome.appraisals) }
+  prove if are_in_file_order(file.rows, it => it.line) {
+    are_in_file_order(outcome.appraisals, it => it.parcel.label.line)
+  }
+
   spec valued = outcome.appraisals
   prove if settings.criteria.assessed is none { valued.all(it => it.parcel.is_sold()) }
   flagged = outliers.flagged(outcome.appraisals, settings.threshold)

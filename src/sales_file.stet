@@ -11,10 +11,10 @@ const byte_order_mark = "\u{feff}"
 // `line` is where the row starts, counted from 1. A row may have too few or too many cells.
 pub data Row { line: Size, cells: List<Text> }
 
-// `read` gives rows in the order of their lines, but that's only tested.
-pub spec fn are_in_file_order(rows: [Row]) -> Bool {
-  every later in 0..rows.size {
-    every earlier in 0..later { rows[earlier].line <= rows[later].line }
+// Whether the items' lines never fall. `read` gives rows in this order, but that's only tested.
+pub spec fn are_in_file_order<T>(items: [T], line_of: fn(T) -> Size) -> Bool {
+  every later in 0..items.size {
+    every earlier in 0..later { line_of(items[earlier]) <= line_of(items[later]) }
   }
 }
 

@@ -4,7 +4,7 @@ part screening_rules, screening_lemmas
 import ./criteria { Criteria }
 import ./exclusion { Fault, Reason, Reasons }
 import ./features { Features }
-import ./sales_file { Header, Row, SalesFile, id_column, price_column }
+import ./sales_file { Header, Row, SalesFile, are_in_file_order, id_column, price_column }
 import ./valuation { Label, Parcel, Standing }
 
 // Within this range, no square or quotient in a fit can overflow.

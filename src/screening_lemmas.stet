@@ -79,10 +79,8 @@ pub proof fn chosen_rows(file: SalesFile, criteria: Criteria, end: Int) {
     }
   }
 
-  claim if sales_file.are_in_file_order(file.rows) {
-    every later in 0..parcels.size {
-      every earlier in 0..later { parcels[earlier].label.line <= parcels[later].label.line }
-    }
+  claim if are_in_file_order(file.rows, it => it.line) {
+    are_in_file_order(parcels, it => it.label.line)
   }
 
   if end > 0 { chosen_rows(file, criteria, end - 1) }

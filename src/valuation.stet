@@ -72,14 +72,6 @@ pub spec fn is_among(appraisal: Appraisal, appraisals: [Appraisal]) -> Bool {
   any same in appraisals { identical(same, appraisal) }
 }
 
-pub spec fn are_in_file_order(appraisals: [Appraisal]) -> Bool {
-  every later in 0..appraisals.size {
-    every earlier in 0..later {
-      appraisals[earlier].parcel.label.line <= appraisals[later].parcel.label.line
-    }
-  }
-}
-
 pub fn Appraisal.is_wild(self) -> Bool { @wild_median is not none }
 
 // Positive if the parcel is valued at more than the other sales imply.
