@@ -162,7 +162,14 @@ fn fit(take screened: Screened, settings: Settings) -> Outcome {
   }
 }
 
+// The claims follow the work: screening the rows, refusing or making the fit, then Wild and
+// Flagged.
 pub fn review(file: SalesFile, settings: Settings) -> Review {
+  spec screened = screening.screen(file, settings.criteria)
+
+  // The settings that are shown are the ones that were asked for.
+  claim if succeeds { identical(result.settings, settings) }
+
   // Each row is fitted, unsold or excluded, exactly once.
   claim if succeeds {
     every line: Int {
@@ -185,31 +192,9 @@ pub fn review(file: SalesFile, settings: Settings) -> Review {
   // It's one that screening accepted.
   claim if succeeds {
     every appraisal in result.fitted + result.unsold {
-      any parcel in screening.screen(file, settings.criteria).accepted {
-        identical(appraisal.parcel, parcel)
-      }
+      any parcel in screened.accepted { identical(appraisal.parcel, parcel) }
     }
   }
-
-  // The exclusions keep their reasons.
-  claim if succeeds {
-    every left_out in screening.screen(file, settings.criteria).excluded {
-      result.excluded.has(left_out)
-    }
-  }
-
-  claim if succeeds and settings.criteria.by is none {
-    result.excluded == screening.screen(file, settings.criteria).excluded
-  }
-
-  // The only others are those of groups that can't be fitted.
-  claim if succeeds {
-    screened = screening.screen(file, settings.criteria)
-    every left_out in result.excluded { has_cause(left_out, screened, settings.method) }
-  }
-
-  // A penalty of zero is never fitted to fewer parcels than features.
-  claim if succeeds and settings.method.penalty == 0 { result.fitted.size >= 4 }
 
   // The fitted parcels are the sold ones, and all are sold unless assessed values are checked.
   claim if succeeds {
@@ -219,22 +204,29 @@ pub fn review(file: SalesFile, settings: Settings) -> Review {
 
   claim if succeeds and settings.criteria.assessed is none { result.unsold.is_empty() }
 
-  // A fit is refused only if the accepted parcels can't be appraised at this penalty.
-  claim if fails Refused(_) {
-    is_unfittable(screening.screen(file, settings.criteria).accepted, settings)
+  // The rows that screening excluded keep their reasons.
+  claim if succeeds {
+    every left_out in screened.excluded { result.excluded.has(left_out) }
   }
 
-  // There's no other way to fail.
-  claim if fails { fails Refused(_) }
+  // The only other exclusions are those of groups that can't be fitted.
+  claim if succeeds and settings.criteria.by is none { result.excluded == screened.excluded }
+  claim if succeeds {
+    every left_out in result.excluded { has_cause(left_out, screened, settings.method) }
+  }
 
-  // The settings that are shown are the ones that were asked for.
-  claim if succeeds { identical(result.settings, settings) }
+  // It fails only by a refusal, and only if the accepted parcels can't be appraised.
+  claim if fails {
+    fails Refused(_) and is_unfittable(screened.accepted, settings)
+  }
+
+  // A penalty of zero is never fitted to fewer parcels than features.
+  claim if succeeds and settings.method.penalty == 0 { result.fitted.size >= 4 }
 
   // The model and the appraisals are of the accepted parcels, at the penalty that's shown.
   claim if succeeds and settings.criteria.by is none {
-    accepted = screening.screen(file, settings.criteria).accepted
-    valuation.appraise(accepted, result.settings.method) returns _
-      and valuation.appraise(accepted, result.settings.method) returns expected
+    valuation.appraise(screened.accepted, result.settings.method) returns _
+      and valuation.appraise(screened.accepted, result.settings.method) returns expected
       and identical(result.models, Models.whole(expected.model))
       and identical(result.fitted, expected.appraisals.filter(it => it.parcel.is_sold()))
       and identical(result.unsold, expected.appraisals.filter(it => not it.parcel.is_sold()))
@@ -242,15 +234,13 @@ pub fn review(file: SalesFile, settings: Settings) -> Review {
 
   // With groups, each model and appraisal is what its group's accepted parcels would give alone.
   claim if succeeds and settings.criteria.by is not none {
-    accepted = screening.screen(file, settings.criteria).accepted
     result.models is :by_group(models)
-      and every model in models { is_own_model(model, accepted, settings.method) }
+      and every model in models { is_own_model(model, screened.accepted, settings.method) }
   }
 
   claim if succeeds and settings.criteria.by is not none {
-    accepted = screening.screen(file, settings.criteria).accepted
     every appraisal in result.fitted + result.unsold {
-      is_from_own_group(appraisal, accepted, settings.method)
+      is_from_own_group(appraisal, screened.accepted, settings.method)
     }
   }
 
@@ -261,12 +251,19 @@ pub fn review(file: SalesFile, settings: Settings) -> Review {
 
   claim if succeeds and settings.method.trim is none { result.wild.is_empty() }
 
-  // Those are the ones that the screen leaves out of their own model, and that model is shown.
+  // Those are the ones that are trimmed from their own model, and that model is shown.
   claim if succeeds {
-    accepted = screening.screen(file, settings.criteria).accepted
     every appraisal in result.fitted {
-      is_marked_by_model(appraisal, result.models, accepted, settings.method)
+      is_marked_by_model(appraisal, result.models, screened.accepted, settings.method)
     }
+  }
+
+  // The flags are of the valued parcels, at the threshold that was asked for.
+  claim if succeeds {
+    fit(screened, settings) returns expected
+      and identical(result.flagged, outliers.flagged(expected.appraisals, settings.threshold))
+      and identical(result.fitted, expected.appraisals.filter(it => it.parcel.is_sold()))
+      and identical(result.unsold, expected.appraisals.filter(it => not it.parcel.is_sold()))
   }
 
   // Each valued parcel that reaches the threshold is flagged once, and no other is.
@@ -282,17 +279,9 @@ pub fn review(file: SalesFile, settings: Settings) -> Review {
     }
   }
 
-  // Ties keep the file's order, whatever their groups and whether or not they sold.
+  // Exact ties keep the file's order, whatever their groups and whether or not they sold.
   claim if succeeds and are_in_file_order(file.rows, it => it.line) {
     are_ties_in_file_order(result.flagged)
-  }
-
-  // The flags are of the valued parcels, at the threshold that was asked for.
-  claim if succeeds {
-    fit(screening.screen(file, settings.criteria), settings) returns expected
-      and identical(result.flagged, outliers.flagged(expected.appraisals, settings.threshold))
-      and identical(result.fitted, expected.appraisals.filter(it => it.parcel.is_sold()))
-      and identical(result.unsold, expected.appraisals.filter(it => not it.parcel.is_sold()))
   }
 
   outcome = fit(screening.screen(file, settings.criteria), settings)
