@@ -169,7 +169,7 @@ proof fn appraisals_agree(
   before: Appraisal,
   after: Appraisal,
 ) {
-  require parcels.size <= 1 << 48, is_one_change(parcels, others, line, place)
+  require is_one_change(parcels, others, line, place)
   require is_from(before, parcels, method), is_from(after, others, method)
 
   claim agree_if_alike(before, after, line)
@@ -184,7 +184,7 @@ proof fn appraisals_agree(
 }
 
 proof fn sold_agree(parcels: [Parcel], others: [Parcel], line: Int, place: Int, method: Method) {
-  require parcels.size <= 1 << 48, is_one_change(parcels, others, line, place)
+  require is_one_change(parcels, others, line, place)
   require parcels[place].is_sold(), others[place].is_sold()
 
   claim if appraise(parcels, method) returns first and appraise(others, method) returns second {
@@ -204,7 +204,7 @@ proof fn sold_agree(parcels: [Parcel], others: [Parcel], line: Int, place: Int, 
 }
 
 proof fn unsold_agree(parcels: [Parcel], others: [Parcel], line: Int, place: Int, method: Method) {
-  require parcels.size <= 1 << 48, is_one_change(parcels, others, line, place)
+  require is_one_change(parcels, others, line, place)
   require not parcels[place].is_sold(), not others[place].is_sold()
 
   claim if appraise(parcels, method) returns first and appraise(others, method) returns second {
