@@ -72,6 +72,8 @@ pub proof fn price_cell_is_ignored(
   method = settings.method
   place = chosen_before(file, criteria, changed).size
   one_parcel_changes(file, other, changed, criteria)
+  valued_from_accepted(file, settings)
+  valued_from_accepted(other, settings)
   if review(file, settings) returns first
       and review(other, settings) returns second
       and screen(file, criteria) returns screened
@@ -134,6 +136,17 @@ spec fn agree_if_alike(before: Appraisal, after: Appraisal, line: Int) -> Bool {
       and after.parcel.label.line == line
       and before.parcel.is_sold() == after.parcel.is_sold() {
     identical(before.estimate, after.estimate)
+  }
+}
+
+// Without groups, each appraisal comes from all of the accepted parcels.
+proof fn valued_from_accepted(file: SalesFile, settings: Settings) {
+  claim if settings.criteria.by is none
+      and review(file, settings) returns found
+      and screen(file, settings.criteria) returns screened {
+    every appraisal in found.fitted + found.unsold {
+      is_from(appraisal, screened.accepted, settings.method)
+    }
   }
 }
 
