@@ -162,8 +162,7 @@ fn fit(take screened: Screened, settings: Settings) -> Outcome {
   }
 }
 
-// The claims follow the work: screening the rows, refusing or making the fit, then Wild and
-// Flagged.
+// Its claims are in the order of its work: the rows, the fit, the wild sales and the flags.
 pub fn review(file: SalesFile, settings: Settings) -> Review {
   spec screened = screening.screen(file, settings.criteria)
 

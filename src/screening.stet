@@ -1,4 +1,5 @@
-// Decides which rows of a sales file are valued, and why the others aren't.
+// Decides which rows of a sales file are valued, and why the others aren't. Leaving wild sales out
+// of a model comes later, and is called trimming.
 part screening_rules, screening_lemmas
 
 import ./criteria { Criteria }

@@ -55,8 +55,7 @@ pub spec fn modelled(parcels: [Parcel], method: Method) -> [Sale] {
   kept_of(sales_of(parcels), band_of(sales_of(parcels), method.trim))
 }
 
-// Whether the appraisal is marked as wild just if it's a sale that these parcels' screen leaves
-// out.
+// Whether the appraisal is marked as wild just if it's a sale that's trimmed from these parcels.
 pub spec fn is_marked_by(appraisal: Appraisal, parcels: [Parcel], method: Method) -> Bool {
   opaque
 
