@@ -1,4 +1,7 @@
-// Splits a sales file, which is CSV with a header, into rows. It doesn't judge what they hold.
+// Splits a sales file, which is CSV with a header, into rows. The two parts then guess whether the
+// rows are what was meant. Whether a row is usable is left to screening.
+part stray_quotes, later_headers
+
 import csv
 import unicode
 import ./features { Feature }
@@ -85,35 +88,9 @@ pub fn read(text: Str) -> SalesFile {
   for column in required_columns { header.check_has(column) }
   if header.names.has(id_column) { header.check_has(id_column) }
 
-  // Two stray quotes, such as ditto marks, are valid CSV, and make one row of all that's between
-  // them. Parcels would vanish, and the first would be given the last one's numbers.
-  // Not every such row can be told from one with a long note, so the report lists the spans too.
-  if hides_parcel(header, headings, own_parcels: 0) { fail Unusable.joined_parcels(headings.line) }
-  for row in rows {
-    if hides_parcel(header, row, own_parcels: 1) { fail Unusable.joined_parcels(row.line) }
-  }
-
-  // Every row is read by the first header, so exports can be joined only if their headers agree.
-  for row in rows {
-    if is_header(row) and names_in(row) != header.names { fail Unusable.second_header(row.line) }
-  }
-
+  check_stray_quotes(header, headings, rows)
+  check_later_headers(header, rows)
   SalesFile { header, rows, spans }
-}
-
-fn is_header(row: Row) -> Bool {
-  // This is only for speed, as reading every cell as a name would slow a large file by a fifth.
-  if row.cells.count(cell => starts_like_required_name(cell)) < 3 { return false }
-
-  names = names_in(row)
-  required_columns.count(column => names.has(column)) >= 3
-}
-
-fn starts_like_required_name(cell: Str) -> Bool {
-  [first, second, ..] = unicode.trim(cell).bytes else return false
-  first.is_letter() and required_columns.any(column => {
-    column[0] == first.lower_ascii() and column[1] == second.lower_ascii()
-  })
 }
 
 fn names_in(row: Row) -> List<Text> { row.cells.map(cell => column_name(cell)) }
@@ -122,47 +99,6 @@ fn names_in(row: Row) -> List<Text> { row.cells.map(cell => column_name(cell)) }
 fn span_of(row: Row) -> Span? {
   breaks = row.cells.sum(cell => cell.bytes.count(byte => byte == '\n'))
   if breaks > 0 { Span { first: row.line, last: row.line + breaks } } else { none }
-}
-
-fn hides_parcel(header: Header, row: Row, own_parcels: Int) -> Bool {
-  if span_of(row) is none { return false }
-
-  // The lines between its quotes may be meant as rows, so their marks mustn't disguise them.
-  cells = row.cells.map(cell => cell.split('\n').map(line => without_marks(line)).join("\n"))
-  cells.any(cell => is_between_dittos(cell))
-    or parcels_joined(header, Row { line: row.line, cells }) > own_parcels
-}
-
-// A ditto mark is alone in its cell, so what's between two of them starts and ends where cells do.
-// A note may well start and end with line breaks, so one of the ends has to be a comma.
-fn is_between_dittos(cell: Str) -> Bool {
-  text = cell.trim_chars(ascii_set(" \t"))
-  text.has('\n') and (text.first_bytes(1), text.last_bytes(1)) is (",", "," | "\n") | ("\n", ",")
-}
-
-// How many of a row's lines would each be a parcel without the quotes.
-fn parcels_joined(header: Header, row: Row) -> Int {
-  var lines: List<List<Text>> = [[]]
-  for cell in row.cells {
-    parts = cell.split('\n').list()
-    for index, part in parts {
-      if index > 0 { lines.push([]) }
-      edit line = lines[lines.size - 1]
-      if parts.size == 1 {
-        line.push(part)
-      } else {
-        for piece in part.split(',') { line.push(piece) }
-      }
-    }
-  }
-
-  lines.count(cells => looks_like_parcel(header, Row { line: row.line, cells }))
-}
-
-// It takes three of a parcel's five numbers, so that one parcel's numbers can't count for two.
-fn looks_like_parcel(header: Header, row: Row) -> Bool {
-  row.cells.size == header.names.size
-    and required_columns.count(column => header.cell(row, column)?.to_float() is not none) >= 3
 }
 
 // Each export in a joined file may start with a byte order mark.
