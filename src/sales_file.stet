@@ -4,12 +4,12 @@ part stray_quotes, later_headers
 
 import csv
 import unicode
+import ./byte_order_marks { without_marks }
 import ./features { Feature }
 
 pub const id_column = "parcel_id"
 pub const price_column = "sale_price"
 const required_columns: List<Text> = Feature.all.map(feature => "{feature.name}") + [price_column]
-const byte_order_mark = "\u{feff}"
 
 // `line` is where the row starts, counted from 1. A row may have too few or too many cells.
 pub data Row { line: Size, cells: List<Text> }
@@ -101,20 +101,17 @@ fn span_of(row: Row) -> Span? {
   if breaks > 0 { Span { first: row.line, last: row.line + breaks } } else { none }
 }
 
-// Each export in a joined file may start with a byte order mark.
-fn without_marks(text: Str) -> Str {
-  var rest = text
-  while rest.strip_prefix(byte_order_mark) is some(after) { rest = after }
-  rest
-}
-
-// Also drops the marks that start a row, which would keep a quote after them from opening a cell.
 fn strict_csv(lf_text: Str) -> Text {
   // A quote inside a cell, as in 12" main, shouldn't cost the analyst the whole file.
   leniency = csv.Leniency { quotes: :allow_bare, trim_around_quotes: true }
   var repairer = csv.Repairer.new(',', leniency, lf_text.size), strict = List<u8>()
   for line in lf_text.split('\n') {
-    repairer.add(if repairer.is_in_quotes() { line } else { without_marks(line) }, edit strict)
+    if repairer.is_in_quotes() {
+      repairer.add(line, edit strict)
+    } else {
+      repairer.add(without_marks(line), edit strict)
+    }
+
     repairer.add("\n", edit strict)
   }
 
@@ -126,10 +123,7 @@ fn read_rows(lf_text: Str) -> List<Row> {
   strict = strict_csv(lf_text)
   var reader = csv.reader(strict, ','), rows = List<Row>()
   while reader.next() {
-    var cells = copy reader.row
-
-    // A program that took a mark for a part of the first cell will have put it inside the quotes.
-    if cells[0].starts_with(byte_order_mark) { cells[0] = without_marks(reader.row[0]) }
+    cells = copy reader.row
     is_blank = cells is [cell] and unicode.trim(cell).is_empty() and not cell.has('\n')
     if not is_blank { rows.push(Row { line: reader.line, cells }) }
   }

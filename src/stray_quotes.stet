@@ -1,5 +1,4 @@
-// Guesses whether a row of several lines holds a long note, or parcels that stray quotes have
-// joined.
+// Guesses whether a row of several lines holds a long note, or parcels that stray quotes joined.
 part of sales_file
 
 // This is more than half of a parcel's five numbers, so that one parcel's can't count for two.
