@@ -4,7 +4,7 @@ part stray_quotes, later_headers
 
 import csv
 import unicode
-import ./byte_order_marks { without_marks }
+import ./byte_order_marks { add_without_marks }
 import ./features { Feature }
 
 pub const id_column = "parcel_id"
@@ -88,7 +88,7 @@ pub fn read(text: Str) -> SalesFile {
   for column in required_columns { header.check_has(column) }
   if header.names.has(id_column) { header.check_has(id_column) }
 
-  check_stray_quotes(header, headings, rows)
+  if not spans.is_empty() { check_stray_quotes(header, headings, rows) }
   check_later_headers(header, rows)
   SalesFile { header, rows, spans }
 }
@@ -109,7 +109,7 @@ fn strict_csv(lf_text: Str) -> Text {
     if repairer.is_in_quotes() {
       repairer.add(line, edit strict)
     } else {
-      repairer.add(without_marks(line), edit strict)
+      add_without_marks(line, piece => repairer.add(piece, edit strict))
     }
 
     repairer.add("\n", edit strict)

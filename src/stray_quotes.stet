@@ -17,10 +17,21 @@ fn check_stray_quotes(header: Header, headings: Row, rows: [Row]) {
 fn hides_parcel(header: Header, row: Row, own_parcels: Int) -> Bool {
   if span_of(row) is none { return false }
 
-  // The lines between its quotes may be meant as rows, so their marks mustn't disguise them.
-  cells = row.cells.map(cell => cell.split('\n').map(line => without_marks(line)).join("\n"))
+  cells = row.cells.map(cell => as_rows(cell))
   cells.any(cell => is_between_dittos(cell))
     or parcels_joined(header, Row { line: row.line, cells }) > own_parcels
+}
+
+// The lines between quotes may be meant as rows, so byte order marks mustn't disguise them.
+fn as_rows(cell: Str) -> Text {
+  var text = ""
+  for line in cell.split('\n') {
+    add_without_marks(line, piece => text.add(piece))
+    text.push('\n')
+  }
+
+  text.truncate(text.size - 1)
+  text
 }
 
 // A ditto mark is alone in its cell, so what's between two of them starts and ends where cells do.
